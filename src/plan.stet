@@ -1,0 +1,128 @@
+// What the caller supplies. Times are minutes from the start of the run, which is midnight at the
+// start of a Monday.
+
+pub const minutes_per_hour = 60
+pub const minutes_per_day = 24 * minutes_per_hour
+pub const minutes_per_week = 7 * minutes_per_day
+
+// Every time and count fits in 32 bits, so that sums of them can't overflow.
+const largest = 2_147_483_647
+
+// Who may use a room.
+pub type Restriction =
+  // Anyone may, and groups may share it.
+  | mixed
+  // Anyone may while it's empty, and then only that patient's group, as in a single-sex bay.
+  | one_group
+  // Only this group may, even while it's empty.
+  | only(Int)
+
+// The minutes from `from` up to, but not including, `until`.
+pub data Period { from: Int, until: Int }
+
+pub data RoomPlan {
+  beds: Int,
+  restriction: Restriction = :one_group,
+  // When the room takes nobody new. These may overlap.
+  closures: List<Period> = [],
+}
+
+// How a ward sends its patients home.
+pub data Habit {
+  // The minutes of the week at which discharges are decided. With none, they're decided at once.
+  rounds: List<Int> = [],
+  // The minutes from that decision to leaving. Each patient draws one. With none, there's no delay.
+  delays: List<Int> = [],
+}
+
+pub data Ward { rooms: List<RoomPlan>, habit: Habit = Habit {} }
+
+// What makes a bed suitable for a patient.
+pub data Need {
+  // The wards that can care for the patient, best first, by their positions in the plan.
+  wards: List<Int>,
+  // Any number that the caller chooses, such as one for women and one for men.
+  group: Int = 0,
+  // An isolated patient shares a room with nobody, and their bed then needs a deep clean.
+  is_isolated: Bool = false,
+}
+
+pub data Arrival {
+  minute: Int,
+  need: Need,
+  // The minutes from reaching a bed to being fit to leave.
+  care_minutes: Int,
+}
+
+// A shift that's worked every day. It may run past midnight.
+pub data Shift { start: Int, minutes: Int, people: Int }
+
+pub data Plan {
+  // How long the run lasts.
+  hours: Int,
+  wards: List<Ward>,
+  // These may be in any order. A patient is known only by their position here.
+  arrivals: List<Arrival>,
+  cleaners: List<Shift>,
+  porters: List<Shift>,
+  clean_minutes: Int,
+  deep_clean_minutes: Int,
+  // How long a porter takes to bring a patient to a bed.
+  trip_minutes: Int,
+  // How often one patient may be moved from one bed to another.
+  move_limit: Int,
+  // Decides which delay each patient draws.
+  seed: Int = 0,
+}
+
+// A number in the plan that isn't from `low` to `high`.
+pub data OutOfRange { field: Text, value: Int, low: Int, high: Int }
+
+// Fails with the first number that's out of range.
+pub fn Plan.validate(self) fails OutOfRange {
+  check_range("hours", @hours, 1, largest / minutes_per_hour)
+  check_range("clean_minutes", @clean_minutes, 1, largest)
+  check_range("deep_clean_minutes", @deep_clean_minutes, 1, largest)
+  check_range("trip_minutes", @trip_minutes, 1, largest)
+  check_range("move_limit", @move_limit, 0, largest)
+  for at, ward in @wards { ward.validate("wards[{at}]") }
+  for at, shift in @cleaners { shift.validate("cleaners[{at}]") }
+  for at, shift in @porters { shift.validate("porters[{at}]") }
+  for at, arrival in @arrivals { arrival.validate("arrivals[{at}]", @wards.size) }
+}
+
+fn Ward.validate(self, name: Str) {
+  for at, room in @rooms { room.validate("{name}.rooms[{at}]") }
+  for at, round in @habit.rounds {
+    check_range("{name}.habit.rounds[{at}]", round, 0, minutes_per_week - 1)
+  }
+
+  for at, delay in @habit.delays { check_range("{name}.habit.delays[{at}]", delay, 0, largest) }
+}
+
+fn RoomPlan.validate(self, name: Str) {
+  check_range("{name}.beds", @beds, 1, largest)
+  for at, closure in @closures {
+    check_range("{name}.closures[{at}].from", closure.from, 0, largest)
+    check_range("{name}.closures[{at}].until", closure.until, closure.from, largest)
+  }
+}
+
+fn Shift.validate(self, name: Str) {
+  check_range("{name}.start", @start, 0, minutes_per_day - 1)
+  check_range("{name}.minutes", @minutes, 1, minutes_per_day)
+  check_range("{name}.people", @people, 0, largest)
+}
+
+fn Arrival.validate(self, name: Str, ward_count: Size) {
+  check_range("{name}.minute", @minute, 0, largest)
+  check_range("{name}.care_minutes", @care_minutes, 1, largest)
+  check_range("the size of {name}.need.wards", @need.wards.size, 1, largest)
+  for at, ward in @need.wards {
+    check_range("{name}.need.wards[{at}]", ward, 0, ward_count - 1)
+  }
+}
+
+fn check_range(field: Str, value: Int, low: Int, high: Int) {
+  if not low <= value <= high { fail OutOfRange { field, value, low, high } }
+}

@@ -1,0 +1,37 @@
+// Small plans for tests to start from.
+
+import ./plan { Arrival, Need, Plan, RoomPlan, Shift, Ward }
+
+pub const women = 0
+pub const men = 1
+
+pub fn all_day(people: Int) -> List<Shift> { [Shift { start: 0, minutes: 1440, people }] }
+
+// A ward with a one-group room of each size.
+pub fn ward_of(sizes: [Int]) -> Ward { Ward { rooms: sizes.map(beds => RoomPlan { beds }) } }
+
+// A patient for the first ward, who by default stays for longer than the run.
+pub fn patient(
+  minute: Int,
+  group: Int = women,
+  care_minutes: Int = 9_999,
+  wards: [Int] = [0],
+  is_isolated: Bool = false,
+) -> Arrival {
+  Arrival { minute, need: Need { wards: copy wards, group, is_isolated }, care_minutes }
+}
+
+// A day with one cleaner and one porter.
+pub fn one_day(wards: [Ward], arrivals: [Arrival]) -> Plan {
+  Plan {
+    hours: 24,
+    wards: copy wards,
+    arrivals: copy arrivals,
+    cleaners: all_day(1),
+    porters: all_day(1),
+    clean_minutes: 30,
+    deep_clean_minutes: 90,
+    trip_minutes: 10,
+    move_limit: 1,
+  }
+}
