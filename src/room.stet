@@ -1,0 +1,146 @@
+// One room and its beds. Nothing outside this module can change a bed.
+
+import ./plan { Restriction }
+
+// What a room has to know about a patient.
+pub data Guest { patient: Size, group: Int, is_isolated: Bool }
+
+// A bed goes round these stages in order.
+pub type Stage = clean | patient_on_the_way | occupied | awaiting_cleaner | being_cleaned
+
+// The holder is whoever is in the bed, or has been promised it.
+pub data Bed { stage: Stage = :clean, holder: Guest? = none }
+
+pub type State = occupied | reserved | dirty | closed | free
+
+pub type Room {
+  pub readonly ward: Size,
+  pub readonly restriction: Restriction,
+  pub readonly beds: List<Bed>,
+  pub readonly is_closed: Bool = false,
+}
+  // A bed that's in use is somebody's.
+  claim every bed in @beds {
+    if bed.stage is :patient_on_the_way | :occupied { bed.holder is not none }
+  }
+
+  // A room that's kept for one group holds nobody from another.
+  claim every bed in @beds {
+    if bed.holder is some(guest) and @restriction is :only(group) { guest.group == group }
+  }
+
+  // Nobody shares with an isolated patient, and groups share only in a mixed room.
+  claim every i in 0..@beds.size {
+    every j in 0..@beds.size {
+      if i != j and @beds[i].holder is some(a) and @beds[j].holder is some(b) {
+        not a.is_isolated and (a.group == b.group or @restriction is :mixed)
+      }
+    }
+  }
+
+  claim every method {
+    @ward == old @ward and @restriction == old @restriction and @beds.size == old @beds.size
+  }
+
+  claim every method {
+    every i in 0..@beds.size { may_become((old @beds)[i], @beds[i], old @is_closed) }
+  }
+
+// All that one step may do to a bed.
+spec fn may_become(before: Bed, after: Bed, is_closed: Bool) -> Bool {
+  is_same_holder = after.holder == before.holder
+  if after.stage == before.stage {
+    // A promise is never passed straight to someone else, and a closed room makes none.
+    return is_same_holder or after.holder is none or (before.holder is none and not is_closed)
+  }
+
+  // No stage is skipped, so a bed is cleaned between one patient and the next.
+  match before.stage {
+    :clean => after.stage is :patient_on_the_way and is_same_holder
+    :patient_on_the_way => after.stage is :occupied and is_same_holder
+    :occupied => after.stage is :awaiting_cleaner and after.holder is none
+    :awaiting_cleaner => after.stage is :being_cleaned and is_same_holder
+    :being_cleaned => after.stage is :clean and is_same_holder
+  }
+}
+
+pub fn Room.new(ward: Size, restriction: Restriction, beds: Size) -> Room {
+  Room { ward, restriction, beds: List.filled(beds, Bed {}) }
+}
+
+pub fn Bed.is_held_by(self, patient: Size) -> Bool {
+  @holder is some(guest) and guest.patient == patient
+}
+
+// Whether a patient is in the bed, or a porter is bringing one.
+pub fn Bed.is_in_use(self) -> Bool { @stage is :patient_on_the_way | :occupied }
+
+pub fn Room.state_of(self, bed: Bed) -> State {
+  match bed.stage {
+    :occupied => :occupied
+    :awaiting_cleaner | :being_cleaned => :dirty
+    :patient_on_the_way => :reserved
+    :clean if bed.holder is not none => :reserved
+    :clean => if @is_closed { :closed } else { :free }
+  }
+}
+
+// Whether the room would take this guest, if the patient `without` had given up their bed in it.
+pub fn Room.accepts(self, guest: Guest, without: Size? = none) -> Bool {
+  if @is_closed { return false }
+  if @restriction is :only(group) and group != guest.group { return false }
+  @beds.all(bed => {
+    other = bed.holder else return true
+    other.patient == without or @may_share(guest, other)
+  })
+}
+
+fn Room.may_share(self, a: Guest, b: Guest) -> Bool {
+  if a.is_isolated or b.is_isolated { return false }
+  a.group == b.group or @restriction is :mixed
+}
+
+// The bed may still be dirty.
+pub fn Room.promise(edit self, bed: Size, guest: Guest) {
+  require bed < @beds.size and @beds[bed].holder is none and @accepts(guest)
+
+  @beds[bed].holder = guest
+}
+
+pub fn Room.withdraw_promise(edit self, bed: Size) {
+  require bed < @beds.size and not @beds[bed].is_in_use()
+
+  @beds[bed].holder = none
+}
+
+pub fn Room.send_for_patient(edit self, bed: Size) {
+  require bed < @beds.size and @beds[bed].stage is :clean and @beds[bed].holder is not none
+
+  @beds[bed].stage = :patient_on_the_way
+}
+
+pub fn Room.fill(edit self, bed: Size) {
+  require bed < @beds.size and @beds[bed].stage is :patient_on_the_way
+
+  @beds[bed].stage = :occupied
+}
+
+pub fn Room.vacate(edit self, bed: Size) {
+  require bed < @beds.size and @beds[bed].stage is :occupied
+
+  @beds[bed] = Bed { stage: :awaiting_cleaner }
+}
+
+pub fn Room.start_cleaning(edit self, bed: Size) {
+  require bed < @beds.size and @beds[bed].stage is :awaiting_cleaner
+
+  @beds[bed].stage = :being_cleaned
+}
+
+pub fn Room.finish_cleaning(edit self, bed: Size) {
+  require bed < @beds.size and @beds[bed].stage is :being_cleaned
+
+  @beds[bed].stage = :clean
+}
+
+pub fn Room.set_closed(edit self, is_closed: Bool) { @is_closed = is_closed }
