@@ -1,0 +1,201 @@
+// The bed board: every room in the hospital, and who holds which bed. It decides nothing, but each
+// decision is carried out here, and one that would break a rule panics.
+
+import ./plan { Plan }
+import ./room { Bed, Guest, Room }
+
+// A bed, by its room's position on the board and its own position in that room.
+pub data Place { room: Size, bed: Size }
+
+Place is Ordered
+
+pub data Patient {
+  guest: Guest,
+  // The wards that can care for them, best first.
+  wards: List<Int>,
+  // The bed that they're in, or have been promised.
+  place: Place? = none,
+  // How often a porter has set off with them. Each trip but the first is a move.
+  trips: Size = 0,
+}
+
+// How many beds are in each state.
+pub data Census {
+  occupied: Int = 0,
+  reserved: Int = 0,
+  dirty: Int = 0,
+  closed: Int = 0,
+  free: Int = 0,
+}
+
+pub spec fn Census.total(self) -> Int { @occupied + @reserved + @dirty + @closed + @free }
+
+pub spec fn bed_count(rooms: [Room]) -> Int { rooms.sum(room => room.beds.size) }
+
+pub type Board {
+  // These are in the plan's order, so a ward's rooms are next to each other.
+  pub readonly rooms: List<Room>,
+  pub readonly patients: List<Patient>,
+  pub readonly move_limit: Size,
+}
+  claim every id, patient in @patients { patient.guest.patient == id }
+
+  // A bed's holder has that bed and no other, and it's on a ward that can care for them.
+  claim every r, room in @rooms {
+    every b, bed in room.beds {
+      if bed.holder is some(guest) {
+        guest.patient < @patients.size
+          and @patients[guest.patient].guest == guest
+          and @patients[guest.patient].place == Place { room: r, bed: b }
+          and @patients[guest.patient].wards.has(room.ward)
+      }
+    }
+  }
+
+  // Whoever was promised a bed is its one holder, so no bed is promised to two people.
+  claim every patient in @patients {
+    if patient.place is some(place) {
+      place.room < @rooms.size
+        and place.bed < @rooms[place.room].beds.size
+        and @rooms[place.room].beds[place.bed].holder == patient.guest
+    }
+  }
+
+  // Nobody is moved more often than the limit.
+  claim every patient in @patients { patient.trips <= @move_limit + 1 }
+
+  // No trip goes uncounted or is forgotten, and the limit stays as it was set.
+  claim every method {
+    @move_limit == old @move_limit
+      and @patients.size == old @patients.size
+      and every id in 0..@patients.size {
+        has_set_off = @is_in_use_by(id) and not (old self).is_in_use_by(id)
+        @patients[id].trips == (old @patients)[id].trips + if has_set_off { 1 } else { 0 }
+      }
+  }
+
+  // Nobody gets from one bed to another without giving up the first.
+  claim every method {
+    every id in 0..@patients.size {
+      if @is_in_use_by(id) and (old self).is_in_use_by(id) {
+        @patients[id].place == (old @patients)[id].place
+      }
+    }
+  }
+
+  // No bed is added or lost.
+  claim every method {
+    @rooms.size == old @rooms.size
+      and every r in 0..@rooms.size { @rooms[r].beds.size == (old @rooms)[r].beds.size }
+  }
+
+spec fn Board.is_in_use_by(self, patient: Int) -> Bool {
+  0 <= patient < @patients.size
+    and @patients[patient].place is some(place)
+    and place.room < @rooms.size
+    and place.bed < @rooms[place.room].beds.size
+    and @rooms[place.room].beds[place.bed].is_in_use()
+}
+
+// Every bed starts clean and empty.
+pub fn Board.new(plan: Plan) -> Board {
+  claim result.move_limit == plan.move_limit
+  claim result.patients.size == plan.arrivals.size
+  claim every id, patient in result.patients {
+    need = plan.arrivals[id].need
+    patient.wards == need.wards
+      and patient.guest.group == need.group
+      and patient.guest.is_isolated == need.is_isolated
+  }
+
+  var rooms = List<Room>()
+  for at, ward in plan.wards {
+    for room in ward.rooms { rooms.push(Room.new(at, room.restriction, room.beds)) }
+  }
+
+  patients = List.filled_by(plan.arrivals.size, id => {
+    need = plan.arrivals[id].need
+    guest = Guest { patient: id, group: need.group, is_isolated: need.is_isolated }
+    Patient { guest, wards: need.wards }
+  })
+
+  Board { rooms, patients, move_limit: plan.move_limit }
+}
+
+pub fn Board.bed(self, place: Place) -> Bed { @rooms[place.room].beds[place.bed] }
+
+pub fn Board.place_of(self, patient: Size) -> Place {
+  @patients[patient].place else panic("this patient holds a bed")
+}
+
+pub fn Board.has_trips_left(self, patient: Size) -> Bool { @patients[patient].trips <= @move_limit }
+
+pub fn Board.promise(edit self, patient: Size, place: Place) {
+  require @patients[patient].place is none
+  require @patients[patient].wards.has(@rooms[place.room].ward)
+
+  // allow(slow-guard): It looks at one room's beds, and is what keeps that room's restrictions.
+  @rooms[place.room].promise(place.bed, @patients[patient].guest)
+  @patients[patient].place = place
+}
+
+pub fn Board.withdraw_promise(edit self, patient: Size) {
+  place = @place_of(patient)
+  @rooms[place.room].withdraw_promise(place.bed)
+  @patients[patient].place = none
+}
+
+// A porter sets off with the patient, to the bed that they were promised.
+pub fn Board.set_off(edit self, patient: Size) {
+  require @has_trips_left(patient)
+
+  place = @place_of(patient)
+  @rooms[place.room].send_for_patient(place.bed)
+  @patients[patient].trips += 1
+}
+
+pub fn Board.put_in_bed(edit self, patient: Size) {
+  place = @place_of(patient)
+  @rooms[place.room].fill(place.bed)
+}
+
+pub fn Board.take_out_of_bed(edit self, patient: Size) {
+  place = @place_of(patient)
+  @rooms[place.room].vacate(place.bed)
+  @patients[patient].place = none
+}
+
+pub fn Board.start_cleaning(edit self, place: Place) {
+  @rooms[place.room].start_cleaning(place.bed)
+}
+
+pub fn Board.finish_cleaning(edit self, place: Place) {
+  @rooms[place.room].finish_cleaning(place.bed)
+}
+
+pub fn Board.set_closed(edit self, room: Size, is_closed: Bool) {
+  @rooms[room].set_closed(is_closed)
+}
+
+pub fn Board.census(self) -> Census {
+  claim result.total() == bed_count(@rooms)
+
+  var census = Census {}
+  for r, room in @rooms {
+    invariant census.total() == bed_count(@rooms[..r])
+
+    for b, bed in room.beds {
+      invariant census.total() == bed_count(@rooms[..r]) + b
+
+      match room.state_of(bed) {
+        :occupied => census.occupied += 1
+        :reserved => census.reserved += 1
+        :dirty => census.dirty += 1
+        :closed => census.closed += 1
+        :free => census.free += 1
+      }
+    }
+  }
+
+  census
+}
