@@ -1,0 +1,38 @@
+// The cleaners or the porters: who is on duty, and who is busy.
+
+import ./plan { Shift, minutes_per_day }
+
+pub type Team { shifts: List<Shift>, busy: List<Size> }
+
+pub fn Team.new(shifts: [Shift]) -> Team {
+  Team { shifts: copy shifts, busy: List.filled(shifts.size, 0) }
+}
+
+pub fn Team.has_someone_spare(self, now: Int) -> Bool { @spare_shift(now) is not none }
+
+// Gives a job to someone who is spare, and returns their shift. They'll finish the job even if the
+// shift ends first.
+pub fn Team.start_job(edit self, now: Int) -> Size {
+  shift = @spare_shift(now) else panic("someone is spare")
+  @busy[shift] += 1
+  shift
+}
+
+pub fn Team.finish_job(edit self, shift: Size) { @busy[shift] -= 1 }
+
+// The first minute after `now` at which a shift starts.
+pub fn Team.next_start(self, now: Int) -> Int? {
+  @shifts.map(shift => now + minutes_per_day - minutes_since_start(shift, now)).min()
+}
+
+fn Team.spare_shift(self, now: Int) -> Size? {
+  for at, shift in @shifts {
+    if minutes_since_start(shift, now) < shift.minutes and @busy[at] < shift.people { return at }
+  }
+
+  none
+}
+
+fn minutes_since_start(shift: Shift, now: Int) -> Int {
+  (now - shift.start).floor_mod(minutes_per_day)
+}
