@@ -33,8 +33,10 @@ pub spec fn Census.total(self) -> Int { @occupied + @reserved + @dirty + @closed
 pub spec fn bed_count(rooms: [Room]) -> Int { rooms.sum(room => room.beds.size) }
 
 pub type Board {
-  // These are in the plan's order, so a ward's rooms are next to each other.
+  // These are in the plan's order.
   pub readonly rooms: List<Room>,
+  // The positions of each ward's rooms.
+  pub readonly rooms_by_ward: List<List<Size>>,
   pub readonly patients: List<Patient>,
   pub readonly move_limit: Size,
 }
@@ -108,9 +110,12 @@ pub fn Board.new(plan: Plan) -> Board {
       and patient.guest.is_isolated == need.is_isolated
   }
 
-  var rooms = List<Room>()
+  var rooms = List<Room>(), rooms_by_ward = List.filled(plan.wards.size, List<Size>())
   for at, ward in plan.wards {
-    for room in ward.rooms { rooms.push(Room.new(at, room.restriction, room.beds)) }
+    for room in ward.rooms {
+      rooms_by_ward[at].push(rooms.size)
+      rooms.push(Room.new(at, room.restriction, room.beds))
+    }
   }
 
   patients = List.filled_by(plan.arrivals.size, id => {
@@ -119,7 +124,7 @@ pub fn Board.new(plan: Plan) -> Board {
     Patient { guest, wards: need.wards }
   })
 
-  Board { rooms, patients, move_limit: plan.move_limit }
+  Board { rooms, rooms_by_ward, patients, move_limit: plan.move_limit }
 }
 
 pub fn Board.bed(self, place: Place) -> Bed { @rooms[place.room].beds[place.bed] }

@@ -16,6 +16,7 @@ fn Board.admit(edit self, patient: Size, place: Place) {
 test "a new board has the plan's rooms, all free" {
   board = small_board()
   expect board.rooms.map(room => (room.ward, room.beds.size)) == [(0, 4), (1, 1), (1, 2)]
+  expect board.rooms_by_ward == [[0], [1, 2]]
   expect board.census() == Census { free: 7 }
 }
 
