@@ -1,6 +1,12 @@
 // Simulates anonymous demand for hospital beds, to show why people wait while beds look free.
 
+import ./src/hospital
 import ./src/plan { OutOfRange, Plan }
+import ./src/report { Report }
 
-// Fails with the first number in the plan that's out of range.
-export fn validate(plan: Plan) fails OutOfRange { plan.validate() }
+// Runs the plan, from a hospital whose beds are all clean and empty. The same plan always gives the
+// same report.
+export fn simulate(plan: Plan) -> Report fails OutOfRange {
+  plan.validate()
+  hospital.run(plan)
+}

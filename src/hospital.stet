@@ -1,0 +1,210 @@
+// Runs a plan. Time jumps from one minute in which something can change to the next. In each, all
+// that's due happens first, and then the bed team hands out beds and jobs.
+
+import ./board { Board, Place }
+import ./discharge
+import ./placement
+import ./plan { Need, Plan, minutes_per_hour }
+import ./queue { Queue, Ticket }
+import ./report { Hour, Journey, Report }
+import ./staff { Team }
+
+// Those that are due in the same minute may happen in any order.
+type Event =
+  | arrival(Size)
+  | end_of_cleaning(Place, Shift)
+  | end_of_trip(Size, Shift)
+  | discharge(Size)
+
+// The position of the shift that's doing a job.
+type Shift = Size
+
+data Due { minute: Int, event: Event }
+
+data CleaningJob { dirty_since: Int, place: Place, minutes: Int }
+
+type Hospital {
+  plan: read Plan,
+  now: Int = 0,
+  diary: Heap<Due> = Heap(),
+  board: Board,
+  queue: Queue = Queue.new(),
+  // The patients who have been promised a bed and haven't set off for it, in order.
+  promised: List<Ticket> = [],
+  // How many patients have arrived, and not yet reached a bed.
+  waiting: Size = 0,
+  // The jobs that no cleaner has started.
+  cleaning_jobs: List<CleaningJob> = [],
+  cleaners: Team,
+  porters: Team,
+  journeys: List<Journey>,
+}
+
+// The plan has to be valid.
+pub fn run(plan: Plan) -> Report {
+  var hospital = Hospital.new(plan)
+  var hours = List<Hour>()
+  for hour in 0..plan.hours {
+    end = (hour + 1) * minutes_per_hour
+    hospital.do_this_minute()
+    hours.push(Hour { census: hospital.board.census(), waiting: hospital.waiting })
+    while hospital.next_change() is some(minute) and minute < end {
+      hospital.wait_until(minute)
+      hospital.do_this_minute()
+    }
+
+    hospital.wait_until(end)
+  }
+
+  Report { journeys: hospital.journeys, hours }
+}
+
+fn Hospital.new(plan: Plan) -> Hospital {
+  var hospital = Hospital {
+    plan,
+    board: Board.new(plan),
+    cleaners: Team.new(plan.cleaners),
+    porters: Team.new(plan.porters),
+    journeys: List.filled(plan.arrivals.size, Journey {}),
+  }
+
+  for patient, arrival in plan.arrivals { hospital.schedule(arrival.minute, :arrival(patient)) }
+  hospital
+}
+
+fn Hospital.schedule(edit self, minute: Int, event: Event) {
+  @diary.push(Due { minute, event }, is_sooner)
+}
+
+fn is_sooner(a: Due, b: Due) -> Bool { a.minute < b.minute }
+
+fn Hospital.next_change(self) -> Int? {
+  minutes = [@diary.peek()?.minute, @cleaners.next_start(@now), @porters.next_start(@now)]
+  minutes.filter_map(minute => minute).min()
+}
+
+fn Hospital.wait_until(edit self, minute: Int) { @now = minute }
+
+fn Hospital.do_this_minute(edit self) {
+  while @diary.peek() is some(due) and due.minute == @now {
+    event = due.event
+    @diary.pop(is_sooner)
+    @handle(event)
+  }
+
+  @promise_beds()
+  @send_porters()
+  @send_cleaners()
+}
+
+fn Hospital.handle(edit self, event: Event) {
+  match event {
+    :arrival(patient) => {
+      @queue.join(@need(patient), @ticket(patient))
+      @waiting += 1
+    }
+    :end_of_cleaning(place, shift) => {
+      @cleaners.finish_job(shift)
+      @board.finish_cleaning(place)
+    }
+    :end_of_trip(patient, shift) => {
+      @porters.finish_job(shift)
+      @board.put_in_bed(patient)
+      @begin_stay(patient)
+    }
+    :discharge(patient) => {
+      @leave_bed(patient)
+      @journeys[patient].left = @now
+    }
+  }
+}
+
+fn Hospital.need(self, patient: Size) -> read Need { @plan.arrivals[patient].need }
+
+fn Hospital.ticket(self, patient: Size) -> Ticket {
+  Ticket { arrived: @plan.arrivals[patient].minute, patient }
+}
+
+fn Hospital.begin_stay(edit self, patient: Size) {
+  @journeys[patient].admitted = @now
+  @waiting -= 1
+
+  ward = @board.rooms[@board.place_of(patient).room].ward
+  fit_at = @now + @plan.arrivals[patient].care_minutes
+  leaves_at = discharge.leaving_time(@plan.wards[ward].habit, fit_at, @plan.seed, patient)
+  @schedule(leaves_at, :discharge(patient))
+}
+
+fn Hospital.leave_bed(edit self, patient: Size) {
+  minutes = if @need(patient).is_isolated { @plan.deep_clean_minutes } else { @plan.clean_minutes }
+  @cleaning_jobs.push(CleaningJob { dirty_since: @now, place: @board.place_of(patient), minutes })
+  @board.take_out_of_bed(patient)
+}
+
+// A bed that's given up may suit someone who was passed over, so each promise starts a new search.
+fn Hospital.promise_beds(edit self) {
+  while @next_promise() is some((ticket, place)) { @promise(ticket, place) }
+}
+
+// The longest waiter who can be given a bed, or a clean bed in place of a dirty one.
+fn Hospital.next_promise(self) -> (Ticket, Place)? {
+  for ticket in (@queue.fronts() + @promised_dirty_beds()).sorted() {
+    place = placement.best_bed(@board, ticket.patient) else continue
+    if @board.patients[ticket.patient].place is none or @board.bed(place).stage is :clean {
+      return (ticket, place)
+    }
+  }
+
+  none
+}
+
+fn Hospital.promised_dirty_beds(self) -> List<Ticket> {
+  @promised.filter(ticket => not @has_clean_bed(ticket))
+}
+
+fn Hospital.has_clean_bed(self, ticket: Ticket) -> Bool {
+  @board.bed(@board.place_of(ticket.patient)).stage is :clean
+}
+
+// The patient has to be at the front of their line, or else hold a promise, which this replaces.
+fn Hospital.promise(edit self, ticket: Ticket, place: Place) {
+  if @board.patients[ticket.patient].place is none {
+    @queue.remove_front(@need(ticket.patient))
+    @promised.insert(@promised.partition_point(other => other < ticket), ticket)
+  } else {
+    @board.withdraw_promise(ticket.patient)
+  }
+
+  // allow(slow-guard): It looks at one patient's wards, and is what keeps them off any other.
+  @board.promise(ticket.patient, place)
+}
+
+fn Hospital.send_porters(edit self) {
+  while @porters.has_someone_spare(@now) {
+    at = @promised.find_where(ticket => @has_clean_bed(ticket)) else return
+    @start_trip(@promised.remove(at).patient)
+  }
+}
+
+fn Hospital.start_trip(edit self, patient: Size) {
+  @board.set_off(patient)
+  shift = @porters.start_job(@now)
+  @schedule(@now + @plan.trip_minutes, :end_of_trip(patient, shift))
+}
+
+fn Hospital.send_cleaners(edit self) {
+  while @cleaners.has_someone_spare(@now) {
+    at = @cleaning_jobs.find_min_by(job => @urgency(job)) else return
+    job = @cleaning_jobs.swap_remove(at)
+    @board.start_cleaning(job.place)
+    shift = @cleaners.start_job(@now)
+    @schedule(@now + job.minutes, :end_of_cleaning(job.place, shift))
+  }
+}
+
+// Promised beds come first, in their patients' order, and then those that have been dirty longest.
+fn Hospital.urgency(self, job: CleaningJob) -> (Int, Int, Int, Int) {
+  guest =
+    @board.bed(job.place).holder else return (1, job.dirty_since, job.place.room, job.place.bed)
+  (0, @ticket(guest.patient).arrived, guest.patient, 0)
+}

@@ -1,0 +1,71 @@
+import ./board { Census }
+import ./plan { Habit, Ward }
+import ./samples { all_day, men, one_day, patient, ward_of }
+
+fn admissions(plan: Plan) -> List<Int?> { run(plan).journeys.map(journey => journey.admitted) }
+
+test "a bed is used, cleaned and used again" {
+  report = run(one_day([ward_of([1])], [patient(0, care_minutes: 100), patient(5)]))
+  expect report.journeys.map(journey => (journey.admitted, journey.left))
+    == [(10, 110), (150, none)]
+  expect report.hours[..4].map(hour => (hour.census, hour.waiting)) == [
+    (Census { reserved: 1 }, 1),
+    (Census { occupied: 1 }, 1),
+    (Census { dirty: 1 }, 1),
+    (Census { occupied: 1 }, 0),
+  ]
+}
+
+test "an isolated patient's bed gets a deep clean" {
+  arrivals = [patient(0, care_minutes: 100, is_isolated: true), patient(5)]
+  expect admissions(one_day([ward_of([1])], arrivals)) == [10, 210]
+}
+
+test "patients are served in order of arrival, and a tie goes to the first in the plan" {
+  expect admissions(one_day([ward_of([4])], [patient(3), patient(0), patient(0)])) == [30, 10, 20]
+}
+
+test "someone whom no bed suits doesn't hold up the rest" {
+  arrivals = [patient(0), patient(1, men), patient(2)]
+  expect admissions(one_day([ward_of([4])], arrivals)) == [10, none, 20]
+}
+
+test "an arrival after the end of the run is left out" {
+  expect admissions(one_day([ward_of([4])], [patient(1440), patient(1429)])) == [none, 1439]
+}
+
+test "work waits for a shift to start" {
+  var plan = one_day([ward_of([1])], [patient(0, care_minutes: 100), patient(5)])
+  plan.porters[0].start = 25
+  plan.porters[0].minutes = 1000
+  plan.cleaners[0].start = 485
+  plan.cleaners[0].minutes = 1
+  expect admissions(plan) == [35, 525]
+}
+
+test "a ward's habit decides when its beds come free" {
+  ward = Ward { ..ward_of([1]), habit: Habit { rounds: [600], delays: [240] } }
+  expect admissions(one_day([ward], [patient(0, care_minutes: 100), patient(5)])) == [10, 880]
+}
+
+test "a promised bed is cleaned before one that has been dirty for longer" {
+  arrivals = [
+    patient(0, care_minutes: 1),
+    patient(0, care_minutes: 1, wards: [1]),
+    patient(50, wards: [1]),
+  ]
+  var plan = one_day([ward_of([1]), ward_of([1])], arrivals)
+  plan.cleaners[0].start = 100
+  plan.cleaners[0].minutes = 100
+  expect admissions(plan) == [10, 20, 140]
+}
+
+test "a patient who was promised a dirty bed takes one that's clean sooner" {
+  arrivals = [
+    patient(0, care_minutes: 50, is_isolated: true),
+    patient(0, care_minutes: 50),
+    patient(1),
+  ]
+  plan = Plan { ..one_day([ward_of([1, 1])], arrivals), cleaners: all_day(2) }
+  expect admissions(plan) == [10, 20, 110]
+}

@@ -1,0 +1,25 @@
+// What the caller gets back. Times are minutes from the start of the run.
+
+import ./board { Census }
+
+// What happened to one patient. A time is none if the run ended first.
+pub data Journey {
+  // When they reached their first bed.
+  admitted: Int? = none,
+  // When they went home.
+  left: Int? = none,
+}
+
+pub data Hour {
+  // The beds in the hour's first minute.
+  census: Census,
+  // How many patients had arrived by then, and not yet reached a bed.
+  waiting: Int,
+}
+
+pub data Report {
+  // One for each of the plan's arrivals, in the same order.
+  journeys: List<Journey>,
+  // One for each hour of the run.
+  hours: List<Hour>,
+}
