@@ -1,0 +1,200 @@
+// Package beds simulates anonymous demand for hospital beds, to show why people wait while beds
+// look free. Times are minutes from the start of the run, which is 00:00 on a Monday.
+package beds
+
+// All the cgo stays in this file, because cgo finds the header's list types inconsistent if two
+// files use them.
+
+// #cgo LDFLAGS: ${SRCDIR}/lib/libbeds.a
+// #include <stdlib.h>
+// #include "lib/beds.h"
+import "C"
+
+import (
+	_ "embed"
+	"errors"
+	"fmt"
+	"runtime"
+	"unsafe"
+)
+
+// Go's build cache ignores an archive in LDFLAGS. Embedding it makes a new build count as a change.
+//
+//go:embed lib/libbeds.a
+var _ string
+
+// ErrOutOfMemory means that a run needed more than the plan's MemoryLimit, or than the system gave.
+var ErrOutOfMemory = errors.New("beds: the run ran out of memory")
+
+// RangeError is a number in the plan that isn't from Low to High.
+type RangeError struct {
+	Field            string // Such as "arrivals[3].care_minutes".
+	Value, Low, High int
+}
+
+func (e *RangeError) Error() string {
+	return fmt.Sprintf("beds: %s is %d, but must be from %d to %d", e.Field, e.Value, e.Low, e.High)
+}
+
+// Simulate runs the plan, from a hospital whose beds are all clean and empty. The same plan always
+// gives the same report. A bad plan gives a *RangeError. Any number of goroutines may call at once.
+func Simulate(plan Plan) (*Report, error) {
+	// The reason that a call stopped is kept by its thread.
+	runtime.LockOSThread()
+	defer runtime.UnlockOSThread()
+
+	// Freeing the heap frees the result too. The library points to it, so it can't be Go's memory.
+	heap := (*C.beds_Heap)(C.calloc(1, C.sizeof_beds_Heap))
+	defer C.free(unsafe.Pointer(heap))
+	defer C.beds_free_heap(heap)
+	heap.limit = C.size_t(plan.MemoryLimit)
+
+	var pins runtime.Pinner
+	defer pins.Unpin()
+	input := plan.toC(&pins)
+
+	var result C.beds_ReportOrOutOfRange
+	switch C.beds_try_simulate(heap, &input, &result) {
+	case C.beds_RETURNED:
+	case C.beds_OUT_OF_MEMORY:
+		return nil, ErrOutOfMemory
+	default:
+		return nil, fmt.Errorf("beds: the run stopped: %s", C.GoString(C.beds_stopped()))
+	}
+	payload := unsafe.Pointer(&result.anon0)
+	if result.kind == C.beds_ReportOrOutOfRange_failed {
+		refusal := (*C.beds_OutOfRange)(payload)
+		return nil, &RangeError{
+			Field: C.GoStringN(refusal.field.data, C.int(refusal.field.size)),
+			Value: int(refusal.value),
+			Low:   int(refusal.low),
+			High:  int(refusal.high),
+		}
+	}
+	return reportFromC((*C.beds_Report)(payload)), nil
+}
+
+func (p Plan) toC(pins *runtime.Pinner) C.beds_Plan {
+	plan := C.beds_Plan{
+		hours:              C.int64_t(p.Hours),
+		clean_minutes:      C.int64_t(p.CleanMinutes),
+		deep_clean_minutes: C.int64_t(p.DeepCleanMinutes),
+		trip_minutes:       C.int64_t(p.TripMinutes),
+		move_limit:         C.int64_t(p.MoveLimit),
+		seed:               C.int64_t(p.Seed),
+	}
+	plan.wards.data, plan.wards.size = lend(pins, p.Wards, Ward.toC)
+	plan.arrivals.data, plan.arrivals.size = lend(pins, p.Arrivals, Arrival.toC)
+	plan.cleaners.data, plan.cleaners.size = lend(pins, p.Cleaners, Shift.toC)
+	plan.porters.data, plan.porters.size = lend(pins, p.Porters, Shift.toC)
+	return plan
+}
+
+func (w Ward) toC(pins *runtime.Pinner) (ward C.beds_Ward) {
+	ward.rooms.data, ward.rooms.size = lend(pins, w.Rooms, Room.toC)
+	ward.habit.rounds = lendInts(pins, w.Habit.Rounds)
+	ward.habit.delays = lendInts(pins, w.Habit.Delays)
+	return ward
+}
+
+func (r Room) toC(pins *runtime.Pinner) C.beds_RoomPlan {
+	room := C.beds_RoomPlan{beds: C.int64_t(r.Beds), restriction: r.Restriction.toC()}
+	room.closures.data, room.closures.size = lend(pins, r.Closures, Period.toC)
+	return room
+}
+
+func (r Restriction) toC() (restriction C.beds_Restriction) {
+	switch {
+	case r.isMixed:
+		restriction.kind = C.beds_Restriction_mixed
+	case r.isKept:
+		restriction.kind = C.beds_Restriction_only
+		*(*C.int64_t)(unsafe.Pointer(&restriction.anon0)) = C.int64_t(r.group)
+	default:
+		restriction.kind = C.beds_Restriction_one_group
+	}
+	return restriction
+}
+
+func (p Period) toC(*runtime.Pinner) C.beds_Period {
+	return C.beds_Period{from: C.int64_t(p.From), until: C.int64_t(p.Until)}
+}
+
+func (a Arrival) toC(pins *runtime.Pinner) C.beds_Arrival {
+	return C.beds_Arrival{
+		minute: C.int64_t(a.Minute),
+		need: C.beds_Need{
+			wards:       lendInts(pins, a.Wards),
+			group:       C.int64_t(a.Group),
+			is_isolated: C.bool(a.Isolated),
+		},
+		care_minutes: C.int64_t(a.CareMinutes),
+	}
+}
+
+func (s Shift) toC(*runtime.Pinner) C.beds_Shift {
+	return C.beds_Shift{start: C.int64_t(s.Start), minutes: C.int64_t(s.Minutes), people: C.int64_t(s.People)}
+}
+
+// lend converts each item, and pins the copies so that the library may read them. Callers leave
+// the list's capacity at 0, which tells the library that the memory isn't its own.
+func lend[T, U any](pins *runtime.Pinner, items []T, toC func(T, *runtime.Pinner) U) (*U, C.size_t) {
+	if len(items) == 0 {
+		return nil, 0
+	}
+	copies := make([]U, len(items))
+	for i, item := range items {
+		copies[i] = toC(item, pins)
+	}
+	pins.Pin(&copies[0])
+	return &copies[0], C.size_t(len(copies))
+}
+
+func lendInts(pins *runtime.Pinner, numbers []int) (list C.beds_IntList) {
+	list.data, list.size = lend(pins, numbers, func(n int, _ *runtime.Pinner) C.int64_t { return C.int64_t(n) })
+	return list
+}
+
+func reportFromC(report *C.beds_Report) *Report {
+	return &Report{
+		Journeys: copyOut(report.journeys.data, report.journeys.size, journeyFromC),
+		Hours:    copyOut(report.hours.data, report.hours.size, hourFromC),
+	}
+}
+
+func journeyFromC(journey C.beds_Journey) Journey {
+	return Journey{
+		Admitted: optionalFromC(journey.admitted),
+		Left:     optionalFromC(journey.left),
+	}
+}
+
+func hourFromC(hour C.beds_Hour) Hour {
+	return Hour{
+		Census: Census{
+			Occupied: int(hour.census.occupied),
+			Reserved: int(hour.census.reserved),
+			Dirty:    int(hour.census.dirty),
+			Closed:   int(hour.census.closed),
+			Free:     int(hour.census.free),
+		},
+		Waiting: int(hour.waiting),
+	}
+}
+
+func optionalFromC(number C.beds_IntOrNone) *int {
+	if !number.is_some {
+		return nil
+	}
+	value := int(number.value)
+	return &value
+}
+
+// copyOut converts one of the library's lists, which is freed when Simulate returns.
+func copyOut[T, U any](data *T, size C.size_t, fromC func(T) U) []U {
+	items := make([]U, size)
+	for i, item := range unsafe.Slice(data, size) {
+		items[i] = fromC(item)
+	}
+	return items
+}

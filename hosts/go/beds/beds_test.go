@@ -1,0 +1,111 @@
+package beds
+
+import (
+	"errors"
+	"reflect"
+	"sync"
+	"testing"
+)
+
+const women, men = 7, 8
+
+func patient(minute, group, careMinutes int) Arrival {
+	return Arrival{Minute: minute, Wards: []int{0}, Group: group, CareMinutes: careMinutes}
+}
+
+// oneDay has one ward, one cleaner and one porter.
+func oneDay(rooms []Room, arrivals ...Arrival) Plan {
+	allDay := []Shift{{Start: 0, Minutes: 1440, People: 1}}
+	return Plan{
+		Hours: 24, Wards: []Ward{{Rooms: rooms}}, Arrivals: arrivals, Cleaners: allDay, Porters: allDay,
+		CleanMinutes: 30, DeepCleanMinutes: 90, TripMinutes: 10, MoveLimit: 1,
+	}
+}
+
+func run(t *testing.T, plan Plan) *Report {
+	t.Helper()
+	report, err := Simulate(plan)
+	if err != nil {
+		t.Fatal(err)
+	}
+	return report
+}
+
+func expect[T any](t *testing.T, got, want T) {
+	t.Helper()
+	if !reflect.DeepEqual(got, want) {
+		t.Errorf("got %+v, want %+v", got, want)
+	}
+}
+
+func TestABedIsUsedCleanedAndUsedAgain(t *testing.T) {
+	plan := oneDay([]Room{{Beds: 1}}, patient(0, women, 100), patient(5, men, 9999))
+	plan.Arrivals[0].Isolated = true
+	plan.Wards[0].Habit = Habit{Rounds: []int{600}, Delays: []int{45}}
+	report := run(t, plan)
+	expect(t, *report.Journeys[0].Left, 645)
+	expect(t, *report.Journeys[1].Admitted, 745)
+	expect(t, report.Journeys[1].Left, nil)
+	expect(t, report.Hours[11].Census, Census{Dirty: 1})
+	expect(t, report.Hours[11].Waiting, 1)
+}
+
+func TestEachRestriction(t *testing.T) {
+	for restriction, want := range map[Restriction][2]bool{
+		OneGroup(): {true, false},
+		Mixed():    {true, true},
+		Only(men):  {false, true},
+	} {
+		room := Room{Beds: 2, Restriction: restriction}
+		journeys := run(t, oneDay([]Room{room}, patient(0, women, 9999), patient(0, men, 9999))).Journeys
+		expect(t, [2]bool{journeys[0].Admitted != nil, journeys[1].Admitted != nil}, want)
+	}
+}
+
+func TestABadPlanNamesItsField(t *testing.T) {
+	_, err := Simulate(oneDay(nil, patient(-3, women, 1)))
+	var refusal *RangeError
+	if !errors.As(err, &refusal) {
+		t.Fatalf("got %v", err)
+	}
+	expect(t, err.Error(), "beds: arrivals[0].minute is -3, but must be from 0 to 2147483647")
+}
+
+func TestTheMemoryLimitStopsOnlyThatRun(t *testing.T) {
+	plan := oneDay([]Room{{Beds: 1_000_000}})
+	plan.MemoryLimit = 1 << 20
+	if _, err := Simulate(plan); !errors.Is(err, ErrOutOfMemory) {
+		t.Fatalf("got %v", err)
+	}
+	plan.Wards[0].Rooms[0].Beds = 1
+	run(t, plan)
+}
+
+func TestGoroutinesShareAPlan(t *testing.T) {
+	plan := oneDay([]Room{{Beds: 4}, {Beds: 2}, {Beds: 1}})
+	plan.Wards[0].Habit.Delays = []int{0, 20, 50}
+	for i := range 200 {
+		plan.Arrivals = append(plan.Arrivals, patient(7*i, i%3, 40))
+	}
+	want := run(t, plan)
+
+	var callers sync.WaitGroup
+	for range 16 {
+		callers.Add(1)
+		go func() {
+			defer callers.Done()
+			for range 20 {
+				report, err := Simulate(plan)
+				if err != nil || !reflect.DeepEqual(report, want) {
+					t.Errorf("a run differed, with the error %v", err)
+				}
+			}
+		}()
+	}
+	callers.Wait()
+
+	plan.Seed++
+	if reflect.DeepEqual(run(t, plan), want) {
+		t.Error("another seed gave the same report")
+	}
+}

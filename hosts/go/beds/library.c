@@ -1,0 +1,2 @@
+#include "lib/beds_rt.c"
+#include "lib/beds_try.c"

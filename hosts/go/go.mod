@@ -1,0 +1,3 @@
+module bedplanning
+
+go 1.22
