@@ -6,8 +6,10 @@ import ./discharge
 import ./placement
 import ./plan { Need, Plan, minutes_per_hour }
 import ./queue { Queue, Ticket }
-import ./report { Hour, Journey, Report }
+import ./reasons { Demand }
+import ./report { BedHistory, Hour, Journey, Report }
 import ./staff { Team }
+import ./timeline { Timeline }
 
 // Those that are due in the same minute may happen in any order.
 type Event =
@@ -38,6 +40,8 @@ type Hospital {
   cleaners: Team,
   porters: Team,
   journeys: List<Journey>,
+  // One for each bed, in the board's order.
+  timelines: List<Timeline> = [],
 }
 
 // The plan has to be valid.
@@ -56,7 +60,7 @@ pub fn run(plan: Plan) -> Report {
     hospital.wait_until(end)
   }
 
-  Report { journeys: hospital.journeys, hours }
+  Report { journeys: hospital.journeys, beds: hospital.bed_histories(), hours }
 }
 
 fn Hospital.new(plan: Plan) -> Hospital {
@@ -68,6 +72,7 @@ fn Hospital.new(plan: Plan) -> Hospital {
     journeys: List.filled(plan.arrivals.size, Journey {}),
   }
 
+  hospital.timelines.grow_to(hospital.board.rooms.sum(room => room.beds.size), Timeline.new())
   for patient, arrival in plan.arrivals { hospital.schedule(arrival.minute, :arrival(patient)) }
   hospital
 }
@@ -83,7 +88,39 @@ fn Hospital.next_change(self) -> Int? {
   minutes.filter_map(minute => minute).min()
 }
 
-fn Hospital.wait_until(edit self, minute: Int) { @now = minute }
+// Lets time pass in which nothing changes, and records what each bed did meanwhile.
+fn Hospital.wait_until(edit self, minute: Int) {
+  demand = @demand()
+  var at = 0
+  for room in @board.rooms {
+    for bed in room.beds {
+      @timelines[at].extend(minute, reasons.use_of(room, bed, demand), bed.holder?.patient)
+      at += 1
+    }
+  }
+
+  @now = minute
+}
+
+fn Hospital.demand(self) -> Demand {
+  var demand = Demand.new(@plan.wards.size)
+  @queue.each_need(need => demand.add(need))
+  for ticket in @promised_dirty_beds() { demand.add(@need(ticket.patient)) }
+  demand
+}
+
+fn Hospital.bed_histories(self) -> List<BedHistory> {
+  var histories = List<BedHistory>()
+  for ward, ward_plan in @plan.wards {
+    for room, room_plan in ward_plan.rooms {
+      for bed in 0..room_plan.beds {
+        histories.push(BedHistory { ward, room, bed, spells: @timelines[histories.size].spells })
+      }
+    }
+  }
+
+  histories
+}
 
 fn Hospital.do_this_minute(edit self) {
   while @diary.peek() is some(due) and due.minute == @now {

@@ -25,6 +25,10 @@ pub fn Queue.join(edit self, need: Need, ticket: Ticket) {
   @lines.get_or_insert(need, Line {}).tickets.push(ticket, is_earlier)
 }
 
+pub fn Queue.each_need(self, visit: fn(Need)) {
+  for need, _ in @lines { visit(need) }
+}
+
 // The first patient in each line, in no particular order.
 pub fn Queue.fronts(self) -> List<Ticket> {
   @lines.map((_, line) => line.tickets.peek() else panic("no line is empty"))

@@ -1,6 +1,7 @@
 // What the caller gets back. Times are minutes from the start of the run.
 
 import ./board { Census }
+import ./timeline { Spell }
 
 // What happened to one patient. A time is none if the run ended first.
 pub data Journey {
@@ -9,6 +10,9 @@ pub data Journey {
   // When they went home.
   left: Int? = none,
 }
+
+// A bed, by its positions in the plan, and what it did in every minute of the run.
+pub data BedHistory { ward: Size, room: Size, bed: Size, spells: List<Spell> }
 
 pub data Hour {
   // The beds in the hour's first minute.
@@ -20,6 +24,8 @@ pub data Hour {
 pub data Report {
   // One for each of the plan's arrivals, in the same order.
   journeys: List<Journey>,
+  // One for each bed, in the plan's order.
+  beds: List<BedHistory>,
   // One for each hour of the run.
   hours: List<Hour>,
 }

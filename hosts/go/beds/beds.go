@@ -158,6 +158,7 @@ func lendInts(pins *runtime.Pinner, numbers []int) (list C.beds_IntList) {
 func reportFromC(report *C.beds_Report) *Report {
 	return &Report{
 		Journeys: copyOut(report.journeys.data, report.journeys.size, journeyFromC),
+		Beds:     copyOut(report.beds.data, report.beds.size, bedFromC),
 		Hours:    copyOut(report.hours.data, report.hours.size, hourFromC),
 	}
 }
@@ -166,6 +167,38 @@ func journeyFromC(journey C.beds_Journey) Journey {
 	return Journey{
 		Admitted: optionalFromC(journey.admitted),
 		Left:     optionalFromC(journey.left),
+	}
+}
+
+func bedFromC(bed C.beds_BedHistory) Bed {
+	return Bed{
+		Ward:   int(bed.ward),
+		Room:   int(bed.room),
+		Bed:    int(bed.bed),
+		Spells: copyOut(bed.spells.data, bed.spells.size, spellFromC),
+	}
+}
+
+var usesFromC = [UseCount]Use{
+	C.beds_Use_occupied:             Occupied,
+	C.beds_Use_awaiting_cleaner:     AwaitingCleaner,
+	C.beds_Use_being_cleaned:        BeingCleaned,
+	C.beds_Use_awaiting_porter:      AwaitingPorter,
+	C.beds_Use_patient_on_the_way:   PatientOnTheWay,
+	C.beds_Use_closed:               Closed,
+	C.beds_Use_no_demand:            NoDemand,
+	C.beds_Use_wrong_ward:           WrongWard,
+	C.beds_Use_blocked_by_isolation: BlockedByIsolation,
+	C.beds_Use_not_private:          NotPrivate,
+	C.beds_Use_other_group:          OtherGroup,
+}
+
+func spellFromC(spell C.beds_Spell) Spell {
+	return Spell{
+		From:    int(spell.from),
+		Until:   int(spell.until),
+		Use:     usesFromC[spell.use],
+		Patient: optionalFromC(spell.patient),
 	}
 }
 

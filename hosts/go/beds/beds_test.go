@@ -62,6 +62,16 @@ func TestEachRestriction(t *testing.T) {
 	}
 }
 
+func TestAnUnusedBedHasAReason(t *testing.T) {
+	report := run(t, oneDay([]Room{{Beds: 2}}, patient(0, women, 9999), patient(100, men, 9999)))
+	first := 0
+	expect(t, report.Beds, []Bed{
+		{Bed: 0, Spells: []Spell{{0, 10, PatientOnTheWay, &first}, {10, 1440, Occupied, &first}}},
+		{Bed: 1, Spells: []Spell{{0, 100, NoDemand, nil}, {100, 1440, OtherGroup, nil}}},
+	})
+	expect(t, OtherGroup.String(), "other group")
+}
+
 func TestABadPlanNamesItsField(t *testing.T) {
 	_, err := Simulate(oneDay(nil, patient(-3, women, 1)))
 	var refusal *RangeError

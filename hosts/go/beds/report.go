@@ -3,6 +3,7 @@ package beds
 // Report is what happened in a run.
 type Report struct {
 	Journeys []Journey // One for each of the plan's arrivals, in the same order.
+	Beds     []Bed     // One for each bed, in the plan's order.
 	Hours    []Hour    // One for each hour of the run.
 }
 
@@ -10,6 +11,45 @@ type Report struct {
 type Journey struct {
 	Admitted *int // When they reached their first bed.
 	Left     *int // When they went home.
+}
+
+// Bed is one bed, by its indexes in the plan, and what it did in every minute of the run.
+type Bed struct {
+	Ward, Room, Bed int
+	Spells          []Spell // In order, with no gaps or overlaps.
+}
+
+// Spell is the minutes from From up to, but not including, Until.
+type Spell struct {
+	From, Until int
+	Use         Use
+	Patient     *int // Who was in the bed, or had been promised it.
+}
+
+// Use says that a bed was occupied, or else why it wasn't.
+type Use int
+
+// A free bed gets the first that applies of NoDemand and those after it.
+const (
+	Occupied           Use = iota
+	AwaitingCleaner        // It was dirty, and no cleaner was spare.
+	BeingCleaned           // A cleaner was at work on it.
+	AwaitingPorter         // It was clean and promised, and no porter was spare.
+	PatientOnTheWay        // A porter was bringing its patient.
+	Closed                 // Its room was closed.
+	NoDemand               // Nobody needed a clean bed.
+	WrongWard              // Nobody who needed one could be cared for on this ward.
+	BlockedByIsolation     // An isolated patient had the room.
+	NotPrivate             // Only isolated patients needed this ward, and the room wasn't empty.
+	OtherGroup             // The room was kept for another group.
+	UseCount           = iota
+)
+
+func (u Use) String() string {
+	return [UseCount]string{
+		"occupied", "awaiting cleaner", "being cleaned", "awaiting porter", "patient on the way", "closed",
+		"no demand", "wrong ward", "blocked by isolation", "not private", "other group",
+	}[u]
 }
 
 // Hour is the whole hospital in one hour.
