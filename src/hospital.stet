@@ -10,6 +10,7 @@ import ./reasons { Demand }
 import ./report { BedHistory, Hour, Journey, Report }
 import ./staff { Team }
 import ./timeline { Timeline }
+import ./waits { Cause, Vacancies }
 
 // Those that are due in the same minute may happen in any order.
 type Event =
@@ -60,6 +61,7 @@ pub fn run(plan: Plan) -> Report {
     hospital.wait_until(end)
   }
 
+  hospital.empty_queue()
   Report { journeys: hospital.journeys, beds: hospital.bed_histories(), hours }
 }
 
@@ -88,18 +90,30 @@ fn Hospital.next_change(self) -> Int? {
   minutes.filter_map(minute => minute).min()
 }
 
-// Lets time pass in which nothing changes, and records what each bed did meanwhile.
+// Lets time pass in which nothing changes.
 fn Hospital.wait_until(edit self, minute: Int) {
+  @record_waits(minute - @now)
+  @record_beds(minute)
+  @now = minute
+}
+
+fn Hospital.record_waits(edit self, minutes: Int) {
+  @queue.add_wait(minutes, Vacancies.new(@board))
+  for ticket in @promised {
+    cause: Cause = if @has_clean_bed(ticket) { :porter } else { :cleaning }
+    @journeys[ticket.patient].wait.add(cause, minutes)
+  }
+}
+
+fn Hospital.record_beds(edit self, until: Int) {
   demand = @demand()
   var at = 0
   for room in @board.rooms {
     for bed in room.beds {
-      @timelines[at].extend(minute, reasons.use_of(room, bed, demand), bed.holder?.patient)
+      @timelines[at].extend(until, reasons.use_of(room, bed, demand), bed.holder?.patient)
       at += 1
     }
   }
-
-  @now = minute
 }
 
 fn Hospital.demand(self) -> Demand {
@@ -107,6 +121,19 @@ fn Hospital.demand(self) -> Demand {
   @queue.each_need(need => demand.add(need))
   for ticket in @promised_dirty_beds() { demand.add(@need(ticket.patient)) }
   demand
+}
+
+// A patient's time in the queue only reaches their journey when they leave it.
+fn Hospital.empty_queue(edit self) {
+  loop {
+    fronts = @queue.fronts()
+    if fronts.is_empty() { return }
+    for ticket in fronts { @leave_queue(ticket.patient) }
+  }
+}
+
+fn Hospital.leave_queue(edit self, patient: Size) {
+  @queue.remove_front(@plan.arrivals[patient].need, edit @journeys[patient].wait)
 }
 
 fn Hospital.bed_histories(self) -> List<BedHistory> {
@@ -206,7 +233,7 @@ fn Hospital.has_clean_bed(self, ticket: Ticket) -> Bool {
 // The patient has to be at the front of their line, or else hold a promise, which this replaces.
 fn Hospital.promise(edit self, ticket: Ticket, place: Place) {
   if @board.patients[ticket.patient].place is none {
-    @queue.remove_front(@need(ticket.patient))
+    @leave_queue(ticket.patient)
     @promised.insert(@promised.partition_point(other => other < ticket), ticket)
   } else {
     @board.withdraw_promise(ticket.patient)
@@ -219,7 +246,10 @@ fn Hospital.promise(edit self, ticket: Ticket, place: Place) {
 fn Hospital.send_porters(edit self) {
   while @porters.has_someone_spare(@now) {
     at = @promised.find_where(ticket => @has_clean_bed(ticket)) else return
-    @start_trip(@promised.remove(at).patient)
+    patient = @promised.remove(at).patient
+    @start_trip(patient)
+    minutes_left = @plan.hours * minutes_per_hour - @now
+    @journeys[patient].wait.add(:trip, min(@plan.trip_minutes, minutes_left))
   }
 }
 

@@ -9,9 +9,12 @@ test "each need has one front, which is its earliest ticket" {
   queue.join(medical, ticket(5, 3))
   queue.join(medical, ticket(5, 2))
   queue.join(surgical, ticket(7, 1))
-  expect queue.size() == 4 and queue.fronts().sorted() == [ticket(5, 2), ticket(7, 1)]
+  expect queue.fronts().sorted() == [ticket(5, 2), ticket(7, 1)]
 
-  queue.remove_front(medical)
-  queue.remove_front(surgical)
-  expect queue.size() == 2 and queue.fronts() == [ticket(5, 3)]
+  var wait = Wait {}
+  queue.remove_front(medical, edit wait)
+  queue.remove_front(surgical, edit wait)
+  expect queue.fronts() == [ticket(5, 3)]
+  queue.remove_front(medical, edit wait)
+  expect queue.fronts() == [ticket(9, 0)]
 }

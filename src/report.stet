@@ -2,9 +2,12 @@
 
 import ./board { Census }
 import ./timeline { Spell }
+import ./waits { Wait }
 
 // What happened to one patient. A time is none if the run ended first.
 pub data Journey {
+  // Every minute from their arrival to their first bed, or to the end of the run.
+  wait: Wait = Wait {},
   // When they reached their first bed.
   admitted: Int? = none,
   // When they went home.

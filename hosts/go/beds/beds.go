@@ -165,9 +165,18 @@ func reportFromC(report *C.beds_Report) *Report {
 
 func journeyFromC(journey C.beds_Journey) Journey {
 	return Journey{
+		Wait:     waitFromC(journey.wait),
 		Admitted: optionalFromC(journey.admitted),
 		Left:     optionalFromC(journey.left),
 	}
+}
+
+// The library and this package list their causes in the same order.
+func waitFromC(from C.beds_Wait) (wait Wait) {
+	for cause, minutes := range from.minutes.data {
+		wait[cause] = int(minutes)
+	}
+	return wait
 }
 
 func bedFromC(bed C.beds_BedHistory) Bed {

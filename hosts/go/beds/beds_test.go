@@ -72,6 +72,18 @@ func TestAnUnusedBedHasAReason(t *testing.T) {
 	expect(t, OtherGroup.String(), "other group")
 }
 
+func TestEachCauseOfAWait(t *testing.T) {
+	plan := oneDay([]Room{{Beds: 2}}, patient(0, women, 90), patient(1, men, 9999), patient(21, women, 79))
+	plan.Wards = append(plan.Wards, Ward{Rooms: []Room{{Beds: 1}}})
+	plan.Arrivals = append(plan.Arrivals, Arrival{Minute: 61, Wards: []int{1}, CareMinutes: 9999})
+	plan.Porters = []Shift{{Start: 0, Minutes: 100, People: 1}, {Start: 135, Minutes: 1, People: 1}}
+	wait := run(t, plan).Journeys[1].Wait
+	expect(t, wait, Wait{
+		WaitRoomRestriction: 30, WaitWrongWard: 40, WaitNoBed: 39, WaitCleaning: 20, WaitPorter: 5, WaitTrip: 10,
+	})
+	expect(t, wait.Total(), 144)
+}
+
 func TestABadPlanNamesItsField(t *testing.T) {
 	_, err := Simulate(oneDay(nil, patient(-3, women, 1)))
 	var refusal *RangeError

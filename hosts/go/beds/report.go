@@ -9,8 +9,38 @@ type Report struct {
 
 // Journey is what happened to one patient. A time is nil if the run ended first.
 type Journey struct {
+	Wait     Wait // Every minute from their arrival to their first bed, or to the end of the run.
 	Admitted *int // When they reached their first bed.
 	Left     *int // When they went home.
+}
+
+// Wait is the minutes that a patient waited for each Cause.
+type Wait [CauseCount]int
+
+// Total is the whole wait, in minutes.
+func (w Wait) Total() (total int) {
+	for _, minutes := range w {
+		total += minutes
+	}
+	return total
+}
+
+// Cause is why a patient was waiting.
+type Cause int
+
+// A vacancy is a bed in an open room that's nobody's, whether it's clean or dirty.
+const (
+	WaitNoBed           Cause = iota // There was no vacancy in the whole hospital.
+	WaitWrongWard                    // There were vacancies, but only on wards that couldn't care for them.
+	WaitRoomRestriction              // One of their wards had a vacancy, but in a room that they couldn't use.
+	WaitCleaning                     // They had been promised a bed, which wasn't yet clean.
+	WaitPorter                       // Their bed was ready, and no porter was spare.
+	WaitTrip                         // They were on their way.
+	CauseCount          = iota
+)
+
+func (c Cause) String() string {
+	return [CauseCount]string{"no bed", "wrong ward", "room restriction", "cleaning", "porter", "trip"}[c]
 }
 
 // Bed is one bed, by its indexes in the plan, and what it did in every minute of the run.

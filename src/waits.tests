@@ -1,0 +1,29 @@
+import ./hospital
+import ./plan { Plan }
+import ./samples { men, one_day, patient, ward_of }
+
+// The causes that the last patient waited for, with their minutes.
+fn last_wait(plan: Plan) -> List<(Cause, Int)> {
+  wait = hospital.run(plan).journeys[plan.arrivals.size - 1].wait
+  Cause.all.map(cause => (cause, wait.minutes[Int(cause)])).filter(((_, minutes)) => minutes > 0)
+}
+
+test "a wait is split among a full hospital, cleaning, a porter and the trip" {
+  var plan = one_day([ward_of([1])], [patient(0, care_minutes: 90), patient(5)])
+  plan.porters = [plan.porters[0], plan.porters[0]]
+  plan.porters[0].minutes = 1
+  plan.porters[1].start = 137
+  plan.porters[1].minutes = 1
+  expect last_wait(plan) == [(:no_bed, 95), (:cleaning, 30), (:porter, 7), (:trip, 10)]
+}
+
+test "a wait that never ends is counted to the end of the run" {
+  plan = one_day([ward_of([1]), ward_of([1])], [patient(0), patient(100, wards: [1]), patient(40)])
+  expect last_wait(plan) == [(:no_bed, 1340), (:wrong_ward, 60)]
+  expect last_wait(one_day([ward_of([1])], [patient(1437)])) == [(:trip, 3)]
+}
+
+test "someone who joins a line isn't charged for the time before they came" {
+  plan = one_day([ward_of([2])], [patient(0), patient(40, men), patient(1000, men)])
+  expect last_wait(plan) == [(:room_restriction, 440)]
+}
