@@ -62,6 +62,10 @@ pub fn run(plan: Plan) -> Report {
   }
 
   hospital.empty_queue()
+  for timeline in hospital.timelines {
+    for spell in timeline.spells { report.add_to_hours(edit hours, spell) }
+  }
+
   Report { journeys: hospital.journeys, beds: hospital.bed_histories(), hours }
 }
 

@@ -1,7 +1,8 @@
 // What the caller gets back. Times are minutes from the start of the run.
 
 import ./board { Census }
-import ./timeline { Spell }
+import ./plan { minutes_per_hour }
+import ./timeline { Spell, Use }
 import ./waits { Wait }
 
 // What happened to one patient. A time is none if the run ended first.
@@ -22,6 +23,8 @@ pub data Hour {
   census: Census,
   // How many patients had arrived by then, and not yet reached a bed.
   waiting: Int,
+  // The minutes that all the beds spent on each Use in the hour, by its position.
+  bed_minutes: [Int; Use.all.size] = [0; Use.all.size],
 }
 
 pub data Report {
@@ -31,4 +34,13 @@ pub data Report {
   beds: List<BedHistory>,
   // One for each hour of the run.
   hours: List<Hour>,
+}
+
+// Shares a spell's minutes among the hours that it overlaps.
+pub fn add_to_hours(edit hours: [Hour], spell: Spell) {
+  for hour in spell.from / minutes_per_hour..spell.until.ceil_div(minutes_per_hour) {
+    start = hour * minutes_per_hour
+    overlap = min(spell.until, start + minutes_per_hour) - max(spell.from, start)
+    hours[hour].bed_minutes[Int(spell.use)] += overlap
+  }
 }

@@ -212,6 +212,10 @@ func spellFromC(spell C.beds_Spell) Spell {
 }
 
 func hourFromC(hour C.beds_Hour) Hour {
+	var bedMinutes [UseCount]int
+	for use, minutes := range hour.bed_minutes.data {
+		bedMinutes[usesFromC[use]] = int(minutes)
+	}
 	return Hour{
 		Census: Census{
 			Occupied: int(hour.census.occupied),
@@ -220,7 +224,8 @@ func hourFromC(hour C.beds_Hour) Hour {
 			Closed:   int(hour.census.closed),
 			Free:     int(hour.census.free),
 		},
-		Waiting: int(hour.waiting),
+		Waiting:    int(hour.waiting),
+		BedMinutes: bedMinutes,
 	}
 }
 

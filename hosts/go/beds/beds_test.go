@@ -69,6 +69,7 @@ func TestAnUnusedBedHasAReason(t *testing.T) {
 		{Bed: 0, Spells: []Spell{{0, 10, PatientOnTheWay, &first}, {10, 1440, Occupied, &first}}},
 		{Bed: 1, Spells: []Spell{{0, 100, NoDemand, nil}, {100, 1440, OtherGroup, nil}}},
 	})
+	expect(t, report.Hours[1].BedMinutes, [UseCount]int{Occupied: 60, NoDemand: 40, OtherGroup: 20})
 	expect(t, OtherGroup.String(), "other group")
 }
 

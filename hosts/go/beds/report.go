@@ -84,8 +84,9 @@ func (u Use) String() string {
 
 // Hour is the whole hospital in one hour.
 type Hour struct {
-	Census  Census // The beds in the hour's first minute.
-	Waiting int    // How many patients had arrived by then, and not yet reached a bed.
+	Census     Census        // The beds in the hour's first minute.
+	Waiting    int           // How many patients had arrived by then, and not yet reached a bed.
+	BedMinutes [UseCount]int // The minutes that all the beds spent on each Use in the hour.
 }
 
 // Census is how many beds are in each state. They add up to the hospital's beds.
