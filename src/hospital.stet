@@ -18,6 +18,8 @@ type Event =
   | end_of_cleaning(Place, Shift)
   | end_of_trip(Size, Shift)
   | discharge(Size)
+  // A room, and whether it's closed from now on.
+  | closure(Size, Bool)
 
 // The position of the shift that's doing a job.
 type Shift = Size
@@ -80,7 +82,21 @@ fn Hospital.new(plan: Plan) -> Hospital {
 
   hospital.timelines.grow_to(hospital.board.rooms.sum(room => room.beds.size), Timeline.new())
   for patient, arrival in plan.arrivals { hospital.schedule(arrival.minute, :arrival(patient)) }
+  hospital.schedule_closures()
   hospital
+}
+
+fn Hospital.schedule_closures(edit self) {
+  for ward, ward_plan in @plan.wards {
+    for at, room_plan in ward_plan.rooms {
+      room = @board.rooms_by_ward[ward][at]
+
+      // The end of one closure may be inside another, and then the room stays closed.
+      for minute in room_plan.closures.flat_map(closure => [closure.from, closure.until]) {
+        @schedule(minute, :closure(room, room_plan.is_closed_at(minute)))
+      }
+    }
+  }
 }
 
 fn Hospital.schedule(edit self, minute: Int, event: Event) {
@@ -184,6 +200,19 @@ fn Hospital.handle(edit self, event: Event) {
       @leave_bed(patient)
       @journeys[patient].left = @now
     }
+    :closure(room, is_closed) => {
+      @board.set_closed(room, is_closed)
+      if is_closed { @withdraw_promises(room) }
+    }
+  }
+}
+
+// Those who haven't set off for the room go back to the queue, and keep their turn.
+fn Hospital.withdraw_promises(edit self, room: Size) {
+  while @promised.find_where(ticket => @board.place_of(ticket.patient).room == room) is some(at) {
+    ticket = @promised.remove(at)
+    @board.withdraw_promise(ticket.patient)
+    @queue.join(@need(ticket.patient), ticket)
   }
 }
 

@@ -1,5 +1,5 @@
 import ./board { Census }
-import ./plan { Habit, Ward }
+import ./plan { Arrival, Habit, Period, Ward }
 import ./samples { all_day, men, one_day, patient, ward_of }
 
 fn admissions(plan: Plan) -> List<Int?> { run(plan).journeys.map(journey => journey.admitted) }
@@ -68,4 +68,33 @@ test "a patient who was promised a dirty bed takes one that's clean sooner" {
   ]
   plan = Plan { ..one_day([ward_of([1, 1])], arrivals), cleaners: all_day(2) }
   expect admissions(plan) == [10, 20, 110]
+}
+
+fn one_bed_closed(closures: [Period], arrivals: [Arrival]) -> Plan {
+  var plan = one_day([ward_of([1])], arrivals)
+  plan.wards[0].rooms[0].closures = copy closures
+  plan
+}
+
+test "a room stays closed until the last of its overlapping closures ends" {
+  closures = [Period { from: 50, until: 200 }, Period { from: 0, until: 100 }]
+  report = run(one_bed_closed(closures, [patient(0)]))
+  expect report.journeys[0].admitted == 210
+  expect report.hours[0].census == Census { closed: 1 }
+  expect report.beds[0].spells[0].use == :closed and report.beds[0].spells[0].until == 200
+}
+
+test "a closure of no length does nothing" {
+  expect admissions(one_bed_closed([Period { from: 5, until: 5 }], [patient(5)])) == [15]
+}
+
+test "a closure turns nobody out, even if they're still on their way" {
+  report = run(one_bed_closed([Period { from: 5, until: 900 }], [patient(0, care_minutes: 50)]))
+  expect report.beds[0].spells.map(spell => spell.use)
+    == [:patient_on_the_way, :occupied, :being_cleaned, :closed, :no_demand]
+}
+
+test "someone who loses a promised bed to a closure keeps their turn" {
+  arrivals = [patient(0, care_minutes: 50), patient(1), patient(2)]
+  expect admissions(one_bed_closed([Period { from: 70, until: 300 }], arrivals)) == [10, 310, none]
 }

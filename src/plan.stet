@@ -27,6 +27,10 @@ pub data RoomPlan {
   closures: List<Period> = [],
 }
 
+pub fn RoomPlan.is_closed_at(self, minute: Int) -> Bool {
+  @closures.any(closure => closure.from <= minute < closure.until)
+}
+
 // How a ward sends its patients home.
 pub data Habit {
   // The minutes of the week at which discharges are decided. With none, they're decided at once.

@@ -85,6 +85,12 @@ func TestEachCauseOfAWait(t *testing.T) {
 	expect(t, wait.Total(), 144)
 }
 
+func TestAClosedRoom(t *testing.T) {
+	report := run(t, oneDay([]Room{{Beds: 3, Closures: []Period{{From: 60, Until: 150}}}}))
+	expect(t, report.Hours[1].Census, Census{Closed: 3})
+	expect(t, report.Hours[2].BedMinutes, [UseCount]int{Closed: 90, NoDemand: 90})
+}
+
 func TestABadPlanNamesItsField(t *testing.T) {
 	_, err := Simulate(oneDay(nil, patient(-3, women, 1)))
 	var refusal *RangeError
