@@ -129,6 +129,11 @@ pub fn Board.new(plan: Plan) -> Board {
 
 pub fn Board.bed(self, place: Place) -> Bed { @rooms[place.room].beds[place.bed] }
 
+// A bed's position among all the hospital's beds.
+pub fn Board.bed_number(self, place: Place) -> Size {
+  @rooms[..place.room].sum(room => room.beds.size) + place.bed
+}
+
 pub fn Board.place_of(self, patient: Size) -> Place {
   @patients[patient].place else panic("this patient holds a bed")
 }

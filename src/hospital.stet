@@ -7,9 +7,10 @@ import ./placement
 import ./plan { Need, Plan, minutes_per_hour }
 import ./queue { Queue, Ticket }
 import ./reasons { Demand }
-import ./report { BedHistory, Hour, Journey, Report }
+import ./report { BedHistory, Hour, Journey, Report, Transfer }
 import ./staff { Team }
 import ./timeline { Timeline }
+import ./transfer { Move }
 import ./waits { Cause, Vacancies }
 
 // Those that are due in the same minute may happen in any order.
@@ -42,7 +43,10 @@ type Hospital {
   cleaning_jobs: List<CleaningJob> = [],
   cleaners: Team,
   porters: Team,
+  // When each patient who has been admitted will go home.
+  leaving_times: List<Int?>,
   journeys: List<Journey>,
+  transfers: List<Transfer> = [],
   // One for each bed, in the board's order.
   timelines: List<Timeline> = [],
 }
@@ -68,7 +72,12 @@ pub fn run(plan: Plan) -> Report {
     for spell in timeline.spells { report.add_to_hours(edit hours, spell) }
   }
 
-  Report { journeys: hospital.journeys, beds: hospital.bed_histories(), hours }
+  Report {
+    journeys: hospital.journeys,
+    beds: hospital.bed_histories(),
+    transfers: hospital.transfers,
+    hours,
+  }
 }
 
 fn Hospital.new(plan: Plan) -> Hospital {
@@ -77,6 +86,7 @@ fn Hospital.new(plan: Plan) -> Hospital {
     board: Board.new(plan),
     cleaners: Team.new(plan.cleaners),
     porters: Team.new(plan.porters),
+    leaving_times: List.filled(plan.arrivals.size, none),
     journeys: List.filled(plan.arrivals.size, Journey {}),
   }
 
@@ -176,8 +186,14 @@ fn Hospital.do_this_minute(edit self) {
     @handle(event)
   }
 
-  @promise_beds()
-  @send_porters()
+  // Porters admit patients before they move any, and a move may free beds for several.
+  loop {
+    @promise_beds()
+    @send_porters()
+    (ticket, move) = @next_transfer() else break
+    @make_transfer(ticket, move)
+  }
+
   @send_cleaners()
 }
 
@@ -194,7 +210,7 @@ fn Hospital.handle(edit self, event: Event) {
     :end_of_trip(patient, shift) => {
       @porters.finish_job(shift)
       @board.put_in_bed(patient)
-      @begin_stay(patient)
+      if @journeys[patient].admitted is none { @begin_stay(patient) }
     }
     :discharge(patient) => {
       @leave_bed(patient)
@@ -229,6 +245,7 @@ fn Hospital.begin_stay(edit self, patient: Size) {
   ward = @board.rooms[@board.place_of(patient).room].ward
   fit_at = @now + @plan.arrivals[patient].care_minutes
   leaves_at = discharge.leaving_time(@plan.wards[ward].habit, fit_at, @plan.seed, patient)
+  @leaving_times[patient] = leaves_at
   @schedule(leaves_at, :discharge(patient))
 }
 
@@ -290,6 +307,43 @@ fn Hospital.start_trip(edit self, patient: Size) {
   @board.set_off(patient)
   shift = @porters.start_job(@now)
   @schedule(@now + @plan.trip_minutes, :end_of_trip(patient, shift))
+}
+
+// The longest waiter for whom one move would free a place, if a porter is spare to make it.
+fn Hospital.next_transfer(self) -> (Ticket, Move)? {
+  if not @porters.has_someone_spare(@now) { return none }
+  for ticket in @queue.fronts().sorted() {
+    move = transfer.best_move(@board, ticket.patient, patient => @outstays_a_trip(patient))
+    if move is some(found) { return (ticket, found) }
+  }
+
+  none
+}
+
+fn Hospital.outstays_a_trip(self, patient: Size) -> Bool {
+  leaves_at = @leaving_times[patient] else panic("a patient in a bed has been admitted")
+  leaves_at > @now + @plan.trip_minutes
+}
+
+// The freed place is promised at once, so that nobody else can take it and waste the move.
+fn Hospital.make_transfer(edit self, waiter: Ticket, move: Move) {
+  @leave_bed(move.patient)
+
+  // allow(slow-guard): It looks at one patient's wards, and is what keeps them off any other.
+  @board.promise(move.patient, move.to)
+  @start_trip(move.patient)
+
+  place = placement.best_bed(@board, waiter.patient) else panic("the move freed a place")
+  @promise(waiter, place)
+
+  @journeys[move.patient].moves += 1
+  @transfers.push(Transfer {
+    minute: @now,
+    patient: move.patient,
+    from_bed: @board.bed_number(move.from),
+    to_bed: @board.bed_number(move.to),
+    for_patient: waiter.patient,
+  })
 }
 
 fn Hospital.send_cleaners(edit self) {

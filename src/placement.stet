@@ -9,12 +9,13 @@ data Offer { is_dirty: Bool, ward_choice: Size, waste: Int, place: Place }
 Offer is Ordered
 
 // The best unpromised bed that suits the patient, which is dirty only if no clean one suits them.
-// A bed that they already hold doesn't count against them.
-pub fn best_bed(board: Board, patient: Size) -> Place? {
+// A bed that they already hold doesn't count against them. The room `outside` is left out.
+pub fn best_bed(board: Board, patient: Size, outside: Size? = none) -> Place? {
   guest = board.patients[patient].guest
   var best: Offer? = none
   for ward_choice, ward in board.patients[patient].wards {
     for at in board.rooms_by_ward[ward] {
+      if at == outside { continue }
       room = board.rooms[at]
       bed = readiest_vacancy(room) else continue
       if not room.accepts(guest, without: patient) { continue }

@@ -13,7 +13,12 @@ pub data Journey {
   admitted: Int? = none,
   // When they went home.
   left: Int? = none,
+  // How often they were moved from one bed to another.
+  moves: Size = 0,
 }
+
+// A move that freed a place for `for_patient`. Its beds are positions in the report's `beds`.
+pub data Transfer { minute: Int, patient: Size, from_bed: Size, to_bed: Size, for_patient: Size }
 
 // A bed, by its positions in the plan, and what it did in every minute of the run.
 pub data BedHistory { ward: Size, room: Size, bed: Size, spells: List<Spell> }
@@ -32,6 +37,8 @@ pub data Report {
   journeys: List<Journey>,
   // One for each bed, in the plan's order.
   beds: List<BedHistory>,
+  // In the order that they began.
+  transfers: List<Transfer>,
   // One for each hour of the run.
   hours: List<Hour>,
 }

@@ -157,9 +157,10 @@ func lendInts(pins *runtime.Pinner, numbers []int) (list C.beds_IntList) {
 
 func reportFromC(report *C.beds_Report) *Report {
 	return &Report{
-		Journeys: copyOut(report.journeys.data, report.journeys.size, journeyFromC),
-		Beds:     copyOut(report.beds.data, report.beds.size, bedFromC),
-		Hours:    copyOut(report.hours.data, report.hours.size, hourFromC),
+		Journeys:  copyOut(report.journeys.data, report.journeys.size, journeyFromC),
+		Beds:      copyOut(report.beds.data, report.beds.size, bedFromC),
+		Transfers: copyOut(report.transfers.data, report.transfers.size, transferFromC),
+		Hours:     copyOut(report.hours.data, report.hours.size, hourFromC),
 	}
 }
 
@@ -168,6 +169,17 @@ func journeyFromC(journey C.beds_Journey) Journey {
 		Wait:     waitFromC(journey.wait),
 		Admitted: optionalFromC(journey.admitted),
 		Left:     optionalFromC(journey.left),
+		Moves:    int(journey.moves),
+	}
+}
+
+func transferFromC(transfer C.beds_Transfer) Transfer {
+	return Transfer{
+		Minute:     int(transfer.minute),
+		Patient:    int(transfer.patient),
+		ForPatient: int(transfer.for_patient),
+		FromBed:    int(transfer.from_bed),
+		ToBed:      int(transfer.to_bed),
 	}
 }
 

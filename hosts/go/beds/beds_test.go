@@ -91,6 +91,17 @@ func TestAClosedRoom(t *testing.T) {
 	expect(t, report.Hours[2].BedMinutes, [UseCount]int{Closed: 90, NoDemand: 90})
 }
 
+func TestATransferFreesABay(t *testing.T) {
+	rooms := []Room{{Beds: 1, Restriction: Only(women)}, {Beds: 2}}
+	plan := oneDay(rooms, patient(100, men, 9999), patient(0, women, 9999))
+	report := run(t, plan)
+	expect(t, report.Transfers, []Transfer{{Minute: 100, Patient: 1, ForPatient: 0, FromBed: 1, ToBed: 0}})
+	expect(t, report.Journeys[1].Moves, 1)
+
+	plan.MoveLimit = 0
+	expect(t, run(t, plan).Journeys[0].Admitted, nil)
+}
+
 func TestABadPlanNamesItsField(t *testing.T) {
 	_, err := Simulate(oneDay(nil, patient(-3, women, 1)))
 	var refusal *RangeError

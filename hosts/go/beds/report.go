@@ -2,9 +2,10 @@ package beds
 
 // Report is what happened in a run.
 type Report struct {
-	Journeys []Journey // One for each of the plan's arrivals, in the same order.
-	Beds     []Bed     // One for each bed, in the plan's order.
-	Hours    []Hour    // One for each hour of the run.
+	Journeys  []Journey  // One for each of the plan's arrivals, in the same order.
+	Beds      []Bed      // One for each bed, in the plan's order.
+	Transfers []Transfer // In the order that they began.
+	Hours     []Hour     // One for each hour of the run.
 }
 
 // Journey is what happened to one patient. A time is nil if the run ended first.
@@ -12,6 +13,14 @@ type Journey struct {
 	Wait     Wait // Every minute from their arrival to their first bed, or to the end of the run.
 	Admitted *int // When they reached their first bed.
 	Left     *int // When they went home.
+	Moves    int  // How often they were moved from one bed to another.
+}
+
+// Transfer is a move of Patient that freed a place for ForPatient.
+type Transfer struct {
+	Minute              int
+	Patient, ForPatient int // Indexes in the plan's Arrivals.
+	FromBed, ToBed      int // Indexes in the report's Beds.
 }
 
 // Wait is the minutes that a patient waited for each Cause.

@@ -1,0 +1,83 @@
+import ./hospital
+import ./plan { Plan }
+import ./samples { men, one_day, patient, ward_of, women }
+
+// Each transfer's minute, who was moved, to which bed, and for whom.
+fn transfers(plan: Plan) -> List<(Int, Int, Int, Int)> {
+  hospital.run(plan).transfers
+    .map(move => (move.minute, move.patient, move.to_bed, move.for_patient))
+}
+
+// A woman is alone in the only bay that a man could use, and there's a free bed for women.
+fn blocked_bay() -> Plan {
+  var plan = one_day([ward_of([2, 1])], [patient(0), patient(100, men)])
+  plan.wards[0].rooms[1].restriction = :only(women)
+  plan
+}
+
+test "emptying a bay gives its clean bed to the patient who was waiting" {
+  report = hospital.run(blocked_bay())
+  expect transfers(blocked_bay()) == [(100, 0, 2, 1)] and report.transfers[0].from_bed == 0
+  expect report.journeys.map(journey => (journey.admitted, journey.moves)) == [(10, 1), (120, 0)]
+  expect report.beds[1].spells.last()?.patient == 1
+}
+
+test "a move changes neither a patient's wait nor when they go home" {
+  var plan = blocked_bay()
+  plan.arrivals[0].care_minutes = 500
+  journey = hospital.run(plan).journeys[0]
+  expect journey.moves == 1 and journey.left == 510 and journey.wait.minutes.sum() == 10
+}
+
+test "a side room is freed for an isolated patient, and cleaned first" {
+  arrivals = [patient(0, care_minutes: 20), patient(0), patient(0), patient(100, is_isolated: true)]
+  plan = one_day([ward_of([2, 1])], arrivals)
+  expect transfers(plan) == [(100, 2, 0, 3)]
+  expect hospital.run(plan).journeys[3].admitted == 140
+}
+
+test "a patient is moved to another of their wards, for one who has no other" {
+  plan = one_day([ward_of([1]), ward_of([1])], [patient(0, wards: [0, 1]), patient(100)])
+  expect transfers(plan) == [(100, 0, 1, 1)]
+}
+
+test "nobody is moved more often than the limit" {
+  limit = each(0, 1, 2)
+  arrivals = [patient(0, wards: [0, 1, 2]), patient(100), patient(200, wards: [1])]
+  plan = Plan { ..one_day([ward_of([1]), ward_of([1]), ward_of([1])], arrivals), move_limit: limit }
+  expect transfers(plan) == [(100, 0, 1, 1), (200, 0, 2, 2)][..limit]
+}
+
+test "nobody is moved if it would take two moves to free the place" {
+  var plan = one_day([ward_of([3, 2])], [patient(0), patient(0), patient(100, men)])
+  plan.wards[0].rooms[1].restriction = :only(women)
+  expect transfers(plan) == []
+}
+
+test "nobody is moved who would go home before the trip ended" {
+  var plan = blocked_bay()
+  plan.arrivals[0].care_minutes = 100
+  expect transfers(plan) == []
+  plan.arrivals[0].care_minutes = 101
+  expect transfers(plan).size == 1
+}
+
+test "a transfer waits for a porter" {
+  var plan = blocked_bay()
+  plan.porters = [plan.porters[0], plan.porters[0]]
+  plan.porters[0].minutes = 1
+  plan.porters[1].start = 300
+  plan.porters[1].minutes = 60
+  expect transfers(plan) == [(300, 0, 2, 1)]
+}
+
+test "a move that frees a clean bed beats one that frees a dirty one" {
+  var plan = one_day([ward_of([1, 2]), ward_of([4])], [])
+  plan.arrivals = [
+    patient(0, wards: [0, 1]),
+    patient(0, men, wards: [0, 1]),
+    patient(100, is_isolated: true),
+  ]
+
+  expect transfers(plan) == [(100, 0, 3, 2)]
+}
