@@ -18,6 +18,8 @@ type Event =
   | arrival(Size)
   | end_of_cleaning(Place, Shift)
   | end_of_trip(Size, Shift)
+  // Someone has been in their bed for a minute, and may now be moved.
+  | settled_in
   | discharge(Size)
   // A room, and whether it's closed from now on.
   | closure(Size, Bool)
@@ -28,6 +30,8 @@ type Shift = Size
 data Due { minute: Int, event: Event }
 
 data CleaningJob { dirty_since: Int, place: Place, minutes: Int }
+
+data Stay { in_bed_since: Int, leaves_at: Int }
 
 type Hospital {
   plan: read Plan,
@@ -43,8 +47,8 @@ type Hospital {
   cleaning_jobs: List<CleaningJob> = [],
   cleaners: Team,
   porters: Team,
-  // When each patient who has been admitted will go home.
-  leaving_times: List<Int?>,
+  // For each patient who has been admitted.
+  stays: List<Stay?>,
   journeys: List<Journey>,
   transfers: List<Transfer> = [],
   // One for each bed, in the board's order.
@@ -86,7 +90,7 @@ fn Hospital.new(plan: Plan) -> Hospital {
     board: Board.new(plan),
     cleaners: Team.new(plan.cleaners),
     porters: Team.new(plan.porters),
-    leaving_times: List.filled(plan.arrivals.size, none),
+    stays: List.filled(plan.arrivals.size, none),
     journeys: List.filled(plan.arrivals.size, Journey {}),
   }
 
@@ -210,8 +214,15 @@ fn Hospital.handle(edit self, event: Event) {
     :end_of_trip(patient, shift) => {
       @porters.finish_job(shift)
       @board.put_in_bed(patient)
-      if @journeys[patient].admitted is none { @begin_stay(patient) }
+      if edit @stays[patient] is some(stay) {
+        stay.in_bed_since = @now
+      } else {
+        @begin_stay(patient)
+      }
+
+      @schedule(@now + 1, :settled_in)
     }
+    :settled_in => {}
     :discharge(patient) => {
       @leave_bed(patient)
       @journeys[patient].left = @now
@@ -245,7 +256,7 @@ fn Hospital.begin_stay(edit self, patient: Size) {
   ward = @board.rooms[@board.place_of(patient).room].ward
   fit_at = @now + @plan.arrivals[patient].care_minutes
   leaves_at = discharge.leaving_time(@plan.wards[ward].habit, fit_at, @plan.seed, patient)
-  @leaving_times[patient] = leaves_at
+  @stays[patient] = Stay { in_bed_since: @now, leaves_at }
   @schedule(leaves_at, :discharge(patient))
 }
 
@@ -313,16 +324,17 @@ fn Hospital.start_trip(edit self, patient: Size) {
 fn Hospital.next_transfer(self) -> (Ticket, Move)? {
   if not @porters.has_someone_spare(@now) { return none }
   for ticket in @queue.fronts().sorted() {
-    move = transfer.best_move(@board, ticket.patient, patient => @outstays_a_trip(patient))
+    move = transfer.best_move(@board, ticket.patient, patient => @has_time_to_move(patient))
     if move is some(found) { return (ticket, found) }
   }
 
   none
 }
 
-fn Hospital.outstays_a_trip(self, patient: Size) -> Bool {
-  leaves_at = @leaving_times[patient] else panic("a patient in a bed has been admitted")
-  leaves_at > @now + @plan.trip_minutes
+// Someone who left a bed in the minute that they reached it wouldn't show in its timeline.
+fn Hospital.has_time_to_move(self, patient: Size) -> Bool {
+  stay = @stays[patient] else panic("a patient in a bed has been admitted")
+  stay.in_bed_since < @now and stay.leaves_at > @now + @plan.trip_minutes
 }
 
 // The freed place is promised at once, so that nobody else can take it and waste the move.

@@ -11,8 +11,8 @@ data Rank { needs_cleaning: Bool, ward_choice: Size, trips: Size, from: Place }
 Rank is Ordered
 
 // The best move of one patient to a clean bed, after which the room that they left would take the
-// waiting one. Only a patient for whom `is_staying` is true is moved.
-pub fn best_move(board: Board, waiter: Size, is_staying: fn(Size) -> Bool) -> Move? {
+// waiting one. Only a patient for whom `may_move` is true is moved.
+pub fn best_move(board: Board, waiter: Size, may_move: fn(Size) -> Bool) -> Move? {
   guest = board.patients[waiter].guest
   var best: (Rank, Move)? = none
   for ward_choice, ward in board.patients[waiter].wards {
@@ -21,7 +21,7 @@ pub fn best_move(board: Board, waiter: Size, is_staying: fn(Size) -> Bool) -> Mo
       for position, bed in room.beds {
         mover = bed.holder?.patient else continue
         if bed.stage is not :occupied or not room.accepts(guest, without: mover) { continue }
-        if not board.has_trips_left(mover) or not is_staying(mover) { continue }
+        if not board.has_trips_left(mover) or not may_move(mover) { continue }
         to = placement.best_bed(board, mover, outside: at) else continue
         if board.bed(to).stage is not :clean { continue }
 

@@ -62,6 +62,12 @@ test "nobody is moved who would go home before the trip ended" {
   expect transfers(plan).size == 1
 }
 
+test "nobody is moved in the minute that they reach their bed" {
+  var plan = blocked_bay()
+  plan.arrivals[1].minute = 5
+  expect transfers(plan) == [(11, 0, 2, 1)]
+}
+
 test "a transfer waits for a porter" {
   var plan = blocked_bay()
   plan.porters = [plan.porters[0], plan.porters[0]]

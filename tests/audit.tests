@@ -135,7 +135,9 @@ fn Minute.would_a_move_help(self, waiter: Size) -> Bool {
 
     // For someone who outstays the run, the report only shows that they stay until its end.
     stays_until = @report.journeys[mover].left else @plan.hours * 60
+    is_settled = @report.beds[from.number].spells.all(spell => spell.from != @now)
     from.use is :occupied
+      and is_settled
       and moves < @plan.move_limit
       and stays_until > @now + @plan.trip_minutes
       and not @is_closed(from)
