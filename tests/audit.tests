@@ -4,8 +4,8 @@
 import /beds
 import /src/board { Census }
 import /src/plan { Need, Plan, RoomPlan, Shift }
-import /src/report { Report }
-import /src/timeline { Use }
+import /src/report { BedHistory, Report }
+import /src/timeline { Spell, Use }
 import /src/waits { Cause }
 import ./invented
 
@@ -84,10 +84,10 @@ fn Minute.needing_clean_beds(self) -> List<Size> {
 
 fn Minute.count(self, use: Use) -> Int { @cells.count(cell => cell.use == use) }
 
-fn Minute.on_duty(self, shifts: [Shift]) -> Int {
-  shifts
-    .filter(shift => (@now + 1440 - shift.start) % 1440 < shift.minutes)
-    .sum(shift => shift.people)
+fn is_on(shift: Shift, now: Int) -> Bool { (now + 1440 - shift.start) % 1440 < shift.minutes }
+
+fn on_duty(shifts: [Shift], now: Int) -> Int {
+  shifts.filter(shift => is_on(shift, now)).sum(shift => shift.people)
 }
 
 fn Minute.check_holders(self) {
@@ -119,13 +119,14 @@ fn Minute.check_nobody_waits_needlessly(self) {
     expect suitable.all(cell => cell.is_dirty())
     if @bed_of(patient) is none {
       expect suitable.is_empty()
-      expect @count(:patient_on_the_way) >= @on_duty(@plan.porters)
+      expect @count(:patient_on_the_way) >= on_duty(@plan.porters, @now)
         or not @would_a_move_help(patient)
     }
   }
 
-  expect @count(:awaiting_cleaner) == 0 or @count(:being_cleaned) >= @on_duty(@plan.cleaners)
-  expect @count(:awaiting_porter) == 0 or @count(:patient_on_the_way) >= @on_duty(@plan.porters)
+  expect @count(:awaiting_cleaner) == 0 or @count(:being_cleaned) >= on_duty(@plan.cleaners, @now)
+  expect @count(:awaiting_porter) == 0
+    or @count(:patient_on_the_way) >= on_duty(@plan.porters, @now)
 }
 
 fn Minute.would_a_move_help(self, waiter: Size) -> Bool {
@@ -222,16 +223,109 @@ fn check_each_minute(plan: Plan, report: Report) {
   expect report.hours.map(hour => hour.bed_minutes) == bed_minutes
 }
 
+// A bed is cleaned for the full time after each patient, before anything else happens to it.
+fn check_cleaning(plan: Plan, bed: BedHistory) {
+  var cleaning_owed = 0
+  for spell in bed.spells {
+    match spell.use {
+      :awaiting_cleaner => { expect cleaning_owed > 0 }
+      :being_cleaned => cleaning_owed -= spell.until - spell.from
+      else => { expect cleaning_owed == 0 }
+    }
+
+    expect cleaning_owed >= 0
+    if spell.use is :occupied and spell.patient is some(patient) {
+      is_deep = plan.arrivals[patient].need.is_isolated
+      cleaning_owed = if is_deep { plan.deep_clean_minutes } else { plan.clean_minutes }
+    }
+  }
+}
+
+// The jobs of one kind, as the minutes in which each was being done.
+fn jobs(report: Report, use: Use) -> List<(Int, Int)> {
+  report.beds.flat_map(bed => {
+    runs = bed.spells.chunks_by(spell => spell.use).filter(run => run[0].use == use)
+    runs.map(run => (run[0].from, run[run.size - 1].until))
+  })
+}
+
+// Whoever works on a job was on duty when it began, and does no other meanwhile.
+fn check_staffing(shifts: [Shift], jobs: [(Int, Int)]) {
+  for (now, _) in jobs {
+    starts = jobs.filter(((from, until)) => from <= now < until).map(((from, _)) => from)
+    able = shifts.filter(shift => starts.any(start => is_on(shift, start)))
+    expect starts.size <= able.sum(shift => shift.people)
+    expect starts.count(start => start == now) <= on_duty(shifts, now)
+  }
+}
+
+// Each trip that a patient made, with the number of its bed, in order.
+fn trips_of(report: Report, patient: Size) -> List<(Size, Spell)> {
+  var trips = List<(Size, Spell)>()
+  for number, bed in report.beds {
+    for spell in bed.spells {
+      if spell.use is :patient_on_the_way and spell.patient == patient {
+        trips.push((number, spell))
+      }
+    }
+  }
+
+  trips.sorted_by(((_, spell)) => spell.from)
+}
+
+fn check_moves(plan: Plan, report: Report, patient: Size) {
+  trips = trips_of(report, patient)
+  moves = report.transfers.filter(move => move.patient == patient)
+  expect moves.size == max(trips.size - 1, 0) and moves.size == report.journeys[patient].moves
+  expect moves.size <= plan.move_limit
+  for (_, trip) in trips {
+    expect trip.until == min(trip.from + plan.trip_minutes, plan.hours * 60)
+  }
+
+  for at, move in moves {
+    expect (move.from_bed, move.to_bed) == (trips[at].0, trips[at + 1].0)
+    expect move.minute == trips[at + 1].1.from
+
+    // It was made for someone who was waiting, and they now have a bed.
+    minute = minute_of(plan, report, move.minute)
+    expect minute.waiting().has(move.for_patient) and minute.bed_of(move.for_patient) is not none
+    expect minute.need(move.for_patient).wards.has(report.beds[move.from_bed].ward)
+  }
+}
+
+fn check_discharge(plan: Plan, report: Report, patient: Size) {
+  admitted = report.journeys[patient].admitted else return
+  habit = plan.wards[report.beds[trips_of(report, patient)[0].0].ward].habit
+  var decided = admitted + plan.arrivals[patient].care_minutes
+  while not habit.rounds.is_empty() and not habit.rounds.has(decided % (7 * 1440)) { decided += 1 }
+
+  delays: List<Int> = if habit.delays.is_empty() { [0] } else { habit.delays }
+  if report.journeys[patient].left is some(left) {
+    expect delays.has(left - decided)
+  } else {
+    expect delays.any(delay => decided + delay >= plan.hours * 60)
+  }
+}
+
 fn audit(seed: Int) -> Report {
   plan = invented.plan_from(seed)
   report = beds.simulate(plan)
   check_each_minute(plan, report)
+  for bed in report.beds { check_cleaning(plan, bed) }
+  check_staffing(plan.cleaners, jobs(report, :being_cleaned))
+  check_staffing(plan.porters, jobs(report, :patient_on_the_way))
+  for patient in 0..plan.arrivals.size {
+    check_moves(plan, report, patient)
+    check_discharge(plan, report, patient)
+  }
+
   report
 }
 
 test "every rule holds in an invented hospital" (seed: Int) { _ = audit(seed) }
 
 test "every rule holds in hospitals that between them show every reason and cause" {
+  set_time_limit(120s)
   reports = List.filled_by(2000, seed => audit(seed))
   hours = reports.flat_map(report => report.hours)
   journeys = reports.flat_map(report => report.journeys)
