@@ -1,0 +1,57 @@
+package main
+
+import (
+	"io"
+	"math"
+	"strings"
+	"testing"
+
+	"bedplanning/beds"
+)
+
+func TestMorningDischargesShortenWaits(t *testing.T) {
+	usual := invent(4, 91, 6, 1)
+	var waits []int
+	for _, scenario := range scenarios[:2] {
+		plan := usual
+		scenario.change(&plan)
+		report, err := beds.Simulate(plan)
+		if err != nil {
+			t.Fatal(err)
+		}
+		s := summarize(scenario.name, plan, report)
+		waits = append(waits, s.wait.Total())
+
+		bedHours := 0.0
+		for use := range beds.Use(beds.UseCount) {
+			bedHours += s.bedHoursPerDay(use)
+		}
+		if math.Abs(bedHours-4*28*24) > 1e-6 {
+			t.Errorf("%s accounts for %f bed-hours a day", s.name, bedHours)
+		}
+	}
+	if waits[1] >= waits[0] {
+		t.Errorf("the waits went from %d to %d minutes", waits[0], waits[1])
+	}
+}
+
+func TestTheTableOfAnEmptyHospital(t *testing.T) {
+	var out strings.Builder
+	if err := run([]string{"-wards", "1", "-days", "1", "-arrivals", "0"}, &out); err != nil {
+		t.Fatal(err)
+	}
+	words := strings.Join(strings.Fields(out.String()), " ")
+	for _, want := range []string{"Mean wait in minutes 0 0 0 0", "closed 96.0 96.0", "no demand 576.0 576.0"} {
+		if !strings.Contains(words, want) {
+			t.Errorf("%q isn't in\n%s", want, out.String())
+		}
+	}
+}
+
+func TestBadFlagsAreRefused(t *testing.T) {
+	for _, flag := range []string{"-wards=0", "-days=0", "-arrivals=-1", "-arrivals=NaN"} {
+		if run([]string{flag}, io.Discard) == nil {
+			t.Errorf("%s was accepted", flag)
+		}
+	}
+}

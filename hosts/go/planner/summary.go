@@ -1,0 +1,84 @@
+package main
+
+import (
+	"fmt"
+	"io"
+	"text/tabwriter"
+
+	"bedplanning/beds"
+)
+
+// A summary is one run's totals after the warm-up.
+type summary struct {
+	name                                  string
+	days, patients, unadmitted, transfers int
+	wait                                  beds.Wait
+	bedMinutes                            [24][beds.UseCount]int // By the hour of the day.
+}
+
+func summarize(name string, plan beds.Plan, report *beds.Report) summary {
+	s := summary{name: name, days: plan.Hours/24 - warmUpDays}
+	for patient, journey := range report.Journeys {
+		if plan.Arrivals[patient].Minute < warmUpDays*day {
+			continue
+		}
+		s.patients++
+		s.transfers += journey.Moves
+		if journey.Admitted == nil {
+			s.unadmitted++
+		}
+		for cause, minutes := range journey.Wait {
+			s.wait[cause] += minutes
+		}
+	}
+	for i, h := range report.Hours[warmUpDays*24:] {
+		for use, minutes := range h.BedMinutes {
+			s.bedMinutes[i%24][use] += minutes
+		}
+	}
+	return s
+}
+
+func (s summary) perPatient(minutes int) float64 {
+	if s.patients == 0 {
+		return 0
+	}
+	return float64(minutes) / float64(s.patients)
+}
+
+// meanBeds is how many beds were put to a use at an hour of the day, on average.
+func (s summary) meanBeds(hourOfDay int, use beds.Use) float64 {
+	return float64(s.bedMinutes[hourOfDay][use]) / float64(hour*s.days)
+}
+
+func (s summary) bedHoursPerDay(use beds.Use) (total float64) {
+	for hourOfDay := range 24 {
+		total += s.meanBeds(hourOfDay, use)
+	}
+	return total
+}
+
+func printTable(out io.Writer, summaries []summary) error {
+	table := tabwriter.NewWriter(out, 0, 0, 2, ' ', tabwriter.AlignRight)
+	row := func(label, format string, cell func(summary) any) {
+		fmt.Fprintf(table, "%-24s\t", label)
+		for _, s := range summaries {
+			fmt.Fprintf(table, format+"\t", cell(s))
+		}
+		fmt.Fprintln(table)
+	}
+
+	row("", "%s", func(s summary) any { return s.name })
+	row("Patients", "%d", func(s summary) any { return s.patients })
+	row("  still waiting", "%d", func(s summary) any { return s.unadmitted })
+	row("  transfers", "%d", func(s summary) any { return s.transfers })
+	row("Mean wait in minutes", "%.0f", func(s summary) any { return s.perPatient(s.wait.Total()) })
+	for cause := range beds.Cause(beds.CauseCount) {
+		row("  "+cause.String(), "%.0f", func(s summary) any { return s.perPatient(s.wait[cause]) })
+	}
+	row("Bed-hours a day", "%s", func(summary) any { return "" })
+	for use := range beds.Use(beds.UseCount) {
+		row("  "+use.String(), "%.1f", func(s summary) any { return s.bedHoursPerDay(use) })
+	}
+	return table.Flush()
+}
