@@ -11,7 +11,8 @@ import ./report { BedHistory, Hour, Journey, Report, Transfer }
 import ./staff { Team }
 import ./timeline { Timeline }
 import ./transfer { Move }
-import ./waits { Cause, Vacancies }
+import ./vacancies { Vacancies }
+import ./waits { Cause }
 
 // Those that are due in the same minute may happen in any order.
 type Event =
@@ -132,7 +133,7 @@ fn Hospital.wait_until(edit self, minute: Int) {
 }
 
 fn Hospital.record_waits(edit self, minutes: Int) {
-  @queue.add_wait(minutes, Vacancies.new(@board))
+  if not @queue.is_empty() { @queue.add_wait(minutes, Vacancies.new(@board)) }
   for ticket in @promised {
     cause: Cause = if @has_clean_bed(ticket) { :porter } else { :cleaning }
     @journeys[ticket.patient].wait.add(cause, minutes)
@@ -159,10 +160,8 @@ fn Hospital.demand(self) -> Demand {
 
 // A patient's time in the queue only reaches their journey when they leave it.
 fn Hospital.empty_queue(edit self) {
-  loop {
-    fronts = @queue.fronts()
-    if fronts.is_empty() { return }
-    for ticket in fronts { @leave_queue(ticket.patient) }
+  while not @queue.is_empty() {
+    for ticket in @queue.fronts() { @leave_queue(ticket.patient) }
   }
 }
 
@@ -194,8 +193,8 @@ fn Hospital.do_this_minute(edit self) {
   loop {
     @promise_beds()
     @send_porters()
-    (ticket, move) = @next_transfer() else break
-    @make_transfer(ticket, move)
+    (waiter, move) = @next_transfer() else break
+    @make_transfer(waiter, move)
   }
 
   @send_cleaners()
@@ -273,14 +272,17 @@ fn Hospital.promise_beds(edit self) {
 
 // The longest waiter who can be given a bed, or a clean bed in place of a dirty one.
 fn Hospital.next_promise(self) -> (Ticket, Place)? {
-  for ticket in (@queue.fronts() + @promised_dirty_beds()).sorted() {
-    place = placement.best_bed(@board, ticket.patient) else continue
-    if @board.patients[ticket.patient].place is none or @board.bed(place).stage is :clean {
-      return (ticket, place)
-    }
-  }
+  tickets = @queue.fronts() + @promised_dirty_beds()
+  if tickets.is_empty() { return none }
 
-  none
+  vacancies = Vacancies.new(@board)
+  offers = tickets.filter_map(ticket => {
+    place = try placement.best_bed(@board, vacancies, ticket.patient)
+    has_promise = @board.patients[ticket.patient].place is not none
+    if has_promise and @board.bed(place).stage is not :clean { none } else { (ticket, place) }
+  })
+
+  offers.min_by(((ticket, _)) => ticket)
 }
 
 fn Hospital.promised_dirty_beds(self) -> List<Ticket> {
@@ -321,14 +323,10 @@ fn Hospital.start_trip(edit self, patient: Size) {
 }
 
 // The longest waiter for whom one move would free a place, if a porter is spare to make it.
-fn Hospital.next_transfer(self) -> (Ticket, Move)? {
-  if not @porters.has_someone_spare(@now) { return none }
-  for ticket in @queue.fronts().sorted() {
-    move = transfer.best_move(@board, ticket.patient, patient => @has_time_to_move(patient))
-    if move is some(found) { return (ticket, found) }
-  }
-
-  none
+fn Hospital.next_transfer(self) -> (Size, Move)? {
+  if @queue.is_empty() or not @porters.has_someone_spare(@now) { return none }
+  waiters = @queue.fronts().sorted().map(ticket => ticket.patient)
+  transfer.find(@board, Vacancies.new(@board), waiters, patient => @has_time_to_move(patient))
 }
 
 // Someone who left a bed in the minute that they reached it wouldn't show in its timeline.
@@ -338,15 +336,16 @@ fn Hospital.has_time_to_move(self, patient: Size) -> Bool {
 }
 
 // The freed place is promised at once, so that nobody else can take it and waste the move.
-fn Hospital.make_transfer(edit self, waiter: Ticket, move: Move) {
+fn Hospital.make_transfer(edit self, waiter: Size, move: Move) {
   @leave_bed(move.patient)
 
   // allow(slow-guard): It looks at one patient's wards, and is what keeps them off any other.
   @board.promise(move.patient, move.to)
   @start_trip(move.patient)
 
-  place = placement.best_bed(@board, waiter.patient) else panic("the move freed a place")
-  @promise(waiter, place)
+  place =
+    placement.best_bed(@board, Vacancies.new(@board), waiter) else panic("the move freed a place")
+  @promise(@ticket(waiter), place)
 
   @journeys[move.patient].moves += 1
   @transfers.push(Transfer {
@@ -354,7 +353,7 @@ fn Hospital.make_transfer(edit self, waiter: Ticket, move: Move) {
     patient: move.patient,
     from_bed: @board.bed_number(move.from),
     to_bed: @board.bed_number(move.to),
-    for_patient: waiter.patient,
+    for_patient: waiter,
   })
 }
 

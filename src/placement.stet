@@ -2,26 +2,29 @@
 
 import ./board { Board, Place }
 import ./room { Guest, Room }
+import ./vacancies { Vacancies }
 
 // A bed that a patient could have. The fields are in order of importance, and less is better.
 data Offer { is_dirty: Bool, ward_choice: Size, waste: Int, place: Place }
 
 Offer is Ordered
 
-// The best unpromised bed that suits the patient, which is dirty only if no clean one suits them.
+// The best vacancy that suits the patient, which is dirty only if no clean one suits them.
 // A bed that they already hold doesn't count against them. The room `outside` is left out.
-pub fn best_bed(board: Board, patient: Size, outside: Size? = none) -> Place? {
+pub fn best_bed(
+  board: Board,
+  vacancies: Vacancies,
+  patient: Size,
+  outside: Size? = none,
+) -> Place? {
   guest = board.patients[patient].guest
   var best: Offer? = none
   for ward_choice, ward in board.patients[patient].wards {
-    for at in board.rooms_by_ward[ward] {
-      if at == outside { continue }
-      room = board.rooms[at]
-      bed = readiest_vacancy(room) else continue
-      if not room.accepts(guest, without: patient) { continue }
+    for place in vacancies.by_ward[ward] {
+      room = board.rooms[place.room]
+      if place.room == outside or not room.accepts(guest, without: patient) { continue }
 
-      is_dirty = room.beds[bed].stage is not :clean
-      place = Place { room: at, bed }
+      is_dirty = room.beds[place.bed].stage is not :clean
       offer = Offer { is_dirty, ward_choice, waste: waste(room, guest), place }
       if best is some(earlier) and earlier < offer { continue }
       best = offer
@@ -29,18 +32,6 @@ pub fn best_bed(board: Board, patient: Size, outside: Size? = none) -> Place? {
   }
 
   best?.place
-}
-
-// The unpromised bed in the room that's nearest to being clean.
-fn readiest_vacancy(room: Room) -> Size? {
-  var best: Size? = none
-  for at, bed in room.beds {
-    if bed.holder is not none { continue }
-    if bed.stage is :clean { return at }
-    if best is none or bed.stage is :being_cleaned { best = at }
-  }
-
-  best
 }
 
 // Ranks a room by how much choice it would take from later patients.

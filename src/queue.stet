@@ -2,7 +2,8 @@
 // the front of a line is looked at, so a long queue costs no more to serve than a short one.
 
 import ./plan { Need }
-import ./waits { Vacancies, Wait }
+import ./vacancies { Vacancies }
+import ./waits { Wait }
 
 // A patient's turn. Earlier arrivals go first, and a tie goes to the first in the plan.
 pub data Ticket { arrived: Int, patient: Size }
@@ -19,6 +20,8 @@ data Member { ticket: Ticket, total_on_joining: Wait }
 pub type Queue { lines: Map<Need, Line> = Map() }
 
 pub fn Queue.new() -> Queue { Queue {} }
+
+pub fn Queue.is_empty(self) -> Bool { @lines.is_empty() }
 
 pub fn Queue.join(edit self, need: Need, ticket: Ticket) {
   edit line = @lines.get_or_insert(need, Line {})
@@ -44,7 +47,7 @@ pub fn Queue.remove_front(edit self, need: Need, edit wait: Wait) {
 
 // Counts time that everyone in the queue has spent waiting.
 pub fn Queue.add_wait(edit self, minutes: Int, vacancies: Vacancies) {
-  for need, edit line in @lines { line.total.add(vacancies.cause(need), minutes) }
+  for need, edit line in @lines { line.total.add(waits.why_no_bed(need, vacancies), minutes) }
 }
 
 fn is_earlier(a: Member, b: Member) -> Bool { a.ticket < b.ticket }

@@ -85,9 +85,6 @@ pub fn Room.state_of(self, bed: Bed) -> State {
   }
 }
 
-// Whether it's open and has a bed that's nobody's, clean or not.
-pub fn Room.has_vacancy(self) -> Bool { not @is_closed and @beds.any(bed => bed.holder is none) }
-
 // Whether the room would take this guest, if the patient `without` had given up their bed in it.
 pub fn Room.accepts(self, guest: Guest, without: Size? = none) -> Bool {
   if @is_closed { return false }

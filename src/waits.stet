@@ -1,7 +1,7 @@
 // Why a patient is waiting, and for how long they have.
 
-import ./board { Board }
 import ./plan { Need }
+import ./vacancies { Vacancies }
 
 // A vacancy is a bed in an open room that's nobody's, whether it's clean or dirty.
 pub type Cause =
@@ -30,16 +30,8 @@ pub fn Wait.add_growth(edit self, before: Wait, after: Wait) {
   for at, edit minutes in @minutes { minutes += after.minutes[at] - before.minutes[at] }
 }
 
-// Which wards have a vacancy.
-pub type Vacancies { wards: List<Bool>, is_anywhere: Bool }
-
-pub fn Vacancies.new(board: Board) -> Vacancies {
-  wards = board.rooms_by_ward.map(rooms => rooms.any(at => board.rooms[at].has_vacancy()))
-  Vacancies { is_anywhere: wards.has(true), wards }
-}
-
 // Why a patient hasn't been promised a bed. This is right only once all who can be have been.
-pub fn Vacancies.cause(self, need: Need) -> Cause {
-  if need.wards.any(ward => @wards[ward]) { return :room_restriction }
-  if @is_anywhere { :wrong_ward } else { :no_bed }
+pub fn why_no_bed(need: Need, vacancies: Vacancies) -> Cause {
+  if need.wards.any(ward => not vacancies.by_ward[ward].is_empty()) { return :room_restriction }
+  if vacancies.is_any { :wrong_ward } else { :no_bed }
 }
