@@ -46,6 +46,7 @@ func run(args []string, out io.Writer) error {
 	days := flags.Int("days", 182, "how many days to report on")
 	arrivals := flags.Float64("arrivals", 6, "how many patients come to each ward in a day")
 	seed := flags.Int64("seed", 1, "decides which patients are invented")
+	chartFile := flags.String("chart", "", "an SVG file to draw the average day in")
 	flags.Parse(args)
 	if *wards < 1 || *days < 1 || !(*arrivals >= 0) {
 		return errors.New("-wards and -days must be at least 1, and -arrivals at least 0")
@@ -61,6 +62,11 @@ func run(args []string, out io.Writer) error {
 			return err
 		}
 		summaries = append(summaries, summarize(scenario.name, plan, report))
+	}
+	if *chartFile != "" {
+		if err := os.WriteFile(*chartFile, []byte(chart(summaries)), 0o666); err != nil {
+			return err
+		}
 	}
 	return printTable(out, summaries)
 }

@@ -1,8 +1,11 @@
 package main
 
 import (
+	"encoding/xml"
 	"io"
 	"math"
+	"os"
+	"path/filepath"
 	"strings"
 	"testing"
 
@@ -44,6 +47,28 @@ func TestTheTableOfAnEmptyHospital(t *testing.T) {
 	for _, want := range []string{"Mean wait in minutes 0 0 0 0", "closed 96.0 96.0", "no demand 576.0 576.0"} {
 		if !strings.Contains(words, want) {
 			t.Errorf("%q isn't in\n%s", want, out.String())
+		}
+	}
+}
+
+func TestTheChartHasAPanelForEachScenario(t *testing.T) {
+	file := filepath.Join(t.TempDir(), "day.svg")
+	if err := run([]string{"-days", "7", "-chart", file}, io.Discard); err != nil {
+		t.Fatal(err)
+	}
+	contents, err := os.ReadFile(file)
+	if err != nil {
+		t.Fatal(err)
+	}
+	var svg struct {
+		Lines []struct{} `xml:"g>polyline"`
+	}
+	if err := xml.Unmarshal(contents, &svg); err != nil || len(svg.Lines) != len(scenarios) {
+		t.Errorf("found %d panels, with the error %v", len(svg.Lines), err)
+	}
+	for use := range beds.Use(beds.UseCount) {
+		if use != beds.Occupied && !strings.Contains(string(contents), ">"+use.String()+"<") {
+			t.Errorf("the legend lacks %q", use)
 		}
 	}
 }

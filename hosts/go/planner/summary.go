@@ -14,6 +14,7 @@ type summary struct {
 	days, patients, unadmitted, transfers int
 	wait                                  beds.Wait
 	bedMinutes                            [24][beds.UseCount]int // By the hour of the day.
+	waiting                               [24]int                // By the hour of the day.
 }
 
 func summarize(name string, plan beds.Plan, report *beds.Report) summary {
@@ -32,6 +33,7 @@ func summarize(name string, plan beds.Plan, report *beds.Report) summary {
 		}
 	}
 	for i, h := range report.Hours[warmUpDays*24:] {
+		s.waiting[i%24] += h.Waiting
 		for use, minutes := range h.BedMinutes {
 			s.bedMinutes[i%24][use] += minutes
 		}
@@ -49,6 +51,10 @@ func (s summary) perPatient(minutes int) float64 {
 // meanBeds is how many beds were put to a use at an hour of the day, on average.
 func (s summary) meanBeds(hourOfDay int, use beds.Use) float64 {
 	return float64(s.bedMinutes[hourOfDay][use]) / float64(hour*s.days)
+}
+
+func (s summary) meanWaiting(hourOfDay int) float64 {
+	return float64(s.waiting[hourOfDay]) / float64(s.days)
 }
 
 func (s summary) bedHoursPerDay(use beds.Use) (total float64) {
