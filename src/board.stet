@@ -91,6 +91,8 @@ pub type Board {
       and every r in 0..@rooms.size { @rooms[r].beds.size == (old @rooms)[r].beds.size }
   }
 
+  claim every method { bed_count(@rooms) == bed_count(old @rooms) }
+
 spec fn Board.is_in_use_by(self, patient: Int) -> Bool {
   0 <= patient < @patients.size
     and @patients[patient].place is some(place)
@@ -101,6 +103,7 @@ spec fn Board.is_in_use_by(self, patient: Int) -> Bool {
 
 // Every bed starts clean and empty.
 pub fn Board.new(plan: Plan) -> Board {
+  claim bed_count(result.rooms) == plan.bed_count()
   claim result.move_limit == plan.move_limit
   claim result.patients.size == plan.arrivals.size
   claim every id, patient in result.patients {
@@ -112,7 +115,13 @@ pub fn Board.new(plan: Plan) -> Board {
 
   var rooms = List<Room>(), rooms_by_ward = List.filled(plan.wards.size, List<Size>())
   for at, ward in plan.wards {
-    for room in ward.rooms {
+    invariant bed_count(rooms) == plan.wards[..at].sum(done => done.bed_count())
+
+    for position, room in ward.rooms {
+      invariant bed_count(rooms)
+        == plan.wards[..at].sum(done => done.bed_count())
+          + ward.rooms[..position].sum(done => done.beds)
+
       rooms_by_ward[at].push(rooms.size)
       rooms.push(Room.new(at, room.restriction, room.beds))
     }

@@ -8,6 +8,7 @@ import ./plan { Need, Plan, minutes_per_hour }
 import ./queue { Queue, Ticket }
 import ./reasons { Demand }
 import ./report { BedHistory, Hour, Journey, Report, Transfer }
+import ./room { Room }
 import ./staff { Team }
 import ./timeline { Timeline }
 import ./transfer { Move }
@@ -53,18 +54,32 @@ type Hospital {
   journeys: List<Journey>,
   transfers: List<Transfer> = [],
   // One for each bed, in the board's order.
-  timelines: List<Timeline> = [],
+  timelines: List<Timeline>,
 }
+  claim board.bed_count(@board.rooms) == @plan.bed_count() and @timelines.size == @plan.bed_count()
+  claim every timeline in @timelines { timeline.end == @now }
+  claim every method { identical(@plan, old @plan) }
+  claim every method except [wait_until] { @now == old @now }
 
 // The plan has to be valid.
 pub fn run(plan: Plan) -> Report {
+  require plan.hours > 0
+  claim result.accounts_for(plan)
+
   var hospital = Hospital.new(plan)
   var hours = List<Hour>()
   for hour in 0..plan.hours {
+    invariant identical(hospital.plan, plan)
+      and hospital.now == hour * minutes_per_hour
+      and hours.size == hour
+    invariant every done in hours { done.census.total() == plan.bed_count() }
+
     end = (hour + 1) * minutes_per_hour
     hospital.do_this_minute()
     hours.push(Hour { census: hospital.board.census(), waiting: hospital.waiting })
     while hospital.next_change() is some(minute) and minute < end {
+      invariant identical(hospital.plan, plan)
+
       hospital.wait_until(minute)
       hospital.do_this_minute()
     }
@@ -73,29 +88,25 @@ pub fn run(plan: Plan) -> Report {
   }
 
   hospital.empty_queue()
-  for timeline in hospital.timelines {
-    for spell in timeline.spells { report.add_to_hours(edit hours, spell) }
-  }
-
-  Report {
-    journeys: hospital.journeys,
-    beds: hospital.bed_histories(),
-    transfers: hospital.transfers,
-    hours,
-  }
+  beds = hospital.bed_histories()
+  report.add_to_hours(edit hours, beds)
+  Report { journeys: hospital.journeys, beds, transfers: hospital.transfers, hours }
 }
 
 fn Hospital.new(plan: Plan) -> Hospital {
+  claim identical(result.plan, plan) and result.now == 0
+
+  bed_board = Board.new(plan)
   var hospital = Hospital {
     plan,
-    board: Board.new(plan),
+    timelines: List.filled(bed_board.rooms.sum(room => room.beds.size), Timeline.new()),
+    board: bed_board,
     cleaners: Team.new(plan.cleaners),
     porters: Team.new(plan.porters),
     stays: List.filled(plan.arrivals.size, none),
     journeys: List.filled(plan.arrivals.size, Journey {}),
   }
 
-  hospital.timelines.grow_to(hospital.board.rooms.sum(room => room.beds.size), Timeline.new())
   for patient, arrival in plan.arrivals { hospital.schedule(arrival.minute, :arrival(patient)) }
   hospital.schedule_closures()
   hospital
@@ -127,8 +138,10 @@ fn Hospital.next_change(self) -> Int? {
 
 // Lets time pass in which nothing changes.
 fn Hospital.wait_until(edit self, minute: Int) {
+  claim @now == minute
+
   @record_waits(minute - @now)
-  @record_beds(minute)
+  record_beds(edit @timelines, @board.rooms, @demand(), minute)
   @now = minute
 }
 
@@ -140,12 +153,21 @@ fn Hospital.record_waits(edit self, minutes: Int) {
   }
 }
 
-fn Hospital.record_beds(edit self, until: Int) {
-  demand = @demand()
+fn record_beds(edit timelines: [Timeline], rooms: [Room], demand: Demand, until: Int) {
+  claim if timelines.size == board.bed_count(rooms) {
+    timelines.all(timeline => timeline.end == until)
+  }
+
   var at = 0
-  for room in @board.rooms {
-    for bed in room.beds {
-      @timelines[at].extend(until, reasons.use_of(room, bed, demand), bed.holder?.patient)
+  for r, room in rooms {
+    invariant at == board.bed_count(rooms[..r]) and at <= timelines.size
+    invariant every i in 0..at { timelines[i].end == until }
+
+    for b, bed in room.beds {
+      invariant at == board.bed_count(rooms[..r]) + b and at <= timelines.size
+      invariant every i in 0..at { timelines[i].end == until }
+
+      timelines[at].extend(until, reasons.use_of(room, bed, demand), bed.holder?.patient)
       at += 1
     }
   }
@@ -170,12 +192,19 @@ fn Hospital.leave_queue(edit self, patient: Size) {
 }
 
 fn Hospital.bed_histories(self) -> List<BedHistory> {
+  claim result.size == @plan.bed_count()
+  claim every history in result { timeline.covers(history.spells, @now) }
+
   var histories = List<BedHistory>()
-  for ward, ward_plan in @plan.wards {
-    for room, room_plan in ward_plan.rooms {
-      for bed in 0..room_plan.beds {
-        histories.push(BedHistory { ward, room, bed, spells: @timelines[histories.size].spells })
-      }
+  for at, room in @board.rooms {
+    invariant histories.size == board.bed_count(@board.rooms[..at])
+
+    position = at - @board.rooms_by_ward[room.ward][0]
+    for bed in 0..room.beds.size {
+      invariant histories.size == board.bed_count(@board.rooms[..at]) + bed
+
+      spells = @timelines[histories.size].spells
+      histories.push(BedHistory { ward: room.ward, room: position, bed, spells })
     }
   }
 

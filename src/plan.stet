@@ -79,6 +79,10 @@ pub data Plan {
   seed: Int = 0,
 }
 
+pub spec fn Ward.bed_count(self) -> Int { @rooms.sum(room => room.beds) }
+
+pub spec fn Plan.bed_count(self) -> Int { @wards.sum(ward => ward.bed_count()) }
+
 // A number in the plan that isn't from `low` to `high`.
 pub data OutOfRange { field: Text, value: Int, low: Int, high: Int }
 

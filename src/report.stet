@@ -1,7 +1,7 @@
 // What the caller gets back. Times are minutes from the start of the run.
 
 import ./board { Census }
-import ./plan { minutes_per_hour }
+import ./plan { Plan, minutes_per_hour }
 import ./timeline { Spell, Use }
 import ./waits { Wait }
 
@@ -43,8 +43,28 @@ pub data Report {
   hours: List<Hour>,
 }
 
+// Whether each hour's census adds up to the plan's beds, and each of those beds has just one use in
+// each minute of the run.
+pub spec fn Report.accounts_for(self, plan: Plan) -> Bool {
+  @hours.size == plan.hours
+    and @beds.size == plan.bed_count()
+    and every hour in @hours { hour.census.total() == plan.bed_count() }
+    and every bed in @beds { timeline.covers(bed.spells, plan.hours * 60) }
+}
+
+// Fills in each hour's `bed_minutes`.
+pub fn add_to_hours(edit hours: [Hour], beds: [BedHistory]) {
+  claim every i in 0..hours.size { hours[i].census == (old hours)[i].census }
+
+  for bed in beds {
+    for spell in bed.spells { add_spell(edit hours, spell) }
+  }
+}
+
 // Shares a spell's minutes among the hours that it overlaps.
-pub fn add_to_hours(edit hours: [Hour], spell: Spell) {
+fn add_spell(edit hours: [Hour], spell: Spell) {
+  claim every i in 0..hours.size { hours[i].census == (old hours)[i].census }
+
   for hour in spell.from / minutes_per_hour..spell.until.ceil_div(minutes_per_hour) {
     start = hour * minutes_per_hour
     overlap = min(spell.until, start + minutes_per_hour) - max(spell.from, start)

@@ -1,6 +1,6 @@
 fn closed_minutes(from: Int, until: Int) -> List<Int> {
   var hours = List.filled(3, Hour { census: Census {}, waiting: 0 })
-  add_to_hours(edit hours, Spell { from, until, use: :closed, patient: none })
+  add_spell(edit hours, Spell { from, until, use: :closed, patient: none })
   hours.map(hour => hour.bed_minutes[Int(Use.closed)])
 }
 
