@@ -85,6 +85,19 @@ pub type Board {
     }
   }
 
+  // What a room allows and what a patient needs never change.
+  claim every method {
+    @rooms.size == old @rooms.size and every r, room in @rooms {
+      room.ward == (old @rooms)[r].ward and room.restriction == (old @rooms)[r].restriction
+    }
+  }
+
+  claim every method {
+    @patients.size == old @patients.size and every id, patient in @patients {
+      patient.guest == (old @patients)[id].guest and patient.wards == (old @patients)[id].wards
+    }
+  }
+
   // No bed is added or lost.
   claim every method {
     @rooms.size == old @rooms.size
@@ -101,9 +114,16 @@ spec fn Board.is_in_use_by(self, patient: Int) -> Bool {
     and @rooms[place.room].beds[place.bed].is_in_use()
 }
 
+spec fn is_in_plan(room: Room, plan: Plan) -> Bool {
+  room.ward < plan.wards.size and any planned in plan.wards[room.ward].rooms {
+    planned.restriction == room.restriction and planned.beds == room.beds.size
+  }
+}
+
 // Every bed starts clean and empty.
 pub fn Board.new(plan: Plan) -> Board {
   claim bed_count(result.rooms) == plan.bed_count()
+  claim every room in result.rooms { is_in_plan(room, plan) }
   claim result.move_limit == plan.move_limit
   claim result.patients.size == plan.arrivals.size
   claim every id, patient in result.patients {
