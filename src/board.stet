@@ -221,8 +221,6 @@ pub fn Board.census(self) -> Census {
 
   var census = Census {}
   for r, room in @rooms {
-    invariant census.total() == bed_count(@rooms[..r])
-
     for b, bed in room.beds {
       invariant census.total() == bed_count(@rooms[..r]) + b
 

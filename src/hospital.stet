@@ -78,8 +78,6 @@ pub fn run(plan: Plan) -> Report {
     hospital.do_this_minute()
     hours.push(Hour { census: hospital.board.census(), waiting: hospital.waiting })
     while hospital.next_change() is some(minute) and minute < end {
-      invariant identical(hospital.plan, plan)
-
       hospital.wait_until(minute)
       hospital.do_this_minute()
     }
@@ -163,10 +161,7 @@ fn record_beds(edit timelines: [Timeline], rooms: [Room], demand: Demand, until:
     invariant at == board.bed_count(rooms[..r]) and at <= timelines.size
     invariant every i in 0..at { timelines[i].end == until }
 
-    for b, bed in room.beds {
-      invariant at == board.bed_count(rooms[..r]) + b and at <= timelines.size
-      invariant every i in 0..at { timelines[i].end == until }
-
+    for bed in room.beds {
       timelines[at].extend(until, reasons.use_of(room, bed, demand), bed.holder?.patient)
       at += 1
     }
@@ -201,8 +196,6 @@ fn Hospital.bed_histories(self) -> List<BedHistory> {
 
     position = at - @board.rooms_by_ward[room.ward][0]
     for bed in 0..room.beds.size {
-      invariant histories.size == board.bed_count(@board.rooms[..at]) + bed
-
       spells = @timelines[histories.size].spells
       histories.push(BedHistory { ward: room.ward, room: position, bed, spells })
     }

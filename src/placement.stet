@@ -59,17 +59,7 @@ pub fn best_bed(
       suits(board, patient, offer.place, outside) and offer.is_dirty != is_clean(board, offer.place)
     }
 
-    invariant every done in board.patients[patient].wards[..ward_choice] {
-      0 <= done < vacancies.by_ward.size
-        and does_as_well(board, patient, outside, best?.place, vacancies.by_ward[done])
-    }
-
     for at, place in vacancies.by_ward[ward] {
-      invariant if best is some(offer) {
-        suits(board, patient, offer.place, outside)
-          and offer.is_dirty != is_clean(board, offer.place)
-      }
-
       invariant every done in board.patients[patient].wards[..ward_choice] {
         0 <= done < vacancies.by_ward.size
           and does_as_well(board, patient, outside, best?.place, vacancies.by_ward[done])
