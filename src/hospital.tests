@@ -98,3 +98,10 @@ test "someone who loses a promised bed to a closure keeps their turn" {
   arrivals = [patient(0, care_minutes: 50), patient(1), patient(2)]
   expect admissions(one_bed_closed([Period { from: 70, until: 300 }], arrivals)) == [10, 310, none]
 }
+
+test "of two beds that nobody is waiting for, the one that has been dirty longer is cleaned first" {
+  var plan = one_day([ward_of([2])], [patient(0, care_minutes: 50), patient(0, care_minutes: 1)])
+  plan.cleaners[0].start = 100
+  plan.cleaners[0].minutes = 100
+  expect run(plan).beds.map(bed => bed.spells.last()?.from) == [160, 130]
+}

@@ -87,3 +87,21 @@ test "a move that frees a clean bed beats one that frees a dirty one" {
 
   expect transfers(plan) == [(100, 0, 3, 2)]
 }
+
+test "when one move could help either of two patients, it's made for the longer waiter" {
+  var plan = blocked_bay()
+  plan.arrivals = [patient(0), patient(7, men), patient(6, group: men, is_isolated: true)]
+  expect transfers(plan) == [(11, 0, 2, 2)]
+}
+
+test "someone who hasn't been moved goes before someone who has" {
+  arrivals = [
+    patient(0, wards: [0, 1, 2]),
+    patient(50),
+    patient(100, wards: [1, 2]),
+    patient(200, wards: [1]),
+  ]
+
+  plan = Plan { ..one_day([ward_of([1]), ward_of([1, 1]), ward_of([1])], arrivals), move_limit: 2 }
+  expect transfers(plan) == [(50, 0, 1, 1), (200, 2, 3, 3)]
+}
