@@ -15,3 +15,33 @@
 5. Occupied, reserved, dirty, closed and free beds always add up to the total.
 6. Every unused minute of every bed has exactly one reason, and so does every minute of every wait. The reason is true.
 7. Nobody waits for a bed while one that suits them is free.
+
+## Other rules
+**Beds**
+- Beds, porters and cleaners go to patients in order of arrival, and a tie goes to the first in the plan. Someone whom no bed suits holds up nobody. There's no clinical priority, and nobody gives up waiting.
+- A patient gets a clean bed on any of their wards before a dirty one, and otherwise the earliest ward in their list.
+- Within a ward, an isolated patient gets the smallest empty room. Others get a bay that's in use, then an empty bay, and then a single room.
+- A promise counts toward a room's restrictions as soon as it's made.
+- Someone who was promised a dirty bed takes a suitable free one if that turns up first. They don't take one that's promised to someone else, so a later patient may be in bed before them.
+
+**Transfers**
+- A transfer is made only for someone who has been promised no bed, and only by a porter who has nobody to admit. The freed place is promised to them at once.
+- The moved patient goes to a clean bed in another room, on any of their own wards. Their old bed has to be cleaned.
+- The best move frees a clean bed. After that, it's on the waiter's earliest ward, and then it moves whoever has been moved least.
+- Nobody is moved in the minute that they reach a bed, or if they'd go home by the end of the trip.
+
+**Staff**
+- A job may be started in any minute of a shift, and is finished even if the shift ends. The first spare shift in the plan takes it.
+- Promised beds are cleaned first, and then those that have been dirty longest. A cleaner isn't called off a job.
+- Going home needs no porter.
+
+**Discharges**
+- A patient leaves after the first round at or after the minute that they're fit, plus their delay. The habit is that of the ward where they were first put to bed, and a move doesn't change the time.
+
+**Closures**
+- A closure turns nobody out, even someone who is on their way. Anyone else who was promised a bed in the room goes back to the queue, and keeps their turn.
+- A bed in a closed room counts as closed only once it's empty and clean. It's cleaned as usual.
+
+**The plan**
+- An arrival after the end of the run is ignored, and its journey is empty.
+- Cleaning, trips and care take at least a minute. Times and counts can't exceed 2,147,483,647.
