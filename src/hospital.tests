@@ -1,6 +1,6 @@
 import ./board { Census }
 import ./plan { Arrival, Habit, Period, Ward }
-import ./samples { all_day, men, one_day, patient, ward_of }
+import ./samples { all_day, men, one_day, one_person, patient, ward_of }
 
 fn admissions(plan: Plan) -> List<Int?> { run(plan).journeys.map(journey => journey.admitted) }
 
@@ -25,6 +25,30 @@ test "patients are served in order of arrival, and a tie goes to the first in th
   expect admissions(one_day([ward_of([4])], [patient(3), patient(0), patient(0)])) == [30, 10, 20]
 }
 
+test "a bed goes to the earlier of two patients whose needs differ, wherever they're listed" {
+  arrivals = [patient(0, care_minutes: 100), patient(7), patient(6, men)]
+  expect admissions(one_day([ward_of([1])], arrivals)) == [10, none, 150]
+}
+
+test "a porter takes the earlier arrival first, even if they were promised their bed later" {
+  arrivals = [patient(0, care_minutes: 10), patient(6, wards: [1]), patient(5)]
+  var plan = one_day([ward_of([1]), ward_of([1])], arrivals)
+  plan.porters = [one_person(0, 1), one_person(200, 60)]
+  expect admissions(plan) == [10, 220, 210]
+}
+
+test "a cleaner starts on the earlier arrival's bed, wherever they're listed" {
+  arrivals = [
+    patient(0, care_minutes: 1),
+    patient(0, care_minutes: 1, wards: [1]),
+    patient(50),
+    patient(40, wards: [1]),
+  ]
+  var plan = one_day([ward_of([1]), ward_of([1])], arrivals)
+  plan.cleaners = [one_person(100, 100)]
+  expect admissions(plan) == [10, 20, 170, 140]
+}
+
 test "someone whom no bed suits doesn't hold up the rest" {
   arrivals = [patient(0), patient(1, men), patient(2)]
   expect admissions(one_day([ward_of([4])], arrivals)) == [10, none, 20]
@@ -46,6 +70,21 @@ test "work waits for a shift to start" {
 test "a ward's habit decides when its beds come free" {
   ward = Ward { ..ward_of([1]), habit: Habit { rounds: [600], delays: [240] } }
   expect admissions(one_day([ward], [patient(0, care_minutes: 100), patient(5)])) == [10, 880]
+}
+
+// How long each of forty patients stays on after they're fit, if they arrive at these minutes.
+fn delays_drawn(minute_of: fn(Size) -> Int) -> List<Int> {
+  ward = Ward { ..ward_of([40]), habit: Habit { delays: [0, 60, 240] } }
+  arrivals = List.filled_by(40, id => patient(minute_of(id), care_minutes: 100))
+  run(one_day([ward], arrivals)).journeys.map(journey => {
+    (journey.left else panic("they left")) - (journey.admitted else panic("they came")) - 100
+  })
+}
+
+test "each patient draws their own delay, whenever they arrive and whichever bed they get" {
+  delays = delays_drawn(id => id)
+  expect Set.of(delays) == Set.of([0, 60, 240])
+  expect delays_drawn(id => 500 - id) == delays
 }
 
 test "a promised bed is cleaned before one that has been dirty for longer" {

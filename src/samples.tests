@@ -7,6 +7,8 @@ pub const men = 1
 
 pub fn all_day(people: Int) -> List<Shift> { [Shift { start: 0, minutes: 1440, people }] }
 
+pub fn one_person(start: Int, minutes: Int) -> Shift { Shift { start, minutes, people: 1 } }
+
 // A ward with a one-group room of each size.
 pub fn ward_of(sizes: [Int]) -> Ward { Ward { rooms: sizes.map(beds => RoomPlan { beds }) } }
 

@@ -88,6 +88,21 @@ test "a move that frees a clean bed beats one that frees a dirty one" {
   expect transfers(plan) == [(100, 0, 3, 2)]
 }
 
+// A man could have the room on ward 0 or the one on ward 1, if its one woman moved to ward 2.
+fn two_ways_in(wards: [Int], second_room: Int) -> Plan {
+  arrivals = [patient(0, wards: [0, 2]), patient(0, wards: [1, 2]), patient(100, men, wards: wards)]
+  one_day([ward_of([1]), ward_of([second_room]), ward_of([1])], arrivals)
+}
+
+test "a move that frees a clean bed beats one on the waiter's first ward" {
+  expect transfers(two_ways_in([0, 1], second_room: 2)) == [(100, 1, 3, 2)]
+}
+
+test "of two moves that free dirty beds, the one on the waiter's earlier ward is made" {
+  expect transfers(two_ways_in([0, 1], second_room: 1)) == [(100, 0, 2, 2)]
+  expect transfers(two_ways_in([1, 0], second_room: 1)) == [(100, 1, 2, 2)]
+}
+
 test "when one move could help either of two patients, it's made for the longer waiter" {
   var plan = blocked_bay()
   plan.arrivals = [patient(0), patient(7, men), patient(6, group: men, is_isolated: true)]
