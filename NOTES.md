@@ -21,18 +21,19 @@
 - Beds, porters and cleaners go to patients in order of arrival, and a tie goes to the first in the plan. Someone whom no bed suits holds up nobody. There's no clinical priority, and nobody gives up waiting.
 - A patient gets a clean bed on any of their wards before a dirty one, and otherwise the earliest ward in their list.
 - Within a ward, an isolated patient gets the smallest empty room. Others get a bay that's in use, then an empty bay, and then a single room.
+- A tie goes to the first room in the plan. In that room, it's the first clean bed, or else the last that's being cleaned, or else the first dirty one.
 - A promise counts toward a room's restrictions as soon as it's made.
 - Someone who was promised a dirty bed takes a suitable free one if that turns up first. They don't take one that's promised to someone else, so a later patient may be in bed before them.
 
 **Transfers**
 - A transfer is made only for someone who has been promised no bed, and only by a porter who has nobody to admit. The freed place is promised to them at once.
 - The moved patient goes to a clean bed in another room, on any of their own wards. Their old bed has to be cleaned.
-- The best move frees a clean bed. After that, it's on the waiter's earliest ward, and then it moves whoever has been moved least.
+- The best move frees a clean bed. After that, it's on the waiter's earliest ward, and then it moves whoever has been moved least. A tie goes to the first bed in the plan.
 - Nobody is moved in the minute that they reach a bed, or if they'd go home by the end of the trip.
 
 **Staff**
 - A job may be started in any minute of a shift, and is finished even if the shift ends. The first spare shift in the plan takes it.
-- Promised beds are cleaned first, and then those that have been dirty longest. A cleaner isn't called off a job.
+- Promised beds are cleaned first, and then those that have been dirty longest, and a tie goes to the first bed in the plan. A cleaner isn't called off a job.
 - Going home needs no porter.
 
 **Discharges**

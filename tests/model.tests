@@ -1,0 +1,310 @@
+// A slow, plain hospital that's written from NOTES.md, and shares no code with the simulation. It
+// has no diary, queue or list of vacancies: it looks at every bed and patient in every minute.
+// The audit checks that what happened was allowed, and this checks that it was the right choice.
+
+import random
+
+import /beds
+import /src/plan { Need, Plan, RoomPlan, Shift }
+import /src/report { Report, Transfer }
+import /src/timeline { Use }
+import ./invented
+
+type Stage = clean | on_the_way | occupied | dirty | being_cleaned
+
+data Bed {
+  number: Size,
+  ward: Size,
+  room: Size,
+  stage: Stage = :clean,
+  // When that stage began.
+  since: Int = 0,
+  holder: Size? = none,
+  // How long it takes to clean after its last patient.
+  clean_minutes: Int = 0,
+}
+
+data Patient { id: Size, admitted: Int? = none, leaves_at: Int? = none, moves: Size = 0 }
+
+// For each shift, when each of the jobs that it has started ends.
+data Team { shifts: List<Shift>, job_ends: List<List<Int>> }
+
+fn Team.new(shifts: [Shift]) -> Team { Team { shifts: copy shifts, job_ends: shifts.map(_ => []) } }
+
+fn Team.spare_shift(self, now: Int) -> Size? {
+  for at, shift in @shifts {
+    is_on = (now + 1440 - shift.start) % 1440 < shift.minutes
+    if is_on and @job_ends[at].count(end => end > now) < shift.people { return at }
+  }
+
+  none
+}
+
+data Model {
+  plan: read Plan,
+  now: Int = 0,
+  beds: List<Bed>,
+  patients: List<Patient>,
+  // The patients, in order of arrival.
+  turns: List<Size>,
+  cleaners: Team,
+  porters: Team,
+  transfers: List<Transfer> = [],
+}
+
+fn Model.new(plan: Plan) -> Model {
+  var all_beds = List<Bed>()
+  for ward, ward_plan in plan.wards {
+    for room, room_plan in ward_plan.rooms {
+      for _ in 0..room_plan.beds { all_beds.push(Bed { number: all_beds.size, ward, room }) }
+    }
+  }
+
+  ids = List<Size>.filled_by(plan.arrivals.size, id => id)
+  Model {
+    plan,
+    beds: all_beds,
+    patients: ids.map(id => Patient { id }),
+    turns: ids.sorted_by(id => plan.arrivals[id].minute),
+    cleaners: Team.new(plan.cleaners),
+    porters: Team.new(plan.porters),
+  }
+}
+
+fn Model.need(self, patient: Size) -> read Need { @plan.arrivals[patient].need }
+
+fn Model.room(self, bed: Bed) -> read RoomPlan { @plan.wards[bed.ward].rooms[bed.room] }
+
+fn Model.is_closed(self, bed: Bed) -> Bool {
+  @room(bed).closures.any(closure => closure.from <= @now < closure.until)
+}
+
+fn Bed.shares_room_with(self, other: Bed) -> Bool { @ward == other.ward and @room == other.room }
+
+fn Model.bed_of(self, patient: Size) -> Bed? { @beds.first_where(bed => bed.holder == patient) }
+
+// Those who have arrived and not yet set off for their first bed, in order of arrival.
+fn Model.waiting(self) -> List<Size> {
+  @turns.filter(id => {
+    @plan.arrivals[id].minute <= @now
+      and @patients[id].admitted is none
+      and @bed_of(id)?.stage != :on_the_way
+  })
+}
+
+// Who holds a bed in this bed's room, apart from `leaver`.
+fn Model.roommates(self, bed: Bed, leaver: Size) -> List<Size> {
+  @beds
+    .filter_map(other => if other.shares_room_with(bed) { other.holder } else { none })
+    .filter(id => id != leaver)
+}
+
+// Whether the patient may be given this bed, once `leaver` has given up theirs.
+fn Model.suits(self, bed: Bed, patient: Size, leaver: Size) -> Bool {
+  need = @need(patient)
+  if not need.wards.has(bed.ward) or @is_closed(bed) { return false }
+
+  roommates = @roommates(bed, leaver)
+  if roommates.any(other => need.is_isolated or @need(other).is_isolated) { return false }
+  match @room(bed).restriction {
+    :mixed => true
+    :one_group => roommates.all(other => @need(other).group == need.group)
+    :only(group) => need.group == group
+  }
+}
+
+fn Model.ward_choice(self, patient: Size, bed: Bed) -> Size {
+  @need(patient).wards.find(bed.ward) else panic("it's one of their wards")
+}
+
+fn Model.room_choice(self, patient: Size, bed: Bed) -> Int {
+  size = @room(bed).beds
+  if @need(patient).is_isolated { return size }
+  if not @roommates(bed, patient).is_empty() { 0 } else if size > 1 { 1 } else { 2 }
+}
+
+fn Model.suitable_beds(self, patient: Size) -> List<Bed> {
+  @beds.filter(bed => bed.holder is none and @suits(bed, patient, leaver: patient))
+}
+
+fn Model.best_of(self, patient: Size, choices: [Bed]) -> Bed? {
+  choices.min_by(bed => {
+    in_room = if bed.stage is :being_cleaned { -1 - bed.number } else { bed.number }
+    is_dirty = bed.stage is not :clean
+    (is_dirty, @ward_choice(patient, bed), @room_choice(patient, bed), bed.room, in_room)
+  })
+}
+
+fn Model.begin(edit self, bed: Size, stage: Stage) {
+  @beds[bed].stage = stage
+  @beds[bed].since = @now
+}
+
+fn Model.vacate(edit self, bed: Size, patient: Size) {
+  is_deep = @need(patient).is_isolated
+  @beds[bed].clean_minutes = if is_deep { @plan.deep_clean_minutes } else { @plan.clean_minutes }
+  @beds[bed].holder = none
+  @begin(bed, :dirty)
+}
+
+fn Model.admit(edit self, patient: Size, ward: Size) {
+  habit = @plan.wards[ward].habit
+  var decided = @now + @plan.arrivals[patient].care_minutes
+  while not habit.rounds.is_empty() and not habit.rounds.has(decided % (7 * 1440)) { decided += 1 }
+
+  var luck = random.stream(@plan.seed, patient)
+  @patients[patient].leaves_at = decided + (luck.choice(habit.delays) else 0)
+  @patients[patient].admitted = @now
+}
+
+fn Model.do_what_is_due(edit self, bed: Bed) {
+  if bed.stage is :being_cleaned and @now == bed.since + bed.clean_minutes {
+    @begin(bed.number, :clean)
+  }
+
+  patient = bed.holder else return
+  match bed.stage {
+    :on_the_way => if @now == bed.since + @plan.trip_minutes {
+      @begin(bed.number, :occupied)
+      if @patients[patient].admitted is none { @admit(patient, bed.ward) }
+    }
+    :occupied => if @patients[patient].leaves_at == @now { @vacate(bed.number, patient) }
+    else => if @is_closed(bed) { @beds[bed.number].holder = none }
+  }
+}
+
+// Each of these four does one thing, and says whether there was anything to do.
+fn Model.promise_a_bed(edit self) -> Bool {
+  for patient in @waiting() {
+    held = @bed_of(patient)
+    if held?.stage == :clean { continue }
+
+    choices = @suitable_beds(patient).filter(bed => held is none or bed.stage is :clean)
+    bed = @best_of(patient, choices) else continue
+    if held is some(given_up) { @beds[given_up.number].holder = none }
+    @beds[bed.number].holder = patient
+    return true
+  }
+
+  false
+}
+
+fn Model.send_a_porter(edit self) -> Bool {
+  shift = @porters.spare_shift(@now) else return false
+  bed = @promised_beds().first_where(bed => bed.stage is :clean) else return false
+  @porters.job_ends[shift].push(@now + @plan.trip_minutes)
+  @begin(bed.number, :on_the_way)
+  true
+}
+
+fn Model.make_a_transfer(edit self) -> Bool {
+  shift = @porters.spare_shift(@now) else return false
+  move = @waiting().filter_map(waiter => @best_move(waiter)).first() else return false
+  @porters.job_ends[shift].push(@now + @plan.trip_minutes)
+  @vacate(move.from_bed, move.patient)
+  @beds[move.to_bed].holder = move.patient
+  @begin(move.to_bed, :on_the_way)
+  @patients[move.patient].moves += 1
+  @transfers.push(move)
+
+  freed = @best_of(move.for_patient, @suitable_beds(move.for_patient)) else panic("it freed one")
+  expect freed.shares_room_with(@beds[move.from_bed])
+  @beds[freed.number].holder = move.for_patient
+  true
+}
+
+fn Model.send_a_cleaner(edit self) -> Bool {
+  shift = @cleaners.spare_shift(@now) else return false
+  in_order = @promised_beds() + @beds.sorted_by(bed => bed.since)
+  bed = in_order.first_where(bed => bed.stage is :dirty) else return false
+  @cleaners.job_ends[shift].push(@now + bed.clean_minutes)
+  @begin(bed.number, :being_cleaned)
+  true
+}
+
+// These are in their patients' order.
+fn Model.promised_beds(self) -> List<Bed> { @waiting().filter_map(patient => @bed_of(patient)) }
+
+fn Model.best_move(self, waiter: Size) -> Transfer? {
+  if @bed_of(waiter) is not none { return none }
+
+  moves = @beds.filter_map(from => {
+    patient = try from.holder
+    if not @may_move(patient, from) or not @suits(from, waiter, leaver: patient) { return none }
+
+    elsewhere = @suitable_beds(patient).filter(bed => not bed.shares_room_with(from))
+    to = try @best_of(patient, elsewhere.filter(bed => bed.stage is :clean))
+    Transfer {
+      minute: @now,
+      patient,
+      from_bed: from.number,
+      to_bed: to.number,
+      for_patient: waiter,
+    }
+  })
+
+  moves.min_by(move => {
+    from = @beds[move.from_bed]
+    frees_clean_bed =
+      @beds.any(bed => bed.shares_room_with(from) and bed.stage is :clean and bed.holder is none)
+    (not frees_clean_bed, @ward_choice(waiter, from), @patients[move.patient].moves)
+  })
+}
+
+fn Model.may_move(self, patient: Size, from: Bed) -> Bool {
+  from.stage is :occupied
+    and from.since < @now
+    and @patients[patient].moves < @plan.move_limit
+    and @patients[patient].leaves_at is some(leaves_at)
+    and leaves_at > @now + @plan.trip_minutes
+}
+
+fn Model.do_minute(edit self, now: Int) {
+  @now = now
+  for bed in copy @beds { @do_what_is_due(bed) }
+  while @promise_a_bed() or @send_a_porter() or @make_a_transfer() or @send_a_cleaner() {}
+}
+
+table stage_of(use: Use) -> Stage {
+  :patient_on_the_way => :on_the_way
+  :occupied           => :occupied
+  :awaiting_cleaner   => :dirty
+  :being_cleaned      => :being_cleaned
+  else                => :clean
+}
+
+// Each bed's stage and holder in one minute of a report.
+fn beds_at(report: Report, now: Int) -> List<(Stage, Size?)> {
+  report.beds.map(bed => {
+    spell = bed.spells.first_where(spell => now < spell.until) else panic("it's within the run")
+    (stage_of(spell.use), spell.patient)
+  })
+}
+
+fn compare(plan: Plan) {
+  report = beds.simulate(plan)
+  end = plan.hours * 60
+  var model = Model.new(plan)
+  for now in 0..end {
+    model.do_minute(now)
+    expect (plan.seed, now, beds_at(report, now))
+      == (plan.seed, now, model.beds.map(bed => (bed.stage, bed.holder)))
+  }
+
+  expect report.transfers == model.transfers
+  for patient in model.patients {
+    journey = report.journeys[patient.id]
+    left = if patient.leaves_at is some(minute) and minute < end { minute } else { none }
+    expect (journey.admitted, journey.left, journey.moves)
+      == (patient.admitted, left, patient.moves)
+  }
+}
+
+test "the simulation does what the model does, in an invented hospital" (seed: Int) {
+  compare(invented.plan_from(seed))
+}
+
+test "the simulation does what the model does, in many hospitals" {
+  set_time_limit(120s)
+  for seed in 0..2000 { compare(invented.plan_from(seed)) }
+}
