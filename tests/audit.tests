@@ -307,8 +307,7 @@ fn check_discharge(plan: Plan, report: Report, patient: Size) {
   }
 }
 
-fn audit(seed: Int) -> Report {
-  plan = invented.plan_from(seed)
+fn audit(plan: Plan) -> Report {
   report = beds.simulate(plan)
   check_each_minute(plan, report)
   for bed in report.beds { check_cleaning(plan, bed) }
@@ -322,11 +321,11 @@ fn audit(seed: Int) -> Report {
   report
 }
 
-test "every rule holds in an invented hospital" (seed: Int) { _ = audit(seed) }
+test "every rule holds in an invented hospital" (seed: Int) { _ = audit(invented.plan_from(seed)) }
 
 test "every rule holds in hospitals that between them show every reason and cause" {
   set_time_limit(120s)
-  reports = List.filled_by(2000, seed => audit(seed))
+  reports = List.filled_by(2000, seed => audit(invented.plan_from(seed)))
   hours = reports.flat_map(report => report.hours)
   journeys = reports.flat_map(report => report.journeys)
   for use in Use.all { expect hours.any(hour => hour.bed_minutes[Int(use)] > 0) }
@@ -335,4 +334,16 @@ test "every rule holds in hospitals that between them show every reason and caus
   }
 
   expect journeys.any(journey => journey.moves == 2)
+}
+
+test "every rule holds when there are many moves" {
+  set_time_limit(120s)
+  reports = List.filled_by(1000, seed => audit(invented.plan_with_many_moves(seed)))
+  expect reports.any(report => report.journeys.any(journey => journey.moves == 3))
+}
+
+test "every rule holds over nine days" {
+  set_time_limit(120s)
+  reports = List.filled_by(30, seed => audit(invented.plan_over_days(seed)))
+  expect reports.any(report => report.journeys.any(journey => (journey.left else 0) > 7 * 1440))
 }

@@ -1,4 +1,4 @@
-// Small, busy hospitals that are made up from a seed, with many ties and shortages.
+// Small hospitals that are made up from a seed.
 
 import random { Rng }
 
@@ -7,6 +7,7 @@ import /src/plan { Arrival, Habit, Need, Period, Plan, Restriction, RoomPlan, Sh
 const hours = 5
 const minutes = hours * 60
 
+// A few busy hours, with many ties and shortages.
 pub fn plan_from(seed: Int) -> Plan {
   var rng = random.new(seed)
   wards = List.filled_by(rng.between(1, 3), _ => ward(edit rng))
@@ -22,6 +23,56 @@ pub fn plan_from(seed: Int) -> Plan {
     move_limit: rng.below(3),
     seed,
   }
+}
+
+// Small rooms, spare porters and patients who could be on any ward, until others come who can't.
+// There's often a choice of moves.
+pub fn plan_with_many_moves(seed: Int) -> Plan {
+  var rng = random.new(seed)
+  wards = List.filled_by(4, _ => Ward { rooms: List.filled_by(3, _ => room(edit rng)) })
+  arrivals = List.filled_by(40, _ => {
+    var patient = arrival(edit rng, wards.size)
+    if rng.chance(0.4) { patient.need.wards = rng.sample([0, 1, 2, 3], 4) }
+    patient.minute /= 2
+    patient
+  })
+
+  porters = [Shift { start: 0, minutes: 1440, people: 3 }]
+  Plan { ..plan_from(seed), wards, arrivals, porters, hours: 3, move_limit: rng.between(1, 3) }
+}
+
+// Nine quiet days, so that shifts come round again, and patients wait for next week's rounds.
+pub fn plan_over_days(seed: Int) -> Plan {
+  pace = 43
+
+  var plan = plan_from(seed)
+  plan.hours *= pace
+  for edit ward in plan.wards {
+    ward.habit.rounds = ward.habit.rounds.map(round => round * pace % (7 * 1440))
+    for edit room in ward.rooms {
+      room.closures = room.closures.map(closure => Period {
+        from: closure.from * pace,
+        until: closure.until * pace,
+      })
+    }
+  }
+
+  for edit arrival in plan.arrivals {
+    arrival.minute *= pace
+    arrival.care_minutes *= pace / 2
+  }
+
+  plan.cleaners = plan.cleaners.map(shift => spread_over_day(shift))
+  plan.porters = plan.porters.map(shift => spread_over_day(shift))
+  plan.clean_minutes *= 5
+
+  // Some of these last until the cleaner's next shift.
+  plan.deep_clean_minutes *= pace
+  plan
+}
+
+fn spread_over_day(shift: Shift) -> Shift {
+  Shift { ..shift, start: shift.start * 7 % 1440, minutes: min(shift.minutes * 7, 1440) }
 }
 
 fn ward(edit rng: Rng) -> Ward {

@@ -308,3 +308,13 @@ test "the simulation does what the model does, in many hospitals" {
   set_time_limit(120s)
   for seed in 0..2000 { compare(invented.plan_from(seed)) }
 }
+
+test "the simulation does what the model does, when there's a choice of moves" {
+  set_time_limit(120s)
+  for seed in 0..1000 { compare(invented.plan_with_many_moves(seed)) }
+}
+
+test "the simulation does what the model does, over nine days" {
+  set_time_limit(120s)
+  for seed in 0..100 { compare(invented.plan_over_days(seed)) }
+}
