@@ -109,6 +109,15 @@ test "a patient who was promised a dirty bed takes one that's clean sooner" {
   expect admissions(plan) == [10, 20, 110]
 }
 
+test "a patient's own promise doesn't make an empty bay count as one that's in use" {
+  arrivals = [patient(0, care_minutes: 50), patient(0, care_minutes: 50), patient(0), patient(75)]
+  var plan = Plan { ..one_day([ward_of([2, 2])], arrivals), cleaners: all_day(2) }
+
+  // The last patient is promised bed 1. Bed 0 is clean at 90, just as the other bay opens again.
+  plan.wards[0].rooms[1].closures = [Period { from: 40, until: 90 }]
+  expect run(plan).beds.map(bed => bed.spells.last()?.patient) == [none, none, 2, 3]
+}
+
 fn one_bed_closed(closures: [Period], arrivals: [Arrival]) -> Plan {
   var plan = one_day([ward_of([1])], arrivals)
   plan.wards[0].rooms[0].closures = copy closures

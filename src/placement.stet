@@ -80,12 +80,14 @@ pub fn best_bed(
   best?.place
 }
 
-// Ranks a room by how much choice it would take from later patients.
+// Ranks a room by how much choice it would take from later patients. A bed that the guest already
+// holds doesn't count, since they'd give it up.
 fn waste(room: Room, guest: Guest) -> Int {
   // An isolated patient blocks the whole room.
   if guest.is_isolated { return room.beds.size }
 
   // Others fill the bays that are in use before they start another, and take single rooms last.
   if room.beds.size == 1 { return 2 }
-  if room.beds.any(bed => bed.holder is not none) { 0 } else { 1 }
+  is_in_use = room.beds.any(bed => bed.holder is not none and not bed.is_held_by(guest.patient))
+  if is_in_use { 0 } else { 1 }
 }
