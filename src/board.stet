@@ -1,7 +1,7 @@
 // The bed board: every room in the hospital, and who holds which bed. It decides nothing, but each
 // decision is carried out here, and one that would break a rule panics.
 
-import ./plan { Plan }
+import ./plan { Plan, RoomPlan }
 import ./room { Bed, Guest, Room }
 
 // A bed, by its room's position on the board and its own position in that room.
@@ -41,6 +41,15 @@ pub type Board {
   pub readonly move_limit: Size,
 }
   claim every id, patient in @patients { patient.guest.patient == id }
+
+  // Each ward lists all of its rooms, and no others.
+  claim every r, room in @rooms {
+    room.ward < @rooms_by_ward.size and @rooms_by_ward[room.ward].has(r)
+  }
+
+  claim every ward, listed in @rooms_by_ward {
+    every r in listed { r < @rooms.size and @rooms[r].ward == ward }
+  }
 
   // A bed's holder has that bed and no other, and it's on a ward that can care for them.
   claim every r, room in @rooms {
@@ -98,6 +107,15 @@ pub type Board {
     }
   }
 
+  // No step gets round a room's own rules, as it could by putting a new room in its place.
+  claim every method {
+    every place: Place {
+      if @has_bed(place) and (old self).has_bed(place) {
+        room.may_become((old self).bed(place), @bed(place), (old @rooms)[place.room].is_closed)
+      }
+    }
+  }
+
   // No bed is added or lost.
   claim every method {
     @rooms.size == old @rooms.size
@@ -105,6 +123,10 @@ pub type Board {
   }
 
   claim every method { bed_count(@rooms) == bed_count(old @rooms) }
+
+pub spec fn Board.has_bed(self, place: Place) -> Bool {
+  place.room < @rooms.size and place.bed < @rooms[place.room].beds.size
+}
 
 spec fn Board.is_in_use_by(self, patient: Int) -> Bool {
   0 <= patient < @patients.size
@@ -120,10 +142,23 @@ spec fn is_in_plan(room: Room, plan: Plan) -> Bool {
   }
 }
 
+// Whether the rooms at the positions `listed` are the planned ones, in order.
+spec fn are_as_planned(rooms: [Room], listed: [Size], planned: [RoomPlan]) -> Bool {
+  listed.size == planned.size and every at, r in listed {
+    r < rooms.size
+      and rooms[r].restriction == planned[at].restriction
+      and rooms[r].beds.size == planned[at].beds
+  }
+}
+
 // Every bed starts clean and empty.
 pub fn Board.new(plan: Plan) -> Board {
   claim bed_count(result.rooms) == plan.bed_count()
   claim every room in result.rooms { is_in_plan(room, plan) }
+  claim result.rooms_by_ward.size == plan.wards.size and every w, ward in plan.wards {
+    are_as_planned(result.rooms, result.rooms_by_ward[w], ward.rooms)
+  }
+
   claim result.move_limit == plan.move_limit
   claim result.patients.size == plan.arrivals.size
   claim every id, patient in result.patients {
@@ -136,11 +171,32 @@ pub fn Board.new(plan: Plan) -> Board {
   var rooms = List<Room>(), rooms_by_ward = List.filled(plan.wards.size, List<Size>())
   for at, ward in plan.wards {
     invariant bed_count(rooms) == plan.wards[..at].sum(done => done.bed_count())
+    invariant every r, made in rooms {
+      made.ward < rooms_by_ward.size and rooms_by_ward[made.ward].has(r)
+    }
+
+    invariant every w, listed in rooms_by_ward {
+      every r in listed { r < rooms.size and rooms[r].ward == w }
+    }
+
+    invariant every w in 0..at { are_as_planned(rooms, rooms_by_ward[w], plan.wards[w].rooms) }
+    invariant every w in at..plan.wards.size { rooms_by_ward[w].is_empty() }
 
     for position, room in ward.rooms {
       invariant bed_count(rooms)
         == plan.wards[..at].sum(done => done.bed_count())
           + ward.rooms[..position].sum(done => done.beds)
+      invariant every r, made in rooms {
+        made.ward < rooms_by_ward.size and rooms_by_ward[made.ward].has(r)
+      }
+
+      invariant every w, listed in rooms_by_ward {
+        every r in listed { r < rooms.size and rooms[r].ward == w }
+      }
+
+      invariant every w in 0..at { are_as_planned(rooms, rooms_by_ward[w], plan.wards[w].rooms) }
+      invariant every w in at + 1..plan.wards.size { rooms_by_ward[w].is_empty() }
+      invariant are_as_planned(rooms, rooms_by_ward[at], ward.rooms[..position])
 
       rooms_by_ward[at].push(rooms.size)
       rooms.push(Room.new(at, room.restriction, room.beds))

@@ -47,7 +47,7 @@ pub type Room {
   }
 
 // All that one step may do to a bed.
-spec fn may_become(before: Bed, after: Bed, is_closed: Bool) -> Bool {
+pub spec fn may_become(before: Bed, after: Bed, is_closed: Bool) -> Bool {
   is_same_holder = after.holder == before.holder
   if after.stage == before.stage {
     // A promise is never passed straight to someone else, and a closed room makes none.
@@ -85,8 +85,24 @@ pub fn Room.state_of(self, bed: Bed) -> State {
   }
 }
 
+// The rule for who may come in. Claims use this and the code uses `accepts`, so that one slip can't
+// change both.
+pub spec fn Room.is_open_to(self, guest: Guest, without: Size?) -> Bool {
+  not @is_closed
+    and (if @restriction is :only(group) { guest.group == group })
+    and every bed in @beds {
+      if bed.holder is some(other) and other.patient != without {
+        not guest.is_isolated
+          and not other.is_isolated
+          and (guest.group == other.group or @restriction is :mixed)
+      }
+    }
+}
+
 // Whether the room would take this guest, if the patient `without` had given up their bed in it.
 pub fn Room.accepts(self, guest: Guest, without: Size? = none) -> Bool {
+  claim result == @is_open_to(guest, without)
+
   if @is_closed { return false }
   if @restriction is :only(group) and group != guest.group { return false }
   @beds.all(bed => {
