@@ -128,6 +128,37 @@ pub spec fn Board.has_bed(self, place: Place) -> Bool {
   place.room < @rooms.size and place.bed < @rooms[place.room].beds.size
 }
 
+pub spec fn Board.is_clean(self, place: Place) -> Bool {
+  @has_bed(place) and @rooms[place.room].beds[place.bed].stage is :clean
+}
+
+// Whether the bed is nobody's, and its room is open.
+pub spec fn Board.is_vacancy(self, place: Place) -> Bool {
+  @has_bed(place)
+    and @rooms[place.room].beds[place.bed].holder is none
+    and not @rooms[place.room].is_closed
+}
+
+// Whether the room's ward can care for the patient, and the room would take them once `leaver` had
+// given up any bed in it.
+pub spec fn Board.suits(self, room: Size, patient: Size, leaver: Size) -> Bool {
+  room < @rooms.size
+    and patient < @patients.size
+    and @patients[patient].wards.has(@rooms[room].ward)
+    and @rooms[room].is_open_to(@patients[patient].guest, leaver)
+}
+
+// Whether the patient could be promised this bed, in place of any that they hold.
+pub spec fn Board.could_have(self, patient: Size, place: Place) -> Bool {
+  @is_vacancy(place) and @suits(place.room, patient, leaver: patient)
+}
+
+// Where the room's ward first comes in the patient's list. Any other ward comes after those.
+pub spec fn Board.ward_choice(self, patient: Size, room: Size) -> Int {
+  if patient >= @patients.size or room >= @rooms.size { return 0 }
+  @patients[patient].wards.find(@rooms[room].ward) else @patients[patient].wards.size
+}
+
 spec fn Board.is_in_use_by(self, patient: Int) -> Bool {
   0 <= patient < @patients.size
     and @patients[patient].place is some(place)

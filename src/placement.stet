@@ -9,17 +9,11 @@ data Offer { is_dirty: Bool, ward_choice: Size, waste: Int, place: Place }
 
 Offer is Ordered
 
-spec fn suits(board: Board, patient: Size, place: Place, outside: Size?) -> Bool {
-  patient < board.patients.size
-    and place.room < board.rooms.size
-    and place.room != outside
-    and board.rooms[place.room].accepts(board.patients[patient].guest, without: patient)
-}
-
-spec fn is_clean(board: Board, place: Place) -> Bool {
-  place.room < board.rooms.size
-    and place.bed < board.rooms[place.room].beds.size
-    and board.bed(place).stage is :clean
+// Whether the patient would rather have `chosen` than `other`, or likes them equally: clean beds
+// come first, and then the wards in the patient's order.
+spec fn is_as_good(board: Board, patient: Size, chosen: Place, other: Place) -> Bool {
+  if board.is_clean(chosen) != board.is_clean(other) { return board.is_clean(chosen) }
+  board.ward_choice(patient, chosen.room) <= board.ward_choice(patient, other.room)
 }
 
 spec fn does_as_well(
@@ -30,8 +24,8 @@ spec fn does_as_well(
   places: [Place],
 ) -> Bool {
   every place in places {
-    if suits(board, patient, place, outside) {
-      choice is some(chosen) and (is_clean(board, chosen) or not is_clean(board, place))
+    if board.could_have(patient, place) and place.room != outside {
+      choice is some(chosen) and is_as_good(board, patient, chosen, place)
     }
   }
 }
@@ -44,22 +38,39 @@ pub fn best_bed(
   patient: Size,
   outside: Size? = none,
 ) -> Place? {
-  claim if result is some(chosen) { suits(board, patient, chosen, outside) }
+  proved require vacancies.are_of(board)
+  claim if result is some(chosen) { board.could_have(patient, chosen) and chosen.room != outside }
 
-  // Nobody is refused a vacancy that suits them, or given a dirty bed in place of a clean one.
-  claim every ward in board.patients[patient].wards {
-    0 <= ward < vacancies.by_ward.size
-      and does_as_well(board, patient, outside, result, vacancies.by_ward[ward])
+  // Nobody is refused a bed that suits them, anywhere in the hospital, or given a worse one.
+  claim every place: Place {
+    if board.could_have(patient, place) and place.room != outside {
+      result is some(chosen) and is_as_good(board, patient, chosen, place)
+    }
   }
 
   guest = board.patients[patient].guest
   var best: Offer? = none
   for ward_choice, ward in board.patients[patient].wards {
     invariant if best is some(offer) {
-      suits(board, patient, offer.place, outside) and offer.is_dirty != is_clean(board, offer.place)
+      board.could_have(patient, offer.place)
+        and offer.place.room != outside
+        and offer.is_dirty != board.is_clean(offer.place)
+        and board.ward_choice(patient, offer.place.room) == offer.ward_choice
+    }
+
+    invariant every done in board.patients[patient].wards[..ward_choice] {
+      0 <= done < vacancies.by_ward.size
+        and does_as_well(board, patient, outside, best?.place, vacancies.by_ward[done])
     }
 
     for at, place in vacancies.by_ward[ward] {
+      invariant if best is some(offer) {
+        board.could_have(patient, offer.place)
+          and offer.place.room != outside
+          and offer.is_dirty != board.is_clean(offer.place)
+          and board.ward_choice(patient, offer.place.room) == offer.ward_choice
+      }
+
       invariant every done in board.patients[patient].wards[..ward_choice] {
         0 <= done < vacancies.by_ward.size
           and does_as_well(board, patient, outside, best?.place, vacancies.by_ward[done])

@@ -12,11 +12,58 @@ pub type Vacancies {
   pub readonly is_any_clean: Bool,
 }
 
+// Whether these are the board's vacancies as they are now, with no room left out.
+pub spec fn Vacancies.are_of(self, board: Board) -> Bool {
+  @by_ward.size == board.rooms_by_ward.size
+    and are_all_vacancies(@by_ward, board)
+    and every place: Place {
+      if board.is_vacancy(place) { has_one_as_good(@by_ward, board, place) }
+    }
+    and @is_any == any place: Place { board.is_vacancy(place) }
+    and @is_any_clean == any place: Place { board.is_vacancy(place) and board.is_clean(place) }
+}
+
+spec fn are_all_vacancies(by_ward: [List<Place>], board: Board) -> Bool {
+  every ward, places in by_ward {
+    every place in places {
+      board.is_vacancy(place) and board.rooms[place.room].ward == ward
+    }
+  }
+}
+
+// Whether a bed in this one's room is listed, and is clean if this one is.
+spec fn has_one_as_good(by_ward: [List<Place>], board: Board, place: Place) -> Bool {
+  place.room < board.rooms.size
+    and board.rooms[place.room].ward < by_ward.size
+    and any listed in by_ward[board.rooms[place.room].ward] {
+      listed.room == place.room and (board.is_clean(listed) or not board.is_clean(place))
+    }
+}
+
 pub fn Vacancies.new(board: Board) -> Vacancies {
+  claim result.are_of(board)
+
   var by_ward = List.filled(board.rooms_by_ward.size, List<Place>())
   var is_any = false
   var is_any_clean = false
   for at, room in board.rooms {
+    invariant by_ward.size == board.rooms_by_ward.size and are_all_vacancies(by_ward, board)
+    invariant every place: Place {
+      if place.room < at and board.is_vacancy(place) {
+        has_one_as_good(by_ward, board, place)
+          and is_any
+          and (is_any_clean or not board.is_clean(place))
+      }
+    }
+
+    invariant if is_any {
+      any place: Place { board.is_vacancy(place) }
+    }
+
+    invariant if is_any_clean {
+      any place: Place { board.is_vacancy(place) and board.is_clean(place) }
+    }
+
     bed = readiest_vacancy(room) else continue
     by_ward[room.ward].push(Place { room: at, bed })
     is_any = true
@@ -27,9 +74,24 @@ pub fn Vacancies.new(board: Board) -> Vacancies {
 }
 
 fn readiest_vacancy(room: Room) -> Size? {
+  claim if result is some(at) {
+    not room.is_closed and at < room.beds.size and room.beds[at].holder is none
+  }
+
+  claim every bed in room.beds {
+    if bed.holder is none and not room.is_closed {
+      result is some(at) and (room.beds[at].stage is :clean or bed.stage is not :clean)
+    }
+  }
+
   if room.is_closed { return none }
   var best: Size? = none
   for at, bed in room.beds {
+    invariant if best is some(found) { found < room.beds.size and room.beds[found].holder is none }
+    invariant every done in room.beds[..at] {
+      if done.holder is none { best is not none and done.stage is not :clean }
+    }
+
     if bed.holder is not none { continue }
     if bed.stage is :clean { return at }
     if best is none or bed.stage is :being_cleaned { best = at }
