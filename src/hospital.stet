@@ -11,7 +11,7 @@ import ./report { BedHistory, Hour, Journey, Report, Transfer }
 import ./room { Room }
 import ./staff { Team }
 import ./timeline { Timeline }
-import ./transfer { Move }
+import ./transfer { Move, Stay, Timing }
 import ./vacancies { Vacancies }
 import ./waits { Cause }
 
@@ -32,8 +32,6 @@ type Shift = Size
 data Due { minute: Int, event: Event }
 
 data CleaningJob { dirty_since: Int, place: Place, minutes: Int }
-
-data Stay { in_bed_since: Int, leaves_at: Int }
 
 type Hospital {
   plan: read Plan,
@@ -348,13 +346,11 @@ fn Hospital.start_trip(edit self, patient: Size) {
 fn Hospital.next_transfer(self) -> (Size, Move)? {
   if @queue.is_empty() or not @porters.has_someone_spare(@now) { return none }
   waiters = @queue.fronts().sorted().map(ticket => ticket.patient)
-  transfer.find(@board, Vacancies.new(@board), waiters, patient => @has_time_to_move(patient))
+  transfer.find(@board, Vacancies.new(@board), waiters, @move_timing())
 }
 
-// Someone who left a bed in the minute that they reached it wouldn't show in its timeline.
-fn Hospital.has_time_to_move(self, patient: Size) -> Bool {
-  stay = @stays[patient] else panic("a patient in a bed has been admitted")
-  stay.in_bed_since < @now and stay.leaves_at > @now + @plan.trip_minutes
+fn Hospital.move_timing(self) -> Timing {
+  Timing { start: @now, end: @now + @plan.trip_minutes, stays: @stays }
 }
 
 // The freed place is promised at once, so that nobody else can take it and waste the move.

@@ -1,37 +1,119 @@
 // Finds one move that would free a place for a patient whom no vacancy suits.
 
+part proofs/transfer
+
 import ./board { Board, Place }
 import ./placement
 import ./vacancies { Vacancies }
 
 pub data Move { patient: Size, from: Place, to: Place }
 
+pub data Stay { in_bed_since: Int, leaves_at: Int }
+
+// The minutes at which a move would start and end, and the stay of each patient who has been
+// admitted.
+pub data Timing { start: Int, end: Int, stays: [Stay?] }
+
+// Someone who left a bed in the minute that they reached it wouldn't show in its timeline.
+fn Timing.has_time_to_move(self, patient: Size) -> Bool {
+  stay = @stays[patient] else panic("a patient in a bed has been admitted")
+  stay.in_bed_since < @start and stay.leaves_at > @end
+}
+
 // The fields are in order of importance, and less is better.
 data Rank { needs_cleaning: Bool, ward_choice: Size, trips: Size, from: Place }
 
 Rank is Ordered
 
-// Finds the first waiter whom one move would help, and the best such move. It takes a patient for
-// whom `may_move` is true to a clean bed, and the room that they leave then accepts the waiter.
-pub fn find(
-  board: Board,
-  vacancies: Vacancies,
-  waiters: [Size],
-  may_move: fn(Size) -> Bool,
-) -> (Size, Move)? {
+// Whether the move takes a patient who has a move left to a clean bed that suits them, in another
+// room. They were in bed before it starts, and won't go home until after it ends. Their first trip
+// wasn't a move.
+pub spec fn Move.is_allowed(self, board: Board, timing: Timing) -> Bool {
+  board.could_have(@patient, @to)
+    and board.is_clean(@to)
+    and board.patients[@patient].place == @from
+    and board.has_bed(@from)
+    and board.rooms[@from.room].beds[@from.bed].stage is :occupied
+    and board.patients[@patient].trips - 1 < board.move_limit
+    and @to.room != @from.room
+    and @patient < timing.stays.size
+    and timing.stays[@patient] is some(stay)
+    and stay.in_bed_since < timing.start
+    and timing.end < stay.leaves_at
+}
+
+// Whether the move is allowed, and the room that it leaves would then suit the waiter.
+pub spec fn Move.helps(self, board: Board, timing: Timing, waiter: Size) -> Bool {
+  @is_allowed(board, timing) and board.suits(@from.room, waiter, leaver: @patient)
+}
+
+spec fn has_free_bed(board: Board, room: Size) -> Bool {
+  room < board.rooms.size
+    and not board.rooms[room].is_closed
+    and any bed in board.rooms[room].beds { bed.stage is :clean and bed.holder is none }
+}
+
+// The best move frees a clean bed. After that, it's on the waiter's earliest ward, and then it
+// moves whoever has been moved least.
+spec fn Move.is_as_good_as(self, other: Move, board: Board, waiter: Size) -> Bool {
+  frees_clean_bed = has_free_bed(board, @from.room)
+  if frees_clean_bed != has_free_bed(board, other.from.room) { return frees_clean_bed }
+
+  choice = board.ward_choice(waiter, @from.room)
+  other_choice = board.ward_choice(waiter, other.from.room)
+  if choice != other_choice { return choice < other_choice }
+
+  @patient < board.patients.size
+    and other.patient < board.patients.size
+    and board.patients[@patient].trips <= board.patients[other.patient].trips
+}
+
+// Finds the first waiter whom one move would help, and the best such move.
+pub fn find(board: Board, vacancies: Vacancies, waiters: [Size], timing: Timing) -> (Size, Move)? {
+  proved require vacancies.are_of(board)
+  claim if result is some((waiter, move)) {
+    waiters.has(waiter) and move.helps(board, timing, waiter)
+  }
+
+  // No move is overlooked, unless it's for someone who comes later than the one who is helped.
+  claim every turn, waiter in waiters {
+    every other: Move {
+      if other.helps(board, timing, waiter) {
+        result is some((helped, _)) and waiters[..turn + 1].has(helped)
+      }
+    }
+  }
+
+  claim if result is some((waiter, move)) {
+    every other: Move {
+      if other.helps(board, timing, waiter) { move.is_as_good_as(other, board, waiter) }
+    }
+  }
+
   if not vacancies.is_any_clean { return none }
 
   // The moves out of a ward are the same for every waiter, so they're worked out once.
   var moves_by_ward = List<List<Move>?>.filled(board.rooms_by_ward.size, none)
-  for waiter in waiters {
+  for turn, waiter in waiters {
+    invariant is_cache_right(moves_by_ward, board, timing)
+    invariant every earlier in waiters[..turn] { is_beyond_help(board, earlier, timing) }
+
     var best: (Rank, Move)? = none
     for ward_choice, ward in board.patients[waiter].wards {
+      invariant is_cache_right(moves_by_ward, board, timing)
+      invariant is_best_so_far(best, board, waiter, ward_choice, timing)
+
       if moves_by_ward[ward] is none {
-        moves_by_ward[ward] = moves_from(board, vacancies, ward, may_move)
+        moves_by_ward[ward] = moves_from(board, vacancies, ward, timing)
       }
 
       moves = moves_by_ward[ward] else panic("they were just worked out")
-      for move in moves {
+      for at, move in moves {
+        invariant is_best_so_far(best, board, waiter, ward_choice, timing)
+        invariant every other in moves[..at] {
+          if other.helps(board, timing, waiter) { does_as_well(best, other, board, waiter) }
+        }
+
         room = board.rooms[move.from.room]
         if not room.accepts(board.patients[waiter].guest, without: move.patient) { continue }
 
@@ -50,19 +132,33 @@ pub fn find(
 }
 
 // The best move for each of a ward's patients who could go to a clean bed in another room.
-fn moves_from(
-  board: Board,
-  vacancies: Vacancies,
-  ward: Size,
-  may_move: fn(Size) -> Bool,
-) -> List<Move> {
+fn moves_from(board: Board, vacancies: Vacancies, ward: Size, timing: Timing) -> List<Move> {
+  proved require vacancies.are_of(board)
+  claim are_all_allowed(result, board, ward, timing)
+    and leaves_none_out(result, board, ward, timing)
+
   var moves = List<Move>()
-  for room in board.rooms_by_ward[ward] {
+  for position, room in board.rooms_by_ward[ward] {
+    invariant are_all_allowed(moves, board, ward, timing)
+    invariant every r in board.rooms_by_ward[ward][..position] {
+      has_moves_from(moves, board, r, board.rooms[r].beds.size, timing)
+    }
+
     for at, bed in board.rooms[room].beds {
+      invariant are_all_allowed(moves, board, ward, timing)
+      invariant every r in board.rooms_by_ward[ward][..position] {
+        has_moves_from(moves, board, r, board.rooms[r].beds.size, timing)
+      }
+
+      invariant has_moves_from(moves, board, room, at, timing)
+
       patient = bed.holder?.patient else continue
       if bed.stage is not :occupied or not board.has_trips_left(patient) { continue }
       to = placement.best_bed(board, vacancies, patient, outside: room) else continue
-      if board.bed(to).stage is :clean and may_move(patient) {
+      if board.bed(to).stage is :clean and timing.has_time_to_move(patient) {
+        prove board.rooms[room].ward == ward
+        prove board.patients[patient].place == Place { room, bed: at }
+        prove Move { patient, from: Place { room, bed: at }, to }.is_allowed(board, timing)
         moves.push(Move { patient, from: Place { room, bed: at }, to })
       }
     }
