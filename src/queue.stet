@@ -16,14 +16,41 @@ type Line { members: Heap<Member> = Heap(), total: Wait = Wait {} }
 
 data Member { ticket: Ticket, total_on_joining: Wait }
 
-// No line is empty.
 pub type Queue { lines: Map<Need, Line> = Map() }
+  // No line is empty, or out of order.
+  claim every _, line in @lines {
+    line.members.size > 0 and is_heap(line.members.items(), is_earlier)
+  }
 
-pub fn Queue.new() -> Queue { Queue {} }
+// Whether this ticket is in the line for this need.
+pub spec fn Queue.has(self, need: Need, ticket: Ticket) -> Bool {
+  @lines.get(need) is some(line) and any member in line.members.items() { member.ticket == ticket }
+}
 
-pub fn Queue.is_empty(self) -> Bool { @lines.is_empty() }
+pub fn Queue.new() -> Queue {
+  claim result.is_empty()
+
+  Queue {}
+}
+
+pub fn Queue.is_empty(self) -> Bool {
+  claim if result {
+    every need: Need {
+      every ticket: Ticket { not @has(need, ticket) }
+    }
+  }
+
+  @lines.is_empty()
+}
 
 pub fn Queue.join(edit self, need: Need, ticket: Ticket) {
+  claim every line_need: Need {
+    every other: Ticket {
+      @has(line_need, other)
+        == ((old self).has(line_need, other) or (line_need == need and other == ticket))
+    }
+  }
+
   edit line = @lines.get_or_insert(need, Line {})
   line.members.push(Member { ticket, total_on_joining: line.total }, is_earlier)
 }
@@ -34,11 +61,41 @@ pub fn Queue.each_need(self, visit: fn(Need)) {
 
 // The first patient in each line, in no particular order.
 pub fn Queue.fronts(self) -> List<Ticket> {
+  claim every front in result {
+    any need: Need { @has(need, front) }
+  }
+
+  // Everyone is behind one of these, or is one.
+  claim every need: Need {
+    every ticket: Ticket {
+      if @has(need, ticket) {
+        any front in result { @has(need, front) and front <= ticket }
+      }
+    }
+  }
+
   @lines.map((_, line) => line.members.peek()?.ticket else panic("no line is empty"))
 }
 
 // Adds the time that they spent in the line to `wait`.
 pub fn Queue.remove_front(edit self, need: Need, edit wait: Wait) {
+  // Nobody joins, and nobody leaves who is in another line or behind someone else.
+  claim every line_need: Need {
+    every ticket: Ticket {
+      if @has(line_need, ticket) { (old self).has(line_need, ticket) }
+    }
+  }
+
+  claim every line_need: Need {
+    every ticket: Ticket {
+      if (old self).has(line_need, ticket) and not @has(line_need, ticket) {
+        line_need == need and every other: Ticket {
+          if (old self).has(need, other) { ticket <= other }
+        }
+      }
+    }
+  }
+
   edit line = @lines.get(need) else panic("someone is in this line")
   member = line.members.pop(is_earlier) else panic("no line is empty")
   wait.add_growth(member.total_on_joining, line.total)
@@ -47,6 +104,10 @@ pub fn Queue.remove_front(edit self, need: Need, edit wait: Wait) {
 
 // Counts time that everyone in the queue has spent waiting.
 pub fn Queue.add_wait(edit self, minutes: Int, vacancies: Vacancies) {
+  claim every need: Need {
+    every ticket: Ticket { @has(need, ticket) == (old self).has(need, ticket) }
+  }
+
   for need, edit line in @lines { line.total.add(waits.why_no_bed(need, vacancies), minutes) }
 }
 
