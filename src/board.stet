@@ -132,6 +132,10 @@ pub spec fn Board.is_clean(self, place: Place) -> Bool {
   @has_bed(place) and @rooms[place.room].beds[place.bed].stage is :clean
 }
 
+pub spec fn Board.is_dirty(self, place: Place) -> Bool {
+  @has_bed(place) and @rooms[place.room].beds[place.bed].stage is :awaiting_cleaner | :being_cleaned
+}
+
 // Whether the bed is nobody's, and its room is open.
 pub spec fn Board.is_vacancy(self, place: Place) -> Bool {
   @has_bed(place)

@@ -56,8 +56,52 @@ type Hospital {
 }
   claim board.bed_count(@board.rooms) == @plan.bed_count() and @timelines.size == @plan.bed_count()
   claim every timeline in @timelines { timeline.end == @now }
+
+  // The board and the queue have each patient's true need, and tickets have their true turn.
+  claim @board.patients.size == @plan.arrivals.size and every id, patient in @board.patients {
+    need = @plan.arrivals[id].need
+    patient.wards == need.wards
+      and patient.guest.group == need.group
+      and patient.guest.is_isolated == need.is_isolated
+  }
+
+  claim every need: Need {
+    every ticket: Ticket {
+      if @queue.has(need, ticket) {
+        is_true_turn(ticket, @plan) and @plan.arrivals[ticket.patient].need == need
+      }
+    }
+  }
+
+  claim @promised.is_sorted() and every ticket in @promised { is_true_turn(ticket, @plan) }
   claim every method { identical(@plan, old @plan) }
   claim every method except [wait_until] { @now == old @now }
+
+spec fn is_true_turn(ticket: Ticket, plan: Plan) -> Bool {
+  ticket.patient < plan.arrivals.size and ticket.arrived == plan.arrivals[ticket.patient].minute
+}
+
+// Whether the patient is in the queue, and holds no bed.
+spec fn Hospital.is_queuing(self, ticket: Ticket) -> Bool {
+  ticket.patient < @plan.arrivals.size
+    and @queue.has(@plan.arrivals[ticket.patient].need, ticket)
+    and @board.patients[ticket.patient].place is none
+}
+
+// Whether the bed suits the patient, who is waiting for one, or for a clean one in place of theirs.
+spec fn Hospital.could_offer(self, ticket: Ticket, place: Place) -> Bool {
+  @board.could_have(ticket.patient, place) and match @board.patients[ticket.patient].place {
+    none => @is_queuing(ticket)
+    some(held) => @promised.has(ticket) and @board.is_dirty(held) and @board.is_clean(place)
+  }
+}
+
+// Nobody waits for a bed while one that suits them is free.
+spec fn Hospital.has_no_bed_to_offer(self) -> Bool {
+  every ticket: Ticket {
+    every place: Place { not @could_offer(ticket, place) }
+  }
+}
 
 // The plan has to be valid.
 pub fn run(plan: Plan) -> Report {
@@ -76,6 +120,8 @@ pub fn run(plan: Plan) -> Report {
     hospital.do_this_minute()
     hours.push(Hour { census: hospital.board.census(), waiting: hospital.waiting })
     while hospital.next_change() is some(minute) and minute < end {
+      invariant hospital.has_no_bed_to_offer()
+
       hospital.wait_until(minute)
       hospital.do_this_minute()
     }
@@ -132,8 +178,10 @@ fn Hospital.next_change(self) -> Int? {
   minutes.filter_map(minute => minute).min()
 }
 
-// Lets time pass in which nothing changes.
+// Lets time pass in which nothing changes. No other method can, so what this requires holds in
+// every minute.
 fn Hospital.wait_until(edit self, minute: Int) {
+  proved require @has_no_bed_to_offer()
   claim @now == minute
 
   @record_waits(minute - @now)
@@ -203,6 +251,8 @@ fn Hospital.bed_histories(self) -> List<BedHistory> {
 }
 
 fn Hospital.do_this_minute(edit self) {
+  claim @has_no_bed_to_offer()
+
   while @diary.peek() is some(due) and due.minute == @now {
     event = due.event
     @diary.pop(is_sooner)
@@ -287,22 +337,58 @@ fn Hospital.leave_bed(edit self, patient: Size) {
 
 // A bed that's given up may suit someone who was passed over, so each promise starts a new search.
 fn Hospital.promise_beds(edit self) {
+  claim @has_no_bed_to_offer()
+
   while @next_promise() is some((ticket, place)) { @promise(ticket, place) }
 }
 
 // The longest waiter who can be given a bed, or a clean bed in place of a dirty one.
 fn Hospital.next_promise(self) -> (Ticket, Place)? {
-  tickets = @queue.fronts() + @promised_dirty_beds()
-  if tickets.is_empty() { return none }
+  claim if result is some((ticket, place)) {
+    is_true_turn(ticket, @plan) and @board.could_have(ticket.patient, place)
+  }
+
+  claim every other: Ticket {
+    every place: Place {
+      if @could_offer(other, place) { result is some((ticket, _)) and ticket <= other }
+    }
+  }
+
+  fronts = @queue.fronts()
+  with_dirty_beds = @promised_dirty_beds()
+
+  // A bed that suits someone in a line suits the patient at its front.
+  prove every other: Ticket {
+    every place: Place {
+      if @is_queuing(other) and @board.could_have(other.patient, place) {
+        any front in fronts { front <= other and @board.could_have(front.patient, place) }
+      }
+    }
+  }
+
+  if fronts.is_empty() and with_dirty_beds.is_empty() { return none }
 
   vacancies = Vacancies.new(@board)
-  offers = tickets.filter_map(ticket => {
-    place = try placement.best_bed(@board, vacancies, ticket.patient)
-    has_promise = @board.patients[ticket.patient].place is not none
-    if has_promise and @board.bed(place).stage is not :clean { none } else { (ticket, place) }
-  })
+  offer = placement.first_served(@board, vacancies, fronts, must_be_clean: false)
+  swap = placement.first_served(@board, vacancies, with_dirty_beds, must_be_clean: true)
+  prove every other: Ticket {
+    every place: Place {
+      if @could_offer(other, place) and @is_queuing(other) {
+        offer is some((ticket, _)) and ticket <= other
+      }
+    }
+  }
 
-  offers.min_by(((ticket, _)) => ticket)
+  prove every other: Ticket {
+    every place: Place {
+      if @could_offer(other, place) and not @is_queuing(other) {
+        swap is some((ticket, _)) and ticket <= other
+      }
+    }
+  }
+
+  (swapper, _) = swap else return offer
+  if offer is some((ticket, _)) and ticket < swapper { offer } else { swap }
 }
 
 fn Hospital.promised_dirty_beds(self) -> List<Ticket> {
@@ -315,6 +401,8 @@ fn Hospital.has_clean_bed(self, ticket: Ticket) -> Bool {
 
 // The patient has to be at the front of their line, or else hold a promise, which this replaces.
 fn Hospital.promise(edit self, ticket: Ticket, place: Place) {
+  proved require is_true_turn(ticket, @plan)
+
   if @board.patients[ticket.patient].place is none {
     @leave_queue(ticket.patient)
     @promised.insert(@promised.partition_point(other => other < ticket), ticket)
@@ -327,7 +415,12 @@ fn Hospital.promise(edit self, ticket: Ticket, place: Place) {
 }
 
 fn Hospital.send_porters(edit self) {
+  proved require @has_no_bed_to_offer()
+  claim @has_no_bed_to_offer()
+
   while @porters.has_someone_spare(@now) {
+    invariant @has_no_bed_to_offer()
+
     at = @promised.find_where(ticket => @has_clean_bed(ticket)) else return
     patient = @promised.remove(at).patient
     @start_trip(patient)
@@ -376,7 +469,12 @@ fn Hospital.make_transfer(edit self, waiter: Size, move: Move) {
 }
 
 fn Hospital.send_cleaners(edit self) {
+  proved require @has_no_bed_to_offer()
+  claim @has_no_bed_to_offer()
+
   while @cleaners.has_someone_spare(@now) {
+    invariant @has_no_bed_to_offer()
+
     at = @cleaning_jobs.find_min_by(job => @urgency(job)) else return
     job = @cleaning_jobs.swap_remove(at)
     @board.start_cleaning(job.place)

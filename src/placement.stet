@@ -1,6 +1,7 @@
 // Chooses a bed for a patient.
 
 import ./board { Board, Place }
+import ./queue { Ticket }
 import ./room { Guest, Room }
 import ./vacancies { Vacancies }
 
@@ -89,6 +90,52 @@ pub fn best_bed(
   }
 
   best?.place
+}
+
+spec fn would_take(board: Board, ticket: Ticket, place: Place, must_be_clean: Bool) -> Bool {
+  board.could_have(ticket.patient, place) and (board.is_clean(place) or not must_be_clean)
+}
+
+// The earliest of these patients whom a vacancy suits, and their best bed.
+pub fn first_served(
+  board: Board,
+  vacancies: Vacancies,
+  tickets: [Ticket],
+  must_be_clean: Bool,
+) -> (Ticket, Place)? {
+  proved require vacancies.are_of(board)
+  claim if result is some((ticket, place)) {
+    tickets.has(ticket) and would_take(board, ticket, place, must_be_clean)
+  }
+
+  claim every other in tickets {
+    every place: Place {
+      if would_take(board, other, place, must_be_clean) {
+        result is some((ticket, _)) and ticket <= other
+      }
+    }
+  }
+
+  var first: (Ticket, Place)? = none
+  for at, ticket in tickets {
+    invariant if first is some((earliest, place)) {
+      tickets.has(earliest) and would_take(board, earliest, place, must_be_clean)
+    }
+
+    invariant every other in tickets[..at] {
+      every place: Place {
+        if would_take(board, other, place, must_be_clean) {
+          first is some((earliest, _)) and earliest <= other
+        }
+      }
+    }
+
+    if first is some((earliest, _)) and earliest < ticket { continue }
+    place = best_bed(board, vacancies, ticket.patient) else continue
+    if board.bed(place).stage is :clean or not must_be_clean { first = (ticket, place) }
+  }
+
+  first
 }
 
 // Ranks a room by how much choice it would take from later patients. A bed that the guest already
