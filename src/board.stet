@@ -264,6 +264,9 @@ pub fn Board.promise(edit self, patient: Size, place: Place) {
   require @patients[patient].place is none
   require @patients[patient].wards.has(@rooms[place.room].ward)
 
+  // The simulation never tries to make a promise that these checks or the room's would refuse.
+  proved require @could_have(patient, place) and @patients[patient].place is none
+
   // allow(slow-guard): It looks at one room's beds, and is what keeps that room's restrictions.
   @rooms[place.room].promise(place.bed, @patients[patient].guest)
   @patients[patient].place = place

@@ -401,7 +401,11 @@ fn Hospital.has_clean_bed(self, ticket: Ticket) -> Bool {
 
 // The patient has to be at the front of their line, or else hold a promise, which this replaces.
 fn Hospital.promise(edit self, ticket: Ticket, place: Place) {
-  proved require is_true_turn(ticket, @plan)
+  proved require is_true_turn(ticket, @plan) and @board.could_have(ticket.patient, place)
+  claim @board.patients[ticket.patient].place == place
+  claim every id, other in @board.patients {
+    id == ticket.patient or other.place == (old @board).patients[id].place
+  }
 
   if @board.patients[ticket.patient].place is none {
     @leave_queue(ticket.patient)
@@ -422,14 +426,39 @@ fn Hospital.send_porters(edit self) {
     invariant @has_no_bed_to_offer()
 
     at = @promised.find_where(ticket => @has_clean_bed(ticket)) else return
+    spec before = self
     patient = @promised.remove(at).patient
+
+    // These two steps keep the proof short.
+    prove every ticket: Ticket {
+      if @promised.has(ticket) { before.promised.has(ticket) }
+    }
+
     @start_trip(patient)
+    prove every ticket: Ticket {
+      every place: Place {
+        if @could_offer(ticket, place) { before.could_offer(ticket, place) }
+      }
+    }
+
     minutes_left = @plan.hours * minutes_per_hour - @now
     @journeys[patient].wait.add(:trip, min(@plan.trip_minutes, minutes_left))
   }
 }
 
 fn Hospital.start_trip(edit self, patient: Size) {
+  claim every id, other in @board.patients { other.place == (old @board).patients[id].place }
+  claim every other: Size {
+    every place: Place {
+      @board.could_have(other, place) == (old @board).could_have(other, place)
+    }
+  }
+
+  claim every place: Place {
+    @board.is_dirty(place) == (old @board).is_dirty(place)
+      and (if @board.is_clean(place) { (old @board).is_clean(place) })
+  }
+
   @board.set_off(patient)
   shift = @porters.start_job(@now)
   @schedule(@now + @plan.trip_minutes, :end_of_trip(patient, shift))
@@ -437,8 +466,47 @@ fn Hospital.start_trip(edit self, patient: Size) {
 
 // The longest waiter for whom one move would free a place, if a porter is spare to make it.
 fn Hospital.next_transfer(self) -> (Size, Move)? {
+  claim if result is some((waiter, move)) {
+    move.helps(@board, @move_timing(), waiter) and @queue.has(@need(waiter), @ticket(waiter))
+  }
+
+  // If a porter is spare, nobody whom a move would help is passed over for a later arrival.
+  claim every other: Ticket {
+    every move: Move {
+      if @porters.could_start_job(@now)
+          and @is_queuing(other)
+          and move.helps(@board, @move_timing(), other.patient) {
+        result is some((waiter, _)) and @ticket(waiter) <= other
+      }
+    }
+  }
+
   if @queue.is_empty() or not @porters.has_someone_spare(@now) { return none }
-  waiters = @queue.fronts().sorted().map(ticket => ticket.patient)
+  fronts = @queue.fronts().sorted()
+  waiters = fronts.map(ticket => ticket.patient)
+  prove every i in 0..fronts.size {
+    @ticket(waiters[i]) == fronts[i] and @queue.has(@need(waiters[i]), fronts[i])
+  }
+
+  // A move that helps someone in a line helps the patient at its front.
+  prove every other: Ticket {
+    if @is_queuing(other) {
+      any i in 0..fronts.size {
+        fronts[i] <= other and @need(waiters[i]) == @need(other.patient)
+      }
+    }
+  }
+
+  prove every other: Ticket {
+    every move: Move {
+      if @is_queuing(other) and move.helps(@board, @move_timing(), other.patient) {
+        any i in 0..fronts.size {
+          fronts[i] <= other and move.helps(@board, @move_timing(), waiters[i])
+        }
+      }
+    }
+  }
+
   transfer.find(@board, Vacancies.new(@board), waiters, @move_timing())
 }
 
@@ -448,12 +516,35 @@ fn Hospital.move_timing(self) -> Timing {
 
 // The freed place is promised at once, so that nobody else can take it and waste the move.
 fn Hospital.make_transfer(edit self, waiter: Size, move: Move) {
+  require @board.patients[waiter].place is none
+  proved require move.helps(@board, @move_timing(), waiter)
+  proved require @queue.has(@need(waiter), @ticket(waiter)) and @has_no_bed_to_offer()
+
+  // The move was needed, and it worked: the waiter gets a bed in the room that was left.
+  claim @board.patients[waiter].place is some(freed) and freed.room == move.from.room
+  claim @board.patients[move.patient].place == move.to
+
+  prove every place: Place { not @board.could_have(waiter, place) } by {
+    prove not @could_offer(@ticket(waiter), place)
+  }
+
   @leave_bed(move.patient)
+  prove @board.could_have(waiter, move.from)
+  prove every place: Place {
+    if @board.could_have(waiter, place) { place.room == move.from.room }
+  }
 
   // allow(slow-guard): It looks at one patient's wards, and is what keeps them off any other.
   @board.promise(move.patient, move.to)
+  prove @board.could_have(waiter, move.from)
+  prove every place: Place {
+    if @board.could_have(waiter, place) { place.room == move.from.room }
+  }
+
   @start_trip(move.patient)
 
+  // So the search below always finds a bed.
+  prove @board.could_have(waiter, move.from)
   place =
     placement.best_bed(@board, Vacancies.new(@board), waiter) else panic("the move freed a place")
   @promise(@ticket(waiter), place)

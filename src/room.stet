@@ -119,6 +119,7 @@ fn Room.may_share(self, a: Guest, b: Guest) -> Bool {
 // The bed may still be dirty.
 pub fn Room.promise(edit self, bed: Size, guest: Guest) {
   require bed < @beds.size and @beds[bed].holder is none and @accepts(guest)
+  proved require bed < @beds.size and @beds[bed].holder is none and @is_open_to(guest, none)
 
   @beds[bed].holder = guest
 }

@@ -3,12 +3,24 @@
 import ./plan { Shift, minutes_per_day }
 
 pub type Team { shifts: List<Shift>, busy: List<Size> }
+  claim @busy.size == @shifts.size
+
+// Whether some shift is on duty, and has more people than jobs.
+pub spec fn Team.could_start_job(self, now: Int) -> Bool {
+  any at, shift in @shifts {
+    (now - shift.start).floor_mod(24 * 60) < shift.minutes and @busy[at] < shift.people
+  }
+}
 
 pub fn Team.new(shifts: [Shift]) -> Team {
   Team { shifts: copy shifts, busy: List.filled(shifts.size, 0) }
 }
 
-pub fn Team.has_someone_spare(self, now: Int) -> Bool { @spare_shift(now) is not none }
+pub fn Team.has_someone_spare(self, now: Int) -> Bool {
+  claim result == @could_start_job(now)
+
+  @spare_shift(now) is not none
+}
 
 // Gives a job to someone who is spare, and returns their shift. They'll finish the job even if the
 // shift ends first.
