@@ -45,4 +45,5 @@
 
 **The plan**
 - An arrival after the end of the run is ignored, and its journey is empty.
-- Cleaning, trips and care take at least a minute. Times and counts can't exceed 2,147,483,647.
+- Cleaning, trips and care take at least a minute. Times and counts can't be negative, or exceed 2,147,483,647, and nor can the run's length in minutes.
+- A run lasts at least an hour, a room has at least one bed, and a patient lists at least one of the plan's wards. A round is a minute of the week, and a closure can't end before it starts. A shift starts at a minute of the day, and lasts from a minute to a day.

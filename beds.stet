@@ -7,6 +7,7 @@ import ./src/report { Report }
 // Runs the plan, from a hospital whose beds are all clean and empty. The same plan always gives the
 // same report.
 export fn simulate(plan: Plan) -> Report fails OutOfRange {
+  claim succeeds == plan.is_valid()
   claim if succeeds { result.accounts_for(plan) }
 
   plan.validate()

@@ -83,11 +83,52 @@ pub spec fn Ward.bed_count(self) -> Int { @rooms.sum(room => room.beds) }
 
 pub spec fn Plan.bed_count(self) -> Int { @wards.sum(ward => ward.bed_count()) }
 
+// Whether every number is in the range that NOTES.md gives. These don't use `largest` or the other
+// constants, so that a slip in one of those is caught.
+pub spec fn Plan.is_valid(self) -> Bool {
+  fits(@hours * 60, from: 1)
+    and fits(@clean_minutes, from: 1)
+    and fits(@deep_clean_minutes, from: 1)
+    and fits(@trip_minutes, from: 1)
+    and fits(@move_limit, from: 0)
+    and every ward in @wards { ward.is_valid() }
+    and every shift in @cleaners { shift.is_valid() }
+    and every shift in @porters { shift.is_valid() }
+    and every arrival in @arrivals { arrival.is_valid(@wards.size) }
+}
+
+spec fn Ward.is_valid(self) -> Bool {
+  every room in @rooms { room.is_valid() }
+    and every round in @habit.rounds { 0 <= round < 7 * 24 * 60 }
+    and every delay in @habit.delays { fits(delay, from: 0) }
+}
+
+spec fn RoomPlan.is_valid(self) -> Bool {
+  fits(@beds, from: 1) and every closure in @closures {
+    fits(closure.from, from: 0) and fits(closure.until, from: closure.from)
+  }
+}
+
+spec fn Shift.is_valid(self) -> Bool {
+  0 <= @start < 24 * 60 and 1 <= @minutes <= 24 * 60 and fits(@people, from: 0)
+}
+
+spec fn Arrival.is_valid(self, ward_count: Int) -> Bool {
+  fits(@minute, from: 0)
+    and fits(@care_minutes, from: 1)
+    and fits(@need.wards.size, from: 1)
+    and every ward in @need.wards { 0 <= ward < ward_count }
+}
+
+spec fn fits(number: Int, from: Int) -> Bool { from <= number < 1 << 31 }
+
 // A number in the plan that isn't from `low` to `high`.
 pub data OutOfRange { field: Text, value: Int, low: Int, high: Int }
 
 // Fails with the first number that's out of range.
 pub fn Plan.validate(self) fails OutOfRange {
+  claim succeeds == @is_valid()
+
   check_range("hours", @hours, 1, largest / minutes_per_hour)
   check_range("clean_minutes", @clean_minutes, 1, largest)
   check_range("deep_clean_minutes", @deep_clean_minutes, 1, largest)
@@ -100,6 +141,8 @@ pub fn Plan.validate(self) fails OutOfRange {
 }
 
 fn Ward.validate(self, name: Str) {
+  claim succeeds == @is_valid()
+
   for at, room in @rooms { room.validate("{name}.rooms[{at}]") }
   for at, round in @habit.rounds {
     check_range("{name}.habit.rounds[{at}]", round, 0, minutes_per_week - 1)
@@ -109,6 +152,8 @@ fn Ward.validate(self, name: Str) {
 }
 
 fn RoomPlan.validate(self, name: Str) {
+  claim succeeds == @is_valid()
+
   check_range("{name}.beds", @beds, 1, largest)
   for at, closure in @closures {
     check_range("{name}.closures[{at}].from", closure.from, 0, largest)
@@ -117,12 +162,16 @@ fn RoomPlan.validate(self, name: Str) {
 }
 
 fn Shift.validate(self, name: Str) {
+  claim succeeds == @is_valid()
+
   check_range("{name}.start", @start, 0, minutes_per_day - 1)
   check_range("{name}.minutes", @minutes, 1, minutes_per_day)
   check_range("{name}.people", @people, 0, largest)
 }
 
 fn Arrival.validate(self, name: Str, ward_count: Size) {
+  claim succeeds == @is_valid(ward_count)
+
   check_range("{name}.minute", @minute, 0, largest)
   check_range("{name}.care_minutes", @care_minutes, 1, largest)
   check_range("the size of {name}.need.wards", @need.wards.size, 1, largest)
