@@ -2,12 +2,14 @@ package beds
 
 import (
 	"errors"
+	"fmt"
 	"reflect"
 	"sync"
 	"testing"
 )
 
 const women, men = 7, 8
+const day = 1440
 
 func patient(minute, group, careMinutes int) Arrival {
 	return Arrival{Minute: minute, Wards: []int{0}, Group: group, CareMinutes: careMinutes}
@@ -73,6 +75,67 @@ func TestAnUnusedBedHasAReason(t *testing.T) {
 	expect(t, OtherGroup.String(), "other group")
 }
 
+// usesOf is what a bed did, in order.
+func usesOf(bed Bed) (uses []Use) {
+	for _, spell := range bed.Spells {
+		uses = append(uses, spell.Use)
+	}
+	return uses
+}
+
+func TestEachStageOfABed(t *testing.T) {
+	plan := oneDay([]Room{{Beds: 1, Closures: []Period{{From: 230, Until: day}}}}, patient(5, women, 50))
+	plan.Porters = []Shift{{Start: 20, Minutes: 60, People: 1}}
+	plan.Cleaners = []Shift{{Start: 200, Minutes: 60, People: 1}}
+	expect(t, usesOf(run(t, plan).Beds[0]),
+		[]Use{NoDemand, AwaitingPorter, PatientOnTheWay, Occupied, AwaitingCleaner, BeingCleaned, Closed})
+}
+
+func TestEachReasonThatAFreeBedIsNoUse(t *testing.T) {
+	plan := oneDay([]Room{{Beds: 2}, {Beds: 2}},
+		patient(0, women, 9999), patient(0, women, 9999), patient(50, women, 9999), patient(90, men, 9999))
+	plan.Arrivals[0].Isolated = true
+	plan.Arrivals[2].Isolated = true
+	plan.Wards = append(plan.Wards, Ward{Rooms: []Room{{Beds: 1}}})
+	report := run(t, plan)
+	expect(t, usesOf(report.Beds[1]), []Use{NoDemand, BlockedByIsolation})
+	expect(t, usesOf(report.Beds[3]), []Use{NoDemand, NotPrivate, OtherGroup})
+	expect(t, usesOf(report.Beds[4]), []Use{NoDemand, WrongWard})
+}
+
+func TestEachUseAndCauseHasItsName(t *testing.T) {
+	for value, name := range map[fmt.Stringer]string{
+		Occupied: "occupied", AwaitingCleaner: "awaiting cleaner", BeingCleaned: "being cleaned",
+		AwaitingPorter: "awaiting porter", PatientOnTheWay: "patient on the way", Closed: "closed",
+		NoDemand: "no demand", WrongWard: "wrong ward", BlockedByIsolation: "blocked by isolation",
+		NotPrivate: "not private", OtherGroup: "other group",
+
+		WaitNoBed: "no bed", WaitWrongWard: "wrong ward", WaitRoomRestriction: "room restriction",
+		WaitCleaning: "cleaning", WaitPorter: "porter", WaitTrip: "trip",
+	} {
+		expect(t, value.String(), name)
+	}
+}
+
+func TestTheCensusCountsEachState(t *testing.T) {
+	plan := oneDay([]Room{{Beds: 11}, {Beds: 4, Closures: []Period{{From: 0, Until: day}}}},
+		patient(0, women, 9999), patient(0, women, 1), patient(0, women, 1), patient(0, women, 1),
+		patient(30, women, 9999), patient(30, women, 9999))
+	plan.Porters = []Shift{{Start: 0, Minutes: 1, People: 4}}
+	plan.Cleaners = nil
+	expect(t, run(t, plan).Hours[1].Census, Census{Occupied: 1, Reserved: 2, Dirty: 3, Closed: 4, Free: 5})
+}
+
+func TestABedGivesItsPositionsInThePlan(t *testing.T) {
+	plan := oneDay([]Room{{Beds: 1}, {Beds: 2}})
+	plan.Wards = append(plan.Wards, Ward{Rooms: []Room{{Beds: 1}}})
+	var positions [][3]int
+	for _, bed := range run(t, plan).Beds {
+		positions = append(positions, [3]int{bed.Ward, bed.Room, bed.Bed})
+	}
+	expect(t, positions, [][3]int{{0, 0, 0}, {0, 1, 0}, {0, 1, 1}, {1, 0, 0}})
+}
+
 func TestEachCauseOfAWait(t *testing.T) {
 	plan := oneDay([]Room{{Beds: 2}}, patient(0, women, 90), patient(1, men, 9999), patient(21, women, 79))
 	plan.Wards = append(plan.Wards, Ward{Rooms: []Room{{Beds: 1}}})
@@ -100,6 +163,20 @@ func TestATransferFreesABay(t *testing.T) {
 
 	plan.MoveLimit = 0
 	expect(t, run(t, plan).Journeys[0].Admitted, nil)
+}
+
+func TestAPatientIsMovedThroughTheirWardsUpToTheLimit(t *testing.T) {
+	plan := oneDay(nil, Arrival{Wards: []int{3, 2, 1, 0}, CareMinutes: 9999})
+	plan.Wards = nil
+	for ward := range 4 {
+		plan.Wards = append(plan.Wards, Ward{Rooms: []Room{{Beds: 1}}})
+		plan.Arrivals = append(plan.Arrivals, Arrival{Minute: 400 - 100*ward, Wards: []int{ward}, CareMinutes: 9999})
+	}
+	plan.MoveLimit = 2
+	expect(t, run(t, plan).Transfers, []Transfer{
+		{Minute: 100, Patient: 0, ForPatient: 4, FromBed: 3, ToBed: 2},
+		{Minute: 200, Patient: 0, ForPatient: 3, FromBed: 2, ToBed: 1},
+	})
 }
 
 func TestABadPlanNamesItsField(t *testing.T) {

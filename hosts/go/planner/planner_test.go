@@ -38,6 +38,38 @@ func TestMorningDischargesShortenWaits(t *testing.T) {
 	}
 }
 
+func TestASummaryLeavesOutTheWarmUp(t *testing.T) {
+	const start = warmUpDays * day
+	plan := beds.Plan{
+		Hours:    (warmUpDays + 2) * 24,
+		Arrivals: []beds.Arrival{{Minute: start - 1}, {Minute: start}, {Minute: start + day}},
+	}
+	admitted := start + 30
+	report := &beds.Report{
+		Journeys: []beds.Journey{
+			{Wait: beds.Wait{beds.WaitCleaning: 1000}, Moves: 1},
+			{Wait: beds.Wait{beds.WaitCleaning: 30}, Admitted: &admitted, Moves: 2},
+			{Wait: beds.Wait{beds.WaitNoBed: day}},
+		},
+		Hours: make([]beds.Hour, plan.Hours),
+	}
+
+	// These are at 09:00 on the last day of the warm-up, and on each day after it.
+	for i, count := range []int{100, 1, 2} {
+		report.Hours[(warmUpDays-1+i)*24+9] = beds.Hour{
+			Waiting: 2 * count, BedMinutes: [beds.UseCount]int{beds.Closed: count * hour},
+		}
+	}
+
+	s := summarize("", plan, report)
+	if s.patients != 2 || s.unadmitted != 1 || s.transfers != 2 || s.perPatient(s.wait[beds.WaitCleaning]) != 15 {
+		t.Errorf("the patients add up to %+v", s)
+	}
+	if s.meanWaiting(9) != 3 || s.meanBeds(9, beds.Closed) != 1.5 || s.bedHoursPerDay(beds.Closed) != 1.5 {
+		t.Errorf("the hours add up to %+v", s)
+	}
+}
+
 func TestTheTableOfAnEmptyHospital(t *testing.T) {
 	var out strings.Builder
 	if err := run([]string{"-wards", "1", "-days", "1", "-arrivals", "0"}, &out); err != nil {
