@@ -96,10 +96,25 @@ spec fn Hospital.could_offer(self, ticket: Ticket, place: Place) -> Bool {
   }
 }
 
+// Whether the move would free a place for this patient, and a porter could make it now.
+spec fn Hospital.could_move_for(self, ticket: Ticket, move: Move) -> Bool {
+  @is_queuing(ticket)
+    and @porters.could_start_job(@now)
+    and Int.of(@now + @plan.trip_minutes) is some(end)
+    and move.helps(@board, Timing { start: @now, end, stays: @stays }, ticket.patient)
+}
+
 // Nobody waits for a bed while one that suits them is free.
 spec fn Hospital.has_no_bed_to_offer(self) -> Bool {
   every ticket: Ticket {
     every place: Place { not @could_offer(ticket, place) }
+  }
+}
+
+// Nobody waits for a bed while one move by a spare porter would free one.
+spec fn Hospital.has_no_move_to_make(self) -> Bool {
+  every ticket: Ticket {
+    every move: Move { not @could_move_for(ticket, move) }
   }
 }
 
@@ -120,7 +135,7 @@ pub fn run(plan: Plan) -> Report {
     hospital.do_this_minute()
     hours.push(Hour { census: hospital.board.census(), waiting: hospital.waiting })
     while hospital.next_change() is some(minute) and minute < end {
-      invariant hospital.has_no_bed_to_offer()
+      invariant hospital.has_no_bed_to_offer() and hospital.has_no_move_to_make()
 
       hospital.wait_until(minute)
       hospital.do_this_minute()
@@ -181,7 +196,7 @@ fn Hospital.next_change(self) -> Int? {
 // Lets time pass in which nothing changes. No other method can, so what this requires holds in
 // every minute.
 fn Hospital.wait_until(edit self, minute: Int) {
-  proved require @has_no_bed_to_offer()
+  proved require @has_no_bed_to_offer() and @has_no_move_to_make()
   claim @now == minute
 
   @record_waits(minute - @now)
@@ -251,7 +266,7 @@ fn Hospital.bed_histories(self) -> List<BedHistory> {
 }
 
 fn Hospital.do_this_minute(edit self) {
-  claim @has_no_bed_to_offer()
+  claim @has_no_bed_to_offer() and @has_no_move_to_make()
 
   while @diary.peek() is some(due) and due.minute == @now {
     event = due.event
@@ -473,11 +488,7 @@ fn Hospital.next_transfer(self) -> (Size, Move)? {
   // If a porter is spare, nobody whom a move would help is passed over for a later arrival.
   claim every other: Ticket {
     every move: Move {
-      if @porters.could_start_job(@now)
-          and @is_queuing(other)
-          and move.helps(@board, @move_timing(), other.patient) {
-        result is some((waiter, _)) and @ticket(waiter) <= other
-      }
+      if @could_move_for(other, move) { result is some((waiter, _)) and @ticket(waiter) <= other }
     }
   }
 
@@ -560,11 +571,11 @@ fn Hospital.make_transfer(edit self, waiter: Size, move: Move) {
 }
 
 fn Hospital.send_cleaners(edit self) {
-  proved require @has_no_bed_to_offer()
-  claim @has_no_bed_to_offer()
+  proved require @has_no_bed_to_offer() and @has_no_move_to_make()
+  claim @has_no_bed_to_offer() and @has_no_move_to_make()
 
   while @cleaners.has_someone_spare(@now) {
-    invariant @has_no_bed_to_offer()
+    invariant @has_no_bed_to_offer() and @has_no_move_to_make()
 
     at = @cleaning_jobs.find_min_by(job => @urgency(job)) else return
     job = @cleaning_jobs.swap_remove(at)
