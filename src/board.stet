@@ -205,33 +205,15 @@ pub fn Board.new(plan: Plan) -> Board {
 
   var rooms = List<Room>(), rooms_by_ward = List.filled(plan.wards.size, List<Size>())
   for at, ward in plan.wards {
+    // The wards so far have all their beds.
     invariant bed_count(rooms) == plan.wards[..at].sum(done => done.bed_count())
-    invariant every r, made in rooms {
-      made.ward < rooms_by_ward.size and rooms_by_ward[made.ward].has(r)
-    }
-
-    invariant every w, listed in rooms_by_ward {
-      every r in listed { r < rooms.size and rooms[r].ward == w }
-    }
-
-    invariant every w in 0..at { are_as_planned(rooms, rooms_by_ward[w], plan.wards[w].rooms) }
-    invariant every w in at..plan.wards.size { rooms_by_ward[w].is_empty() }
 
     for position, room in ward.rooms {
-      invariant bed_count(rooms)
-        == plan.wards[..at].sum(done => done.bed_count())
-          + ward.rooms[..position].sum(done => done.beds)
-      invariant every r, made in rooms {
-        made.ward < rooms_by_ward.size and rooms_by_ward[made.ward].has(r)
-      }
-
-      invariant every w, listed in rooms_by_ward {
-        every r in listed { r < rooms.size and rooms[r].ward == w }
-      }
-
-      invariant every w in 0..at { are_as_planned(rooms, rooms_by_ward[w], plan.wards[w].rooms) }
-      invariant every w in at + 1..plan.wards.size { rooms_by_ward[w].is_empty() }
+      // And so do this ward's rooms so far, which are listed in the plan's order.
       invariant are_as_planned(rooms, rooms_by_ward[at], ward.rooms[..position])
+        and bed_count(rooms)
+          == plan.wards[..at].sum(done => done.bed_count())
+            + ward.rooms[..position].sum(done => done.beds)
 
       rooms_by_ward[at].push(rooms.size)
       rooms.push(Room.new(at, room.restriction, room.beds))

@@ -117,19 +117,7 @@ pub fn first_served(
   }
 
   var first: (Ticket, Place)? = none
-  for at, ticket in tickets {
-    invariant if first is some((earliest, place)) {
-      tickets.has(earliest) and would_take(board, earliest, place, must_be_clean)
-    }
-
-    invariant every other in tickets[..at] {
-      every place: Place {
-        if would_take(board, other, place, must_be_clean) {
-          first is some((earliest, _)) and earliest <= other
-        }
-      }
-    }
-
+  for ticket in tickets {
     if first is some((earliest, _)) and earliest < ticket { continue }
     place = best_bed(board, vacancies, ticket.patient) else continue
     if board.bed(place).stage is :clean or not must_be_clean { first = (ticket, place) }

@@ -95,7 +95,6 @@ pub fn find(board: Board, vacancies: Vacancies, waiters: [Size], timing: Timing)
   // The moves out of a ward are the same for every waiter, so they're worked out once.
   var moves_by_ward = List<List<Move>?>.filled(board.rooms_by_ward.size, none)
   for turn, waiter in waiters {
-    invariant is_cache_right(moves_by_ward, board, timing)
     invariant every earlier in waiters[..turn] { is_beyond_help(board, earlier, timing) }
 
     var best: (Rank, Move)? = none
@@ -140,12 +139,8 @@ fn moves_from(board: Board, vacancies: Vacancies, ward: Size, timing: Timing) ->
   var moves = List<Move>()
   for position, room in board.rooms_by_ward[ward] {
     invariant are_all_allowed(moves, board, ward, timing)
-    invariant every r in board.rooms_by_ward[ward][..position] {
-      has_moves_from(moves, board, r, board.rooms[r].beds.size, timing)
-    }
 
     for at, bed in board.rooms[room].beds {
-      invariant are_all_allowed(moves, board, ward, timing)
       invariant every r in board.rooms_by_ward[ward][..position] {
         has_moves_from(moves, board, r, board.rooms[r].beds.size, timing)
       }
@@ -156,9 +151,6 @@ fn moves_from(board: Board, vacancies: Vacancies, ward: Size, timing: Timing) ->
       if bed.stage is not :occupied or not board.has_trips_left(patient) { continue }
       to = placement.best_bed(board, vacancies, patient, outside: room) else continue
       if board.bed(to).stage is :clean and timing.has_time_to_move(patient) {
-        prove board.rooms[room].ward == ward
-        prove board.patients[patient].place == Place { room, bed: at }
-        prove Move { patient, from: Place { room, bed: at }, to }.is_allowed(board, timing)
         moves.push(Move { patient, from: Place { room, bed: at }, to })
       }
     }

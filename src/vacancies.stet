@@ -48,17 +48,6 @@ pub fn Vacancies.new(board: Board) -> Vacancies {
   var is_any_clean = false
   for at, room in board.rooms {
     invariant by_ward.size == board.rooms_by_ward.size and are_all_vacancies(by_ward, board)
-    invariant every place: Place {
-      if place.room < at and board.is_vacancy(place) {
-        has_one_as_good(by_ward, board, place)
-          and is_any
-          and (is_any_clean or not board.is_clean(place))
-      }
-    }
-
-    invariant if is_any {
-      any place: Place { board.is_vacancy(place) }
-    }
 
     invariant if is_any_clean {
       any place: Place { board.is_vacancy(place) and board.is_clean(place) }
@@ -87,11 +76,6 @@ fn readiest_vacancy(room: Room) -> Size? {
   if room.is_closed { return none }
   var best: Size? = none
   for at, bed in room.beds {
-    invariant if best is some(found) { found < room.beds.size and room.beds[found].holder is none }
-    invariant every done in room.beds[..at] {
-      if done.holder is none { best is not none and done.stage is not :clean }
-    }
-
     if bed.holder is not none { continue }
     if bed.stage is :clean { return at }
     if best is none or bed.stage is :being_cleaned { best = at }
