@@ -10,6 +10,12 @@ pub data Ticket { arrived: Int, patient: Size }
 
 pub Ticket is Ordered
 
+// Claims compare tickets with the code's own `<`, so this says what that has to mean.
+pub proof fn tickets_go_by_arrival(a: Ticket, b: Ticket) {
+  claim (a < b)
+    == if a.arrived == b.arrived { a.patient < b.patient } else { a.arrived < b.arrived }
+}
+
 // All in a line wait for the same cause, so it keeps one running total. Each member's share is what
 // that has gained since they joined.
 type Line { members: Heap<Member> = Heap(), total: Wait = Wait {} }
