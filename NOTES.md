@@ -20,7 +20,7 @@
 **Beds**
 - Beds, porters and cleaners go to patients in order of arrival, and a tie goes to the first in the plan. Someone whom no bed suits holds up nobody. There's no clinical priority, and nobody gives up waiting.
 - A patient gets a clean bed on any of their wards before a dirty one, and otherwise the earliest ward in their list.
-- Within a ward, an isolated patient gets the smallest empty room. Others get a bay that's in use, then an empty bay, and then a single room.
+- Within a ward, an isolated patient gets the smallest empty room. Others get a bay that's in use, then an empty bay, and then a single room. Their own promise doesn't make a bay count as in use.
 - A tie goes to the first room in the plan. In that room, it's the first clean bed, or else the last that's being cleaned, or else the first dirty one.
 - A promise counts toward a room's restrictions as soon as it's made.
 - Someone who was promised a dirty bed takes a suitable free one if that turns up first. They don't take one that's promised to someone else, so a later patient may be in bed before them.
@@ -37,7 +37,7 @@
 - Going home needs no porter.
 
 **Discharges**
-- A patient leaves after the first round at or after the minute that they're fit, plus their delay. The habit is that of the ward where they were first put to bed, and a move doesn't change the time.
+- A patient leaves after the first round at or after the minute that they're fit, plus their delay. Each draws their own delay, by the seed and their position in the plan. The habit is that of the ward where they were first put to bed, and a move doesn't change the time.
 
 **Closures**
 - A closure turns nobody out, even someone who is on their way. Anyone else who was promised a bed in the room goes back to the queue, and keeps their turn.
