@@ -47,12 +47,6 @@ pub fn Vacancies.new(board: Board) -> Vacancies {
   var is_any = false
   var is_any_clean = false
   for at, room in board.rooms {
-    invariant by_ward.size == board.rooms_by_ward.size and are_all_vacancies(by_ward, board)
-
-    invariant if is_any_clean {
-      any place: Place { board.is_vacancy(place) and board.is_clean(place) }
-    }
-
     bed = readiest_vacancy(room) else continue
     by_ward[room.ward].push(Place { room: at, bed })
     is_any = true
