@@ -38,7 +38,7 @@ type Hospital {
   now: Int = 0,
   diary: Heap<Due> = Heap(),
   board: Board,
-  queue: Queue = Queue.new(),
+  queue: Queue,
   // The patients who have been promised a bed and haven't set off for it, in order.
   promised: List<Ticket> = [],
   // How many patients have arrived, and not yet reached a bed.
@@ -156,6 +156,7 @@ fn Hospital.new(plan: Plan) -> Hospital {
     plan,
     timelines: List.filled(bed_board.rooms.sum(room => room.beds.size), Timeline.new()),
     board: bed_board,
+    queue: Queue.new(plan.wards.size),
     cleaners: Team.new(plan.cleaners),
     porters: Team.new(plan.porters),
     stays: List.filled(plan.arrivals.size, none),

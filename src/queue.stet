@@ -3,7 +3,7 @@
 
 import ./plan { Need }
 import ./vacancies { Vacancies }
-import ./waits { Wait }
+import ./waits { Ledger, Wait }
 
 // A patient's turn. Earlier arrivals go first, and a tie goes to the first in the plan.
 pub data Ticket { arrived: Int, patient: Size }
@@ -16,13 +16,11 @@ pub proof fn tickets_go_by_arrival(a: Ticket, b: Ticket) {
     == if a.arrived == b.arrived { a.patient < b.patient } else { a.arrived < b.arrived }
 }
 
-// All in a line wait for the same cause, so it keeps one running total. Each member's share is what
-// that has gained since they joined.
-type Line { members: Heap<Member> = Heap(), total: Wait = Wait {} }
+type Line { members: Heap<Member> = Heap() }
 
 data Member { ticket: Ticket, total_on_joining: Wait }
 
-pub type Queue { lines: Map<Need, Line> = Map() }
+pub type Queue { lines: Map<Need, Line> = Map(), ledger: Ledger }
   // No line is empty, or out of order.
   claim every _, line in @lines {
     line.members.size > 0 and is_heap(line.members.items(), is_earlier)
@@ -33,10 +31,10 @@ pub spec fn Queue.has(self, need: Need, ticket: Ticket) -> Bool {
   @lines.get(need) is some(line) and any member in line.members.items() { member.ticket == ticket }
 }
 
-pub fn Queue.new() -> Queue {
+pub fn Queue.new(ward_count: Size) -> Queue {
   claim result.is_empty()
 
-  Queue {}
+  Queue { ledger: Ledger.new(ward_count) }
 }
 
 pub fn Queue.is_empty(self) -> Bool {
@@ -58,7 +56,7 @@ pub fn Queue.join(edit self, need: Need, ticket: Ticket) {
   }
 
   edit line = @lines.get_or_insert(need, Line {})
-  line.members.push(Member { ticket, total_on_joining: line.total }, is_earlier)
+  line.members.push(Member { ticket, total_on_joining: @ledger.start(need.wards) }, is_earlier)
 }
 
 pub fn Queue.each_need(self, visit: fn(Need)) {
@@ -104,7 +102,7 @@ pub fn Queue.remove_front(edit self, need: Need, edit wait: Wait) {
 
   edit line = @lines.get(need) else panic("someone is in this line")
   member = line.members.pop(is_earlier) else panic("no line is empty")
-  wait.add_growth(member.total_on_joining, line.total)
+  wait.add_growth(member.total_on_joining, @ledger.stop(need.wards))
   if line.members.is_empty() { @lines.swap_remove(need) }
 }
 
@@ -114,7 +112,7 @@ pub fn Queue.add_wait(edit self, minutes: Int, vacancies: Vacancies) {
     every ticket: Ticket { @has(need, ticket) == (old self).has(need, ticket) }
   }
 
-  for need, edit line in @lines { line.total.add(waits.why_no_bed(need, vacancies), minutes) }
+  @ledger.pass_time(minutes, vacancies)
 }
 
 fn is_earlier(a: Member, b: Member) -> Bool { a.ticket < b.ticket }

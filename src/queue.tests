@@ -4,7 +4,7 @@ const surgical = Need { wards: [1] }
 fn ticket(arrived: Int, patient: Size) -> Ticket { Ticket { arrived, patient } }
 
 test "each need has one front, which is its earliest ticket" {
-  var queue = Queue.new()
+  var queue = Queue.new(2)
   queue.join(medical, ticket(9, 0))
   queue.join(medical, ticket(5, 3))
   queue.join(medical, ticket(5, 2))

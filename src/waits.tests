@@ -27,3 +27,17 @@ test "someone who joins a line isn't charged for the time before they came" {
   plan = one_day([ward_of([2])], [patient(0), patient(40, men), patient(1000, men)])
   expect last_wait(plan) == [(:room_restriction, 440)]
 }
+
+test "a minute in which two of a patient's wards have a vacancy counts once" {
+  // A woman has each bay, and their other beds are vacant until 300 and 200, and from 610 and 710.
+  arrivals = [
+    patient(0),
+    patient(0, wards: [1]),
+    patient(300, care_minutes: 300),
+    patient(200, care_minutes: 500, wards: [1]),
+    patient(100, men, wards: [0, 1, 0]),
+  ]
+
+  plan = one_day([ward_of([2]), ward_of([2])], arrivals)
+  expect last_wait(plan) == [(:no_bed, 310), (:room_restriction, 1030)]
+}
