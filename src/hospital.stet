@@ -3,6 +3,7 @@
 
 import ./board { Board, Place }
 import ./discharge
+import ./lines { Want }
 import ./placement
 import ./plan { Need, Plan, minutes_per_hour }
 import ./queue { Queue, Ticket }
@@ -65,11 +66,9 @@ type Hospital {
       and patient.guest.is_isolated == need.is_isolated
   }
 
-  claim every need: Need {
-    every ticket: Ticket {
-      if @queue.has(need, ticket) {
-        is_true_turn(ticket, @plan) and @plan.arrivals[ticket.patient].need == need
-      }
+  claim every ticket: Ticket {
+    if @queue.need_of(ticket) is some(need) {
+      is_true_turn(ticket, @plan) and @plan.arrivals[ticket.patient].need == need
     }
   }
 
@@ -84,8 +83,13 @@ spec fn is_true_turn(ticket: Ticket, plan: Plan) -> Bool {
 // Whether the patient is in the queue, and holds no bed.
 spec fn Hospital.is_queuing(self, ticket: Ticket) -> Bool {
   ticket.patient < @plan.arrivals.size
-    and @queue.has(@plan.arrivals[ticket.patient].need, ticket)
+    and @queue.need_of(ticket) is not none
     and @board.patients[ticket.patient].place is none
+}
+
+// The line in which the patient would wait for this room.
+spec fn Hospital.line_for(self, ticket: Ticket, room: Size) -> Want? {
+  Want.new(try @board.rooms.get(room)?.ward, try @plan.arrivals.get(ticket.patient)?.need)
 }
 
 // Whether the bed suits the patient, who is waiting for one, or for a clean one in place of theirs.
@@ -230,20 +234,24 @@ fn record_beds(edit timelines: [Timeline], rooms: [Room], demand: Demand, until:
 
 fn Hospital.demand(self) -> Demand {
   var demand = Demand.new(@plan.wards.size)
-  @queue.each_need(need => demand.add(need))
-  for ticket in @promised_dirty_beds() { demand.add(@need(ticket.patient)) }
+  for want in @queue.wants() { demand.add(want.ward, want.is_isolated) }
+  for ticket in @promised_dirty_beds() {
+    need = @need(ticket.patient)
+    for ward in need.wards { demand.add(ward, need.is_isolated) }
+  }
+
   demand
 }
 
 // A patient's time in the queue only reaches their journey when they leave it.
 fn Hospital.empty_queue(edit self) {
   while not @queue.is_empty() {
-    for ticket in @queue.fronts() { @leave_queue(ticket.patient) }
+    for ticket in @queue.fronts() { @leave_queue(ticket) }
   }
 }
 
-fn Hospital.leave_queue(edit self, patient: Size) {
-  @queue.remove_front(@plan.arrivals[patient].need, edit @journeys[patient].wait)
+fn Hospital.leave_queue(edit self, ticket: Ticket) {
+  @queue.leave(ticket, edit @journeys[ticket.patient].wait)
 }
 
 fn Hospital.bed_histories(self) -> List<BedHistory> {
@@ -375,6 +383,16 @@ fn Hospital.next_promise(self) -> (Ticket, Place)? {
   prove every other: Ticket {
     every place: Place {
       if @is_queuing(other) and @board.could_have(other.patient, place) {
+        @line_for(other, place.room) is some(want)
+          and @queue.is_in_line(want, other)
+          and any front in fronts { front <= other and @queue.is_in_line(want, front) }
+      }
+    }
+  }
+
+  prove every other: Ticket {
+    every place: Place {
+      if @is_queuing(other) and @board.could_have(other.patient, place) {
         any front in fronts { front <= other and @board.could_have(front.patient, place) }
       }
     }
@@ -413,7 +431,7 @@ fn Hospital.has_clean_bed(self, ticket: Ticket) -> Bool {
   @board.bed(@board.place_of(ticket.patient)).stage is :clean
 }
 
-// The patient has to be at the front of their line, or else hold a promise, which this replaces.
+// The patient has to be in the queue, or else hold a promise, which this replaces.
 fn Hospital.promise(edit self, ticket: Ticket, place: Place) {
   proved require is_true_turn(ticket, @plan) and @board.could_have(ticket.patient, place)
   claim @board.patients[ticket.patient].place == place
@@ -422,7 +440,7 @@ fn Hospital.promise(edit self, ticket: Ticket, place: Place) {
   }
 
   if @board.patients[ticket.patient].place is none {
-    @leave_queue(ticket.patient)
+    @leave_queue(ticket)
     @promised.insert(@promised.partition_point(other => other < ticket), ticket)
   } else {
     @board.withdraw_promise(ticket.patient)
@@ -473,7 +491,7 @@ fn Hospital.start_trip(edit self, patient: Size) {
 // The longest waiter for whom one move would free a place, if a porter is spare to make it.
 fn Hospital.next_transfer(self) -> (Size, Move)? {
   claim if result is some((waiter, move)) {
-    move.helps(@board, @move_timing(), waiter) and @queue.has(@need(waiter), @ticket(waiter))
+    move.helps(@board, @move_timing(), waiter) and @queue.need_of(@ticket(waiter)) is not none
   }
 
   // If a porter is spare, nobody whom a move would help is passed over for a later arrival.
@@ -484,17 +502,19 @@ fn Hospital.next_transfer(self) -> (Size, Move)? {
   }
 
   if @queue.is_empty() or not @porters.has_someone_spare(@now) { return none }
-  fronts = @queue.fronts().sorted()
+  fronts = @queue.fronts()
   waiters = fronts.map(ticket => ticket.patient)
   prove every i in 0..fronts.size {
-    @ticket(waiters[i]) == fronts[i] and @queue.has(@need(waiters[i]), fronts[i])
+    @ticket(waiters[i]) == fronts[i] and @queue.need_of(fronts[i]) is not none
   }
 
   // A move that helps someone in a line helps the patient at its front.
   prove every other: Ticket {
-    if @is_queuing(other) {
-      any i in 0..fronts.size {
-        fronts[i] <= other and @need(waiters[i]) == @need(other.patient)
+    every move: Move {
+      if @is_queuing(other) and move.helps(@board, @move_timing(), other.patient) {
+        @line_for(other, move.from.room) is some(want)
+          and @queue.is_in_line(want, other)
+          and any front in fronts { front <= other and @queue.is_in_line(want, front) }
       }
     }
   }
@@ -520,7 +540,7 @@ fn Hospital.move_timing(self) -> Timing {
 fn Hospital.make_transfer(edit self, waiter: Size, move: Move) {
   require @board.patients[waiter].place is none
   proved require move.helps(@board, @move_timing(), waiter)
-  proved require @queue.has(@need(waiter), @ticket(waiter)) and @has_no_bed_to_offer()
+  proved require @queue.need_of(@ticket(waiter)) is not none and @has_no_bed_to_offer()
 
   // The move was needed, and it worked: the waiter gets a bed in the room that was left.
   claim @board.patients[waiter].place is some(freed) and freed.room == move.from.room

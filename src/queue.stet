@@ -1,6 +1,7 @@
-// The patients who have been promised no bed. Those with the same need stand in one line, and only
-// the front of a line is looked at, so a long queue costs no more to serve than a short one.
+// The patients who have been promised no bed. Each stands in a line at every one of their wards,
+// and only the front of a line is looked at, so a long queue costs little more than a short one.
 
+import ./lines { Lines, Want }
 import ./plan { Need }
 import ./vacancies { Vacancies }
 import ./waits { Ledger, Wait }
@@ -16,19 +17,22 @@ pub proof fn tickets_go_by_arrival(a: Ticket, b: Ticket) {
     == if a.arrived == b.arrived { a.patient < b.patient } else { a.arrived < b.arrived }
 }
 
-type Line { members: Heap<Member> = Heap() }
+data Member { need: Need, total_on_joining: Wait }
 
-data Member { ticket: Ticket, total_on_joining: Wait }
-
-pub type Queue { lines: Map<Need, Line> = Map(), ledger: Ledger }
-  // No line is empty, or out of order.
-  claim every _, line in @lines {
-    line.members.size > 0 and is_heap(line.members.items(), is_earlier)
+pub type Queue { members: Map<Ticket, Member> = Map(), lines: Lines = Lines.new(), ledger: Ledger }
+  // Each member is in the line at every one of their wards, and nobody else is in any.
+  claim every want: Want {
+    every ticket: Ticket {
+      @lines.has(want, ticket)
+        == (@members.get(ticket) is some(member) and want.is_part_of(member.need))
+    }
   }
 
-// Whether this ticket is in the line for this need.
-pub spec fn Queue.has(self, need: Need, ticket: Ticket) -> Bool {
-  @lines.get(need) is some(line) and any member in line.members.items() { member.ticket == ticket }
+// This is none for someone who isn't in the queue.
+pub spec fn Queue.need_of(self, ticket: Ticket) -> Need? { @members.get(ticket)?.need }
+
+pub spec fn Queue.is_in_line(self, want: Want, ticket: Ticket) -> Bool {
+  @need_of(ticket) is some(need) and want.is_part_of(need)
 }
 
 pub fn Queue.new(ward_count: Size) -> Queue {
@@ -38,81 +42,81 @@ pub fn Queue.new(ward_count: Size) -> Queue {
 }
 
 pub fn Queue.is_empty(self) -> Bool {
-  claim if result {
-    every need: Need {
-      every ticket: Ticket { not @has(need, ticket) }
-    }
-  }
+  claim result == every ticket: Ticket { @need_of(ticket) is none }
 
-  @lines.is_empty()
+  @members.is_empty()
 }
 
 pub fn Queue.join(edit self, need: Need, ticket: Ticket) {
-  claim every line_need: Need {
-    every other: Ticket {
-      @has(line_need, other)
-        == ((old self).has(line_need, other) or (line_need == need and other == ticket))
-    }
+  require not @members.has(ticket)
+  claim @need_of(ticket) == need
+  claim every other: Ticket {
+    other == ticket or @need_of(other) == (old self).need_of(other)
   }
 
-  edit line = @lines.get_or_insert(need, Line {})
-  line.members.push(Member { ticket, total_on_joining: @ledger.start(need.wards) }, is_earlier)
+  @members[ticket] = Member { need, total_on_joining: @ledger.start(need.wards) }
+  for at, ward in need.wards {
+    invariant every want: Want {
+      every other: Ticket {
+        @lines.has(want, other)
+          == ((old @lines).has(want, other)
+            or (other == ticket and want.is_part_of(need) and need.wards[..at].has(want.ward)))
+      }
+    }
+
+    @lines.add(Want.new(ward, need), ticket)
+  }
 }
 
-pub fn Queue.each_need(self, visit: fn(Need)) {
-  for need, _ in @lines { visit(need) }
-}
+pub fn Queue.wants(self) -> List<Want> { @lines.wants() }
 
-// The first patient in each line, in no particular order.
+// Those who are first in some line, in order.
 pub fn Queue.fronts(self) -> List<Ticket> {
-  claim every front in result {
-    any need: Need { @has(need, front) }
-  }
+  claim result.is_sorted()
+  claim every front in result { @need_of(front) is not none }
 
-  // Everyone is behind one of these, or is one.
-  claim every need: Need {
+  // At each of their wards, everyone is behind one of these, or is one.
+  claim every want: Want {
     every ticket: Ticket {
-      if @has(need, ticket) {
-        any front in result { @has(need, front) and front <= ticket }
+      if @is_in_line(want, ticket) {
+        any front in result { @is_in_line(want, front) and front <= ticket }
       }
     }
   }
 
-  @lines.map((_, line) => line.members.peek()?.ticket else panic("no line is empty"))
+  var fronts = @lines.fronts()
+  fronts.sort()
+  fronts.dedup()
+  fronts
 }
 
-// Adds the time that they spent in the line to `wait`.
-pub fn Queue.remove_front(edit self, need: Need, edit wait: Wait) {
-  // Nobody joins, and nobody leaves who is in another line or behind someone else.
-  claim every line_need: Need {
-    every ticket: Ticket {
-      if @has(line_need, ticket) { (old self).has(line_need, ticket) }
-    }
+// Adds the time that they spent in the queue to `wait`.
+pub fn Queue.leave(edit self, ticket: Ticket, edit wait: Wait) {
+  claim @need_of(ticket) is none
+  claim every other: Ticket {
+    other == ticket or @need_of(other) == (old self).need_of(other)
   }
 
-  claim every line_need: Need {
-    every ticket: Ticket {
-      if (old self).has(line_need, ticket) and not @has(line_need, ticket) {
-        line_need == need and every other: Ticket {
-          if (old self).has(need, other) { ticket <= other }
-        }
+  member = @members.swap_remove(ticket) else panic("this patient is in the queue")
+  wait.add_growth(member.total_on_joining, @ledger.stop(member.need.wards))
+  for at, ward in member.need.wards {
+    invariant every want: Want {
+      every other: Ticket {
+        @lines.has(want, other)
+          == ((old @lines).has(want, other)
+            and not (other == ticket
+              and want.is_part_of(member.need)
+              and member.need.wards[..at].has(want.ward)))
       }
     }
-  }
 
-  edit line = @lines.get(need) else panic("someone is in this line")
-  member = line.members.pop(is_earlier) else panic("no line is empty")
-  wait.add_growth(member.total_on_joining, @ledger.stop(need.wards))
-  if line.members.is_empty() { @lines.swap_remove(need) }
+    @lines.remove(Want.new(ward, member.need), ticket)
+  }
 }
 
 // Counts time that everyone in the queue has spent waiting.
 pub fn Queue.add_wait(edit self, minutes: Int, vacancies: Vacancies) {
-  claim every need: Need {
-    every ticket: Ticket { @has(need, ticket) == (old self).has(need, ticket) }
-  }
+  claim every ticket: Ticket { @need_of(ticket) == (old self).need_of(ticket) }
 
   @ledger.pass_time(minutes, vacancies)
 }
-
-fn is_earlier(a: Member, b: Member) -> Bool { a.ticket < b.ticket }

@@ -13,12 +13,10 @@ pub fn Demand.new(ward_count: Size) -> Demand {
   Demand { wards: List.filled(ward_count, Wanted.by_nobody) }
 }
 
-pub fn Demand.add(edit self, need: Need) {
+pub fn Demand.add(edit self, ward: Int, is_isolated: Bool) {
   @is_anyone_waiting = true
-  for ward in need.wards {
-    if @wards[ward] is :for_sharing { continue }
-    @wards[ward] = if need.is_isolated { :only_for_isolation } else { :for_sharing }
-  }
+  if @wards[ward] is :for_sharing { return }
+  @wards[ward] = if is_isolated { :only_for_isolation } else { :for_sharing }
 }
 
 // This is right only once every bed and job that can be handed out has been.
