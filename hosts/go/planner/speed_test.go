@@ -9,8 +9,7 @@ import (
 	"bedplanning/beds"
 )
 
-// cost is the least processor time of three runs. Unlike the time on the clock, it hardly depends
-// on what else the machine is doing.
+// cost is the processor time of a run.
 func cost(t *testing.T, plan beds.Plan) time.Duration {
 	used := func() time.Duration {
 		var usage syscall.Rusage
@@ -19,14 +18,24 @@ func cost(t *testing.T, plan beds.Plan) time.Duration {
 		}
 		return time.Duration(usage.Utime.Nano() + usage.Stime.Nano())
 	}
-	once := func() time.Duration {
-		before := used()
-		if _, err := beds.Simulate(plan); err != nil {
-			t.Fatal(err)
-		}
-		return used() - before
+	before := used()
+	if _, err := beds.Simulate(plan); err != nil {
+		t.Fatal(err)
 	}
-	return min(once(), once(), once())
+	return used() - before
+}
+
+// expectCostWithin times the two plans side by side. A shared machine's speed can halve from one
+// run to the next, so it has three tries.
+func expectCostWithin(t *testing.T, factor time.Duration, base, other beds.Plan) {
+	for range 3 {
+		baseCost, otherCost := cost(t, base), cost(t, other)
+		if otherCost <= factor*baseCost {
+			return
+		}
+		t.Logf("the run went from %v to %v", baseCost, otherCost)
+	}
+	t.Errorf("that's more than %d times as long", factor)
 }
 
 // drawWards gives each patient their own list of wards, out of the plan's first few.
@@ -38,12 +47,9 @@ func drawWards(plan *beds.Plan, listed, outOf int) {
 }
 
 func TestPatientsWhoListDifferentWardsCostLittleMore(t *testing.T) {
-	plan := invent(36, 60, 9, 1)
-	alike := cost(t, plan)
-	drawWards(&plan, 3, 36)
-	if varied := cost(t, plan); varied > 4*alike {
-		t.Errorf("the run went from %v to %v", alike, varied)
-	}
+	alike, varied := invent(36, 60, 9, 1), invent(36, 60, 9, 1)
+	drawWards(&varied, 3, 36)
+	expectCostWithin(t, 4, alike, varied)
 }
 
 // In each of these, the queue grows all through the run. If serving it cost more as it grew, eight
@@ -67,15 +73,13 @@ func TestTimeKeepsInStepWithTheLengthOfARun(t *testing.T) {
 	}
 	for name, cause := range shortages {
 		t.Run("too few "+name, func(t *testing.T) {
-			costOf := func(days int) time.Duration {
+			planOf := func(days int) beds.Plan {
 				plan := invent(wards, days-warmUpDays, 6, 1)
 				drawWards(&plan, 5, wards)
 				cause(&plan)
-				return cost(t, plan)
+				return plan
 			}
-			if short, long := costOf(shortDays), costOf(8*shortDays); long > 24*short {
-				t.Errorf("eight times the days went from %v to %v", short, long)
-			}
+			expectCostWithin(t, 24, planOf(shortDays), planOf(8*shortDays))
 		})
 	}
 }
