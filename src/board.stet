@@ -186,15 +186,18 @@ spec fn are_as_planned(rooms: [Room], listed: [Size], planned: [RoomPlan]) -> Bo
   }
 }
 
+// Whether the rooms and the limit that the board holds each step to are the plan's.
+pub spec fn Board.follows(self, plan: Plan) -> Bool {
+  @move_limit == plan.move_limit
+    and @rooms_by_ward.size == plan.wards.size
+    and every w, ward in plan.wards { are_as_planned(@rooms, @rooms_by_ward[w], ward.rooms) }
+}
+
 // Every bed starts clean and empty.
 pub fn Board.new(plan: Plan) -> Board {
   claim bed_count(result.rooms) == plan.bed_count()
   claim every room in result.rooms { is_in_plan(room, plan) }
-  claim result.rooms_by_ward.size == plan.wards.size and every w, ward in plan.wards {
-    are_as_planned(result.rooms, result.rooms_by_ward[w], ward.rooms)
-  }
-
-  claim result.move_limit == plan.move_limit
+  claim result.follows(plan)
   claim result.patients.size == plan.arrivals.size
   claim every id, patient in result.patients {
     need = plan.arrivals[id].need

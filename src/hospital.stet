@@ -57,6 +57,7 @@ type Hospital {
 }
   claim board.bed_count(@board.rooms) == @plan.bed_count() and @timelines.size == @plan.bed_count()
   claim every timeline in @timelines { timeline.end == @now }
+  claim @board.follows(@plan)
 
   // The board and the queue have each patient's true need, and tickets have their true turn.
   claim @board.patients.size == @plan.arrivals.size and every id, patient in @board.patients {
