@@ -101,6 +101,13 @@ spec fn Hospital.could_offer(self, ticket: Ticket, place: Place) -> Bool {
   }
 }
 
+// Whether nobody in the queue who came before this patient could have the bed.
+spec fn Hospital.is_first_for(self, ticket: Ticket, place: Place) -> Bool {
+  every other: Ticket {
+    if @is_queuing(other) and @board.could_have(other.patient, place) { ticket <= other }
+  }
+}
+
 // Whether the move would free a place for this patient, and a porter could make it now.
 spec fn Hospital.could_move_for(self, ticket: Ticket, move: Move) -> Bool {
   @is_queuing(ticket)
@@ -435,6 +442,10 @@ fn Hospital.has_clean_bed(self, ticket: Ticket) -> Bool {
 // The patient has to be in the queue, or else hold a promise, which this replaces.
 fn Hospital.promise(edit self, ticket: Ticket, place: Place) {
   proved require is_true_turn(ticket, @plan) and @board.could_have(ticket.patient, place)
+
+  // Nobody jumps the queue, even for a place that a move has freed.
+  proved require @is_first_for(ticket, place)
+
   claim @board.patients[ticket.patient].place == place
   claim every id, other in @board.patients {
     id == ticket.patient or other.place == (old @board).patients[id].place
@@ -543,6 +554,13 @@ fn Hospital.make_transfer(edit self, waiter: Size, move: Move) {
   proved require move.helps(@board, @move_timing(), waiter)
   proved require @queue.need_of(@ticket(waiter)) is not none and @has_no_bed_to_offer()
 
+  // The move would help nobody in the queue who came earlier.
+  proved require every other: Ticket {
+    if @is_queuing(other) and move.helps(@board, @move_timing(), other.patient) {
+      @ticket(waiter) <= other
+    }
+  }
+
   // The move was needed, and it worked: the waiter gets a bed in the room that was left.
   claim @board.patients[waiter].place is some(freed) and freed.room == move.from.room
   claim @board.patients[move.patient].place == move.to
@@ -551,6 +569,7 @@ fn Hospital.make_transfer(edit self, waiter: Size, move: Move) {
     prove not @could_offer(@ticket(waiter), place)
   }
 
+  spec before = self
   @leave_bed(move.patient)
   prove @board.could_have(waiter, move.from)
   prove every place: Place {
@@ -570,6 +589,13 @@ fn Hospital.make_transfer(edit self, waiter: Size, move: Move) {
   prove @board.could_have(waiter, move.from)
   place =
     placement.best_bed(@board, Vacancies.new(@board), waiter) else panic("the move freed a place")
+  prove every other: Ticket {
+    if @is_queuing(other) and @board.could_have(other.patient, place) {
+      before.is_queuing(other)
+        and before.board.suits(move.from.room, other.patient, leaver: move.patient)
+    }
+  }
+
   @promise(@ticket(waiter), place)
 
   @journeys[move.patient].moves += 1
