@@ -77,8 +77,22 @@ type Hospital {
   claim every method { identical(@plan, old @plan) }
   claim every method except [wait_until] { @now == old @now }
 
+  // Nobody who is waiting is forgotten, until the queue is emptied at the end of the run.
+  claim every method except [empty_queue, leave_queue] {
+    every ticket: Ticket {
+      if (old self).is_in_hand(ticket) { @is_in_hand(ticket) }
+    }
+  }
+
 spec fn is_true_turn(ticket: Ticket, plan: Plan) -> Bool {
   ticket.patient < plan.arrivals.size and ticket.arrived == plan.arrivals[ticket.patient].minute
+}
+
+// Whether the patient is listed as waiting, or a porter has come for them.
+spec fn Hospital.is_in_hand(self, ticket: Ticket) -> Bool {
+  @queue.need_of(ticket) is not none
+    or @promised.has(ticket)
+    or (ticket.patient < @board.patients.size and @board.patients[ticket.patient].trips > 0)
 }
 
 // Whether the patient is in the queue, and holds no bed.
@@ -301,6 +315,8 @@ fn Hospital.do_this_minute(edit self) {
 }
 
 fn Hospital.handle(edit self, event: Event) {
+  claim if event is :arrival(patient) { @is_in_hand(@ticket(patient)) }
+
   match event {
     :arrival(patient) => {
       @queue.join(@need(patient), @ticket(patient))
