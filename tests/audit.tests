@@ -347,3 +347,8 @@ test "every rule holds over nine days" {
   reports = List.filled_by(30, seed => audit(invented.plan_over_days(seed)))
   expect reports.any(report => report.journeys.any(journey => (journey.left else 0) > 7 * 1440))
 }
+
+test "every rule holds when much happens in the same minute" {
+  set_time_limit(120s)
+  for seed in 0..1000 { _ = audit(invented.plan_in_a_rush(seed)) }
+}

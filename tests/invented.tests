@@ -41,6 +41,49 @@ pub fn plan_with_many_moves(seed: Int) -> Plan {
   Plan { ..plan_from(seed), wards, arrivals, porters, hours: 3, move_limit: rng.between(1, 3) }
 }
 
+// One hour in which every job, stay and closure is short, so that many begin and end together.
+pub fn plan_in_a_rush(seed: Int) -> Plan {
+  var rng = random.new(seed)
+  wards = List.filled_by(rng.between(1, 5), _ => Ward {
+    rooms: List.filled_by(rng.below(4), _ => room_that_often_closes(edit rng)),
+  })
+
+  arrivals = List.filled_by(rng.below(90), _ => Arrival {
+    ..arrival(edit rng, wards.size),
+    minute: rng.below(62),
+    care_minutes: rng.between(1, 25),
+  })
+
+  Plan {
+    hours: 1,
+    wards,
+    arrivals,
+    cleaners: short_shifts(edit rng),
+    porters: short_shifts(edit rng),
+    clean_minutes: rng.between(1, 3),
+    deep_clean_minutes: rng.between(1, 6),
+    trip_minutes: rng.between(1, 3),
+    move_limit: rng.below(9),
+    seed,
+  }
+}
+
+fn room_that_often_closes(edit rng: Rng) -> RoomPlan {
+  closures = List.filled_by(rng.below(2) * rng.below(8), _ => {
+    from = rng.below(62)
+    Period { from, until: from + rng.below(6) }
+  })
+
+  RoomPlan { ..room(edit rng), beds: 1 + rng.below(2) * rng.below(6), closures }
+}
+
+fn short_shifts(edit rng: Rng) -> List<Shift> {
+  List.filled_by(rng.below(9), _ => {
+    start = rng.between(-5, 60).floor_mod(1440)
+    Shift { start, minutes: rng.between(1, 40), people: rng.below(5) }
+  })
+}
+
 // Nine quiet days, so that shifts come round again, and patients wait for next week's rounds.
 pub fn plan_over_days(seed: Int) -> Plan {
   pace = 43

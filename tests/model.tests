@@ -318,3 +318,8 @@ test "the simulation does what the model does, over nine days" {
   set_time_limit(120s)
   for seed in 0..100 { compare(invented.plan_over_days(seed)) }
 }
+
+test "the simulation does what the model does, when much happens in the same minute" {
+  set_time_limit(120s)
+  for seed in 0..1000 { compare(invented.plan_in_a_rush(seed)) }
+}
