@@ -106,7 +106,9 @@ func TestTheChartHasAPanelForEachScenario(t *testing.T) {
 }
 
 func TestBadFlagsAreRefused(t *testing.T) {
-	for _, flag := range []string{"-wards=0", "-days=0", "-arrivals=-1", "-arrivals=NaN"} {
+	for _, flag := range []string{
+		"-wards=0", "-days=0", "-arrivals=-1", "-arrivals=NaN", "-arrivals=Inf", "-days=9223372036854775807",
+	} {
 		if run([]string{flag}, io.Discard) == nil {
 			t.Errorf("%s was accepted", flag)
 		}
