@@ -114,3 +114,19 @@ func TestBadFlagsAreRefused(t *testing.T) {
 		}
 	}
 }
+
+func TestOnlySizesThatCanBeRunAreAccepted(t *testing.T) {
+	// In a count of hours, the last two wrap round to about a fortnight.
+	sizes := []string{"1", "2", "2147483648", "768614336404564651", "9223372036854775807"}
+	for _, wards := range sizes {
+		for _, days := range sizes {
+			for _, arrivals := range append([]string{"0"}, sizes...) {
+				args := []string{"-wards", wards, "-days", days, "-arrivals", arrivals}
+				isSmall := len(wards) == 1 && len(days) == 1 && len(arrivals) == 1
+				if err := run(args, io.Discard); (err == nil) != isSmall {
+					t.Errorf("%v gave the error %v", args, err)
+				}
+			}
+		}
+	}
+}
