@@ -2,7 +2,6 @@
 package main
 
 import (
-	"errors"
 	"flag"
 	"fmt"
 	"io"
@@ -48,8 +47,8 @@ func run(args []string, out io.Writer) error {
 	seed := flags.Int64("seed", 1, "decides which patients are invented")
 	chartFile := flags.String("chart", "", "an SVG file to draw the average day in")
 	flags.Parse(args)
-	if *wards < 1 || *days < 1 || !(*arrivals >= 0) {
-		return errors.New("-wards and -days must be at least 1, and -arrivals at least 0")
+	if err := checkSize(*wards, *days, *arrivals); err != nil {
+		return err
 	}
 
 	usual := invent(*wards, *days, *arrivals, *seed)
@@ -69,4 +68,18 @@ func run(args []string, out io.Writer) error {
 		}
 	}
 	return printTable(out, summaries)
+}
+
+// checkSize keeps a run to about 8 GB of memory.
+func checkSize(wards, days int, arrivalsPerWardDay float64) error {
+	const maxWards, maxDays, maxPatients = 1000, 36_500, 10_000_000
+	switch {
+	case wards < 1 || wards > maxWards:
+		return fmt.Errorf("-wards must be from 1 to %d", maxWards)
+	case days < 1 || days > maxDays:
+		return fmt.Errorf("-days must be from 1 to %d", maxDays)
+	case !(arrivalsPerWardDay >= 0) || arrivalsPerWardDay*float64(wards*(warmUpDays+days)) > maxPatients:
+		return fmt.Errorf("-arrivals must be at least 0, and come to at most %d patients in all", maxPatients)
+	}
+	return nil
 }
