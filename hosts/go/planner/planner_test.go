@@ -130,3 +130,9 @@ func TestOnlySizesThatCanBeRunAreAccepted(t *testing.T) {
 		}
 	}
 }
+
+func TestAStrayArgumentIsRefused(t *testing.T) {
+	if run([]string{"day.svg", "-days", "1"}, io.Discard) == nil {
+		t.Error("it was ignored, and so was the flag after it")
+	}
+}
