@@ -47,6 +47,9 @@ func run(args []string, out io.Writer) error {
 	seed := flags.Int64("seed", 1, "decides which patients are invented")
 	chartFile := flags.String("chart", "", "an SVG file to draw the average day in")
 	flags.Parse(args)
+	if flags.NArg() > 0 {
+		return fmt.Errorf("%q isn't an option: -help lists them", flags.Arg(0))
+	}
 	if err := checkSize(*wards, *days, *arrivals); err != nil {
 		return err
 	}
