@@ -7,6 +7,12 @@
 - **What if a bed-hour has several reasons?** Time is kept in minutes, and each minute has one reason, so an hour is split among them.
 - **What is a discharge habit?** It's the times of a ward's rounds, and the delays between a round's decision and the patient leaving.
 
+tests/open_questions.tests has an example of each of these:
+- **Should a move be made for someone who was promised a dirty bed?** It isn't. So if the cleaners have gone home, they can wait all night beside an idle porter, and would have been in bed sooner if the dirty bed were closed. The alternative is to make any move that frees them a clean bed, which costs more moves and more cleaning.
+- **Should a bed that comes clean go to the earliest arrival?** It stays with whoever was promised it, and dirty beds are promised without asking when they'll be ready. So a later patient with the same need may be in bed a night sooner. The alternative is to let the earlier one take it, and promise the later one another.
+- **Which cause should a wait get if its room is closed, or if a move would end it but no porter is spare?** Closed beds are left out, so the first is put down to no bed, or to wherever the vacancies are. The second is put down to the ward or the room. So the waits don't show what closures cost, and understate what porters do. The alternative is a cause for each.
+- **Which reason should a bed get if isolation and a group both keep a waiter out?** It gets isolation, or not private, though ending that wouldn't let them in. The alternative is to name the group first.
+
 ## Rules that must always hold
 1. A bed is never promised to two people, and nobody holds two beds.
 2. Nobody is put in a bed that hasn't been cleaned since its last patient.
@@ -47,3 +53,7 @@
 - An arrival after the end of the run is ignored, and its journey is empty.
 - Cleaning, trips and care take at least a minute. Times and counts can't be negative, or exceed 2,147,483,647, and nor can the run's length in minutes.
 - A run lasts at least an hour, a room has at least one bed, and a patient lists at least one of the plan's wards. A round is a minute of the week, and a closure can't end before it starts. A shift starts at a minute of the day, and lasts from a minute to a day.
+
+**The planner**
+- It takes at most 1,000 wards, 36,500 days and ten million patients.
+- Its table counts only the patients who arrive after two weeks of warm-up, even in "still waiting". The mean includes the waits that haven't ended, as far as they've gone, so it understates those of an overloaded hospital.

@@ -6,7 +6,8 @@ import ./room { Room }
 
 // This is out of date as soon as the board changes.
 pub type Vacancies {
-  // For each ward, the vacancy that's nearest to being clean in each room that has one.
+  // For each ward, a vacancy in each room that has one. It's clean if any is, or else being cleaned
+  // if any is, but it may not be the first that will be ready.
   pub readonly by_ward: List<List<Place>>,
   pub readonly is_any: Bool,
   pub readonly is_any_clean: Bool,

@@ -1,0 +1,57 @@
+// What happens today in the cases that NOTES.md asks the owner about. If the owner wants another
+// answer, change the test with the rule.
+
+import /beds
+import /src/plan { Period, Plan }
+import /src/samples { all_day, men, one_day, one_person, patient, ward_of, women }
+import /src/waits { Cause }
+
+fn admitted(plan: Plan, id: Size) -> Int? { beds.simulate(plan).journeys[id].admitted }
+
+fn waited(plan: Plan, id: Size, cause: Cause) -> Int {
+  beds.simulate(plan).journeys[id].wait.minutes[Int(cause)]
+}
+
+test "the promise of a dirty bed rules out a move that would free a clean one" {
+  arrivals = [patient(0), patient(0, men, care_minutes: 50), patient(100, men)]
+  var plan = one_day([ward_of([2, 1, 1])], arrivals)
+  plan.hours = 48
+  plan.cleaners = [one_person(0, 10)]
+  plan.wards[0].rooms[1].restriction = :only(women)
+  expect admitted(plan, 2) == 1480
+
+  // He's better off if the dirty bed is closed.
+  plan.wards[0].rooms[2].closures = [Period { from: 90, until: 9_999 }]
+  expect admitted(plan, 2) == 120
+}
+
+test "of two beds that are being cleaned, the later arrival may get the one that's ready first" {
+  arrivals = [patient(0, care_minutes: 50), patient(0, care_minutes: 65), patient(86), patient(87)]
+  plan = Plan { ..one_day([ward_of([2])], arrivals), cleaners: all_day(2) }
+  expect (admitted(plan, 2), admitted(plan, 3)) == (125, 100)
+}
+
+test "the earlier arrival may get the bed that won't be cleaned until tomorrow" {
+  arrivals = [patient(0, care_minutes: 75), patient(0, care_minutes: 40), patient(86), patient(87)]
+  plan = Plan { ..one_day([ward_of([1, 1])], arrivals), hours: 48, cleaners: [one_person(0, 70)] }
+  expect (admitted(plan, 2), admitted(plan, 3)) == (1480, 100)
+}
+
+test "a wait for a closed room counts as one for lack of a bed" {
+  var plan = one_day([ward_of([2])], [patient(0)])
+  plan.wards[0].rooms[0].closures = [Period { from: 0, until: 600 }]
+  expect waited(plan, 0, :no_bed) == 600
+}
+
+test "a wait for a porter to make a move counts as one for the room" {
+  var plan = one_day([ward_of([2, 1])], [patient(0), patient(100, men)])
+  plan.wards[0].rooms[1].restriction = :only(women)
+  plan.porters = [one_person(0, 60)]
+  expect (waited(plan, 1, :room_restriction), waited(plan, 1, :porter)) == (1340, 0)
+}
+
+test "isolation is the reason given, even if the room is also kept for another group" {
+  var plan = one_day([ward_of([2])], [patient(0, is_isolated: true), patient(100, men)])
+  plan.wards[0].rooms[0].restriction = :only(women)
+  expect beds.simulate(plan).beds[1].spells.last()?.use == :blocked_by_isolation
+}
