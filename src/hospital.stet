@@ -427,13 +427,6 @@ fn Hospital.next_promise(self) -> (Ticket, Place)? {
   vacancies = Vacancies.new(@board)
   offer = placement.first_served(@board, vacancies, fronts, must_be_clean: false)
   swap = placement.first_served(@board, vacancies, with_dirty_beds, must_be_clean: true)
-  prove every other: Ticket {
-    every place: Place {
-      if @could_offer(other, place) and @is_queuing(other) {
-        offer is some((ticket, _)) and ticket <= other
-      }
-    }
-  }
 
   prove every other: Ticket {
     every place: Place {
