@@ -550,7 +550,14 @@ fn Hospital.next_transfer(self) -> (Size, Move)? {
     }
   }
 
-  transfer.find(@board, Vacancies.new(@board), waiters, @move_timing())
+  found = transfer.find(@board, Vacancies.new(@board), waiters, @move_timing())
+
+  // The fronts are in order, so the first who is helped is the earliest.
+  prove every i in 0..fronts.size {
+    if found is some((waiter, _)) and waiters[..i + 1].has(waiter) { @ticket(waiter) <= fronts[i] }
+  }
+
+  found
 }
 
 fn Hospital.move_timing(self) -> Timing {
