@@ -267,6 +267,8 @@ fn Hospital.demand(self) -> Demand {
 
 // A patient's time in the queue only reaches their journey when they leave it.
 fn Hospital.empty_queue(edit self) {
+  proved require @now == @plan.hours * 60
+
   while not @queue.is_empty() {
     for ticket in @queue.fronts() { @leave_queue(ticket) }
   }
