@@ -1,17 +1,7 @@
 # Notes
 
 ## Open questions about the spec
-- **What is "a single transfer"?** It's taken to be one move, of one patient, that by itself frees a place for someone who is waiting. Chains and swaps are never made. Several unrelated transfers may be under way at once.
-- **Whose limit is "the set limit"?** It's one number for the plan, and it counts the moves from bed to bed in one patient's stay. The trip to the first bed isn't a move.
-- **May a dirty bed be promised?** Yes, or the bed that a transfer frees could go to someone else. It counts as dirty, and not as reserved, until it's clean.
-- **What if a bed-hour has several reasons?** Time is kept in minutes, and each minute has one reason, so an hour is split among them.
-- **What is a discharge habit?** It's the times of a ward's rounds, and the delays between a round's decision and the patient leaving.
-
-tests/open_questions.tests has an example of each of these:
-- **Should a move be made for someone who was promised a dirty bed?** It isn't. So if the cleaners have gone home, they can wait all night beside an idle porter, and would have been in bed sooner if the dirty bed were closed. The alternative is to make any move that frees them a clean bed, which costs more moves and more cleaning.
-- **Should a bed that comes clean go to the earliest arrival?** It stays with whoever was promised it, and dirty beds are promised without asking when they'll be ready. So a later patient with the same need may be in bed a night sooner. The alternative is to let the earlier one take it, and promise the later one another.
-- **Which cause should a wait get if its room is closed, or if a move would end it but no porter is spare?** Closed beds are left out, so the first is put down to no bed, or to wherever the vacancies are. The second is put down to the ward or the room. So the waits don't show what closures cost, and understate what porters do. The alternative is a cause for each.
-- **Which reason should a bed get if isolation and a group both keep a waiter out?** It gets isolation, or not private, though ending that wouldn't let them in. The alternative is to name the group first.
+None.
 
 ## Rules that must always hold
 1. A bed is never promised to two people, and nobody holds two beds.
@@ -21,6 +11,8 @@ tests/open_questions.tests has an example of each of these:
 5. Occupied, reserved, dirty, closed and free beds always add up to the total.
 6. Every unused minute of every bed has exactly one reason, and so does every minute of every wait. The reason is true.
 7. Nobody waits for a bed while one that suits them is free.
+8. No porter sets off to admit someone while an earlier arrival, of the same group and need of isolation, waits for a dirty bed on that ward.
+9. Neither an exchange nor a move leaves anyone who had a promise without one.
 
 ## Other rules
 **Beds**
@@ -28,11 +20,22 @@ tests/open_questions.tests has an example of each of these:
 - A patient gets a clean bed on any of their wards before a dirty one, and otherwise the earliest ward in their list.
 - Within a ward, an isolated patient gets the smallest empty room. Others get a bay that's in use, then an empty bay, and then a single room. Their own promise doesn't make a bay count as in use.
 - A tie goes to the first room in the plan. In that room, it's the first clean bed, or else the last that's being cleaned, or else the first dirty one.
+- A dirty bed may be promised. It counts as dirty, and not as reserved, until it's clean.
 - A promise counts toward a room's restrictions as soon as it's made.
-- Someone who was promised a dirty bed takes a suitable free one if that turns up first. They don't take one that's promised to someone else, so a later patient may be in bed before them.
+- Someone who was promised a dirty bed takes a suitable free one if that turns up first. They get one that's promised to someone else only by an exchange.
+- Within a minute, vacant beds are handed out, then promises are exchanged, then porters are sent to admit, then moves are made, and then cleaners are sent. After each exchange or move, that order starts again. A porter who has set off isn't called back.
+
+**Exchanges**
+- Two waiting patients exchange promises if they're in the same group, both or neither need isolation, their beds are on the same ward, and only the later arrival's bed is clean. It doesn't matter how the later one came by it, so long as no porter has come for them.
+- The earliest arrival who can exchange goes first, with the latest who qualifies.
+- An exchange isn't a move. From that same minute, the later patient is like anyone else who was promised a dirty bed.
 
 **Transfers**
-- A transfer is made only for someone who has been promised no bed, and only by a porter who has nobody to admit. The freed place is promised to them at once.
+- A transfer is one move, of one patient, that by itself frees a place for someone who is waiting. Patients are never moved in a chain, and never swap beds. Several unrelated transfers may be under way at once.
+- The limit is one number for the plan, and counts the moves from bed to bed in one patient's stay. The trip to the first bed isn't a move.
+- A transfer is made for someone who has been promised no bed, or who is stranded. They all take their turn by arrival.
+- A patient is stranded while they're promised a dirty bed whose cleaning hasn't started, and no cleaner is on shift. A shift of no people doesn't count, nor does a cleaner who is finishing a job after hours. A move for them has to free a clean bed, and they give up the dirty one.
+- A transfer is made only by a porter who has nobody to admit. The freed place is promised to the waiter at once.
 - The moved patient goes to a clean bed in another room, on any of their own wards. Their old bed has to be cleaned.
 - The best move frees a clean bed. After that, it's on the waiter's earliest ward, and then it moves whoever has been moved least. A tie goes to the first bed in the plan.
 - Nobody is moved in the minute that they reach a bed, or if they'd go home by the end of the trip.
@@ -43,13 +46,22 @@ tests/open_questions.tests has an example of each of these:
 - Going home needs no porter.
 
 **Discharges**
+- A habit is the times of a ward's rounds, and the delays between a round's decision and the patient leaving.
 - A patient leaves after the first round at or after the minute that they're fit, plus their delay. Each draws their own delay, by the seed and their position in the plan. The habit is that of the ward where they were first put to bed, and a move doesn't change the time.
 
 **Closures**
 - A closure turns nobody out, even someone who is on their way. Anyone else who was promised a bed in the room goes back to the queue, and keeps their turn.
 - A bed in a closed room counts as closed only once it's empty and clean. It's cleaned as usual.
 
+**Reasons and causes**
+- Time is kept in minutes, and each minute has one reason, so a bed-hour may be split among several.
+- If isolation and a group both keep a waiter out, the bed's reason is "blocked by isolation" or "not private".
+- Someone who has been promised no bed waits for "room closed" if a closed room has a bed that's nobody's, clean or dirty, and that would suit them if the room were open. That comes ahead of no bed, wrong ward and room restriction.
+- A wait for a porter to make a move has no cause of its own. It keeps the cause that it would have if no move were possible.
+- "Room closed" is the last cause in Go, so that the other six have the numbers 0 to 5.
+
 **The plan**
+- A plan with an arrival and no wards is refused, by an error that names the arrival and says that there are no wards. A plan with neither runs.
 - An arrival after the end of the run is ignored, and its journey is empty.
 - Cleaning, trips and care take at least a minute. Times and counts can't be negative, or exceed 2,147,483,647, and nor can the run's length in minutes.
 - A run lasts at least an hour, a room has at least one bed, and a patient lists at least one of the plan's wards. A round is a minute of the week, and a closure can't end before it starts. A shift starts at a minute of the day, and lasts from a minute to a day.
