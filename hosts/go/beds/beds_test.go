@@ -4,6 +4,7 @@ import (
 	"errors"
 	"fmt"
 	"reflect"
+	"strings"
 	"sync"
 	"testing"
 )
@@ -186,6 +187,26 @@ func TestABadPlanNamesItsField(t *testing.T) {
 		t.Fatalf("got %v", err)
 	}
 	expect(t, err.Error(), "beds: arrivals[0].minute is -3, but must be from 0 to 2147483647")
+}
+
+func TestAnArrivalIsRefusedIfThereAreNoWards(t *testing.T) {
+	plan := oneDay(nil, patient(0, women, 1))
+	plan.Wards = nil
+	for _, listed := range [][]int{{0}, {-1}, nil} {
+		plan.Arrivals[0].Wards = listed
+		_, err := Simulate(plan)
+		var refusal *RangeError
+		if !errors.As(err, &refusal) {
+			t.Fatalf("got %v", err)
+		}
+		text := err.Error()
+		if !strings.Contains(text, "arrivals[0]") || !strings.Contains(text, "no wards") || strings.Contains(text, "-1") {
+			t.Errorf("with the wards %v, got %q", listed, text)
+		}
+	}
+
+	plan.Arrivals = nil
+	expect(t, len(run(t, plan).Hours), 24)
 }
 
 func TestTheMemoryLimitStopsOnlyThatRun(t *testing.T) {
