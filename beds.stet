@@ -10,6 +10,9 @@ export fn simulate(plan: Plan) -> Report fails OutOfRange {
   claim succeeds == plan.is_valid()
   claim if succeeds { result.accounts_for(plan) }
 
+  // A refusal gives a range that could be met, and a number that's outside it.
+  claim if fails OutOfRange { value, low, high, .. } { low <= high and not low <= value <= high }
+
   plan.validate()
   hospital.run(plan)
 }
