@@ -123,7 +123,14 @@ spec fn Arrival.is_valid(self, ward_count: Int) -> Bool {
 spec fn fits(number: Int, from: Int) -> Bool { from <= number < 1 << 31 }
 
 // A number in the plan that isn't from `low` to `high`.
-pub data OutOfRange { field: Text, value: Int, low: Int, high: Int }
+pub data OutOfRange {
+  field: Text,
+  value: Int,
+  low: Int,
+  high: Int,
+  // What's wrong, in words, if the range alone wouldn't explain it.
+  reason: Text = "",
+}
 
 // Fails with the first number that's out of range.
 pub fn Plan.validate(self) fails OutOfRange {
@@ -174,6 +181,11 @@ fn Arrival.validate(self, name: Str, ward_count: Size) {
 
   check_range("{name}.minute", @minute, 0, largest)
   check_range("{name}.care_minutes", @care_minutes, 1, largest)
+  if ward_count == 0 {
+    reason = "{name} needs a ward, but the plan has no wards"
+    fail OutOfRange { field: "the size of wards", value: 0, low: 1, high: largest, reason }
+  }
+
   check_range("the size of {name}.need.wards", @need.wards.size, 1, largest)
   for at, ward in @need.wards {
     check_range("{name}.need.wards[{at}]", ward, 0, ward_count - 1)

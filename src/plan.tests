@@ -19,6 +19,16 @@ test "a refusal gives the value and its range" {
     value: 1,
     low: 0,
     high: 0,
+    reason: "",
+  }
+}
+
+test "an arrival is refused if the plan has no wards, whichever they list" {
+  wards: List<Int> = each([0], [-1], [])
+  expect one_day([], [patient(0, wards: wards)]).validate() fails OutOfRange {
+    field: "the size of wards",
+    reason: "arrivals[0] needs a ward, but the plan has no wards",
+    ..,
   }
 }
 

@@ -30,9 +30,13 @@ var ErrOutOfMemory = errors.New("beds: the run ran out of memory")
 type RangeError struct {
 	Field            string // Such as "arrivals[3].care_minutes".
 	Value, Low, High int
+	Reason           string // What's wrong, in words, if the range alone wouldn't explain it.
 }
 
 func (e *RangeError) Error() string {
+	if e.Reason != "" {
+		return "beds: " + e.Reason
+	}
 	return fmt.Sprintf("beds: %s is %d, but must be from %d to %d", e.Field, e.Value, e.Low, e.High)
 }
 
@@ -65,10 +69,11 @@ func Simulate(plan Plan) (*Report, error) {
 	if result.kind == C.beds_ReportOrOutOfRange_failed {
 		refusal := (*C.beds_OutOfRange)(payload)
 		return nil, &RangeError{
-			Field: C.GoStringN(refusal.field.data, C.int(refusal.field.size)),
-			Value: int(refusal.value),
-			Low:   int(refusal.low),
-			High:  int(refusal.high),
+			Field:  C.GoStringN(refusal.field.data, C.int(refusal.field.size)),
+			Value:  int(refusal.value),
+			Low:    int(refusal.low),
+			High:   int(refusal.high),
+			Reason: C.GoStringN(refusal.reason.data, C.int(refusal.reason.size)),
 		}
 	}
 	return reportFromC((*C.beds_Report)(payload)), nil
