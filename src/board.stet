@@ -243,6 +243,8 @@ pub fn Board.place_of(self, patient: Size) -> Place {
   @patients[patient].place else panic("this patient holds a bed")
 }
 
+pub fn Board.bed_of(self, patient: Size) -> Bed { @bed(@place_of(patient)) }
+
 pub fn Board.has_trips_left(self, patient: Size) -> Bool { @patients[patient].trips <= @move_limit }
 
 pub fn Board.promise(edit self, patient: Size, place: Place) {

@@ -3,6 +3,7 @@
 
 import ./board { Board, Place }
 import ./discharge
+import ./exchange
 import ./lines { Want }
 import ./placement
 import ./plan { Need, Plan, minutes_per_hour }
@@ -305,9 +306,15 @@ fn Hospital.do_this_minute(edit self) {
     @handle(event)
   }
 
-  // Porters admit patients before they move any, and a move may free beds for several.
+  // Porters admit patients before they move any. A move may free beds for several, and whoever gets
+  // a dirty bed by an exchange may find a clean one elsewhere.
   loop {
     @promise_beds()
+    if exchange.find(@board, @promised) is some((earlier, later)) {
+      @exchange_promises(earlier, later)
+      continue
+    }
+
     @send_porters()
     (waiter, move) = @next_transfer() else break
     @make_transfer(waiter, move)
@@ -447,7 +454,7 @@ fn Hospital.promised_dirty_beds(self) -> List<Ticket> {
 }
 
 fn Hospital.has_clean_bed(self, ticket: Ticket) -> Bool {
-  @board.bed(@board.place_of(ticket.patient)).stage is :clean
+  @board.bed_of(ticket.patient).stage is :clean
 }
 
 // The patient has to be in the queue, or else hold a promise, which this replaces.
@@ -471,6 +478,19 @@ fn Hospital.promise(edit self, ticket: Ticket, place: Place) {
 
   // allow(slow-guard): It looks at one patient's wards, and is what keeps them off any other.
   @board.promise(ticket.patient, place)
+}
+
+fn Hospital.exchange_promises(edit self, earlier: Ticket, later: Ticket) {
+  dirty = @board.place_of(earlier.patient)
+  clean = @board.place_of(later.patient)
+  @board.withdraw_promise(earlier.patient)
+  @board.withdraw_promise(later.patient)
+
+  // allow(slow-guard): It looks at one patient's wards, and is what keeps them off any other.
+  @board.promise(earlier.patient, clean)
+
+  // allow(slow-guard): So does this.
+  @board.promise(later.patient, dirty)
 }
 
 fn Hospital.send_porters(edit self) {

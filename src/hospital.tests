@@ -1,8 +1,6 @@
 import ./board { Census }
 import ./plan { Arrival, Habit, Period, Ward }
-import ./samples { all_day, men, one_day, one_person, patient, ward_of }
-
-fn admissions(plan: Plan) -> List<Int?> { run(plan).journeys.map(journey => journey.admitted) }
+import ./samples { admissions, all_day, men, one_day, one_person, patient, ward_of }
 
 test "a bed is used, cleaned and used again" {
   report = run(one_day([ward_of([1])], [patient(0, care_minutes: 100), patient(5)]))

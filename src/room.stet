@@ -75,6 +75,8 @@ pub fn Bed.is_held_by(self, patient: Size) -> Bool {
 // Whether a patient is in the bed, or a porter is bringing one.
 pub fn Bed.is_in_use(self) -> Bool { @stage is :patient_on_the_way | :occupied }
 
+pub fn Bed.is_dirty(self) -> Bool { @stage is :awaiting_cleaner | :being_cleaned }
+
 pub fn Room.state_of(self, bed: Bed) -> State {
   match bed.stage {
     :occupied => :occupied

@@ -1,5 +1,6 @@
-// Small plans for tests to start from.
+// Small plans for tests to start from, and ways to read what came of them.
 
+import ./hospital
 import ./plan { Arrival, Need, Plan, RoomPlan, Shift, Ward }
 
 pub const women = 0
@@ -36,4 +37,9 @@ pub fn one_day(wards: [Ward], arrivals: [Arrival]) -> Plan {
     trip_minutes: 10,
     move_limit: 1,
   }
+}
+
+// When each patient reached their first bed.
+pub fn admissions(plan: Plan) -> List<Int?> {
+  hospital.run(plan).journeys.map(journey => journey.admitted)
 }

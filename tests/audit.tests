@@ -129,6 +129,43 @@ fn Minute.check_nobody_waits_needlessly(self) {
     or @count(:patient_on_the_way) >= on_duty(@plan.porters, @now)
 }
 
+// The dirty beds on this one's ward that are promised to earlier arrivals who are like its patient.
+fn Minute.overtaken_by(self, cell: Cell) -> List<Cell> {
+  patient = cell.patient else return []
+  @cells.filter(dirty => {
+    other = dirty.patient else return false
+    dirty.is_dirty()
+      and dirty.ward == cell.ward
+      and (@plan.arrivals[other].minute, other) < (@plan.arrivals[patient].minute, patient)
+      and @need(other).group == @need(patient).group
+      and @need(other).is_isolated == @need(patient).is_isolated
+  })
+}
+
+fn Minute.check_nobody_is_overtaken(self) {
+  for patient in @waiting() {
+    cell = @bed_of(patient) else continue
+    if cell.use is :awaiting_porter { expect @overtaken_by(cell).is_empty() }
+    if cell.use is :patient_on_the_way and @has_just_changed(cell) {
+      // Moves come after admissions, so a promise that follows one is made after this porter left.
+      has_move = @report.transfers.any(move => move.minute == @now)
+      expect @overtaken_by(cell).all(dirty => has_move and @has_just_changed(dirty))
+    }
+  }
+}
+
+fn Minute.has_just_changed(self, cell: Cell) -> Bool {
+  @report.beds[cell.number].spells.any(spell => spell.from == @now)
+}
+
+// Only a closure leaves someone who had a promise without one.
+fn Minute.check_promises_are_kept(self, before: [Cell]) {
+  for cell in before.filter(cell => cell.is_dirty() or cell.use is :awaiting_porter) {
+    patient = cell.patient else continue
+    expect @bed_of(patient) is not none or @is_closed(cell)
+  }
+}
+
 fn Minute.would_a_move_help(self, waiter: Size) -> Bool {
   @cells.any(from => {
     mover = from.patient else return false
@@ -136,9 +173,8 @@ fn Minute.would_a_move_help(self, waiter: Size) -> Bool {
 
     // For someone who outstays the run, the report only shows that they stay until its end.
     stays_until = @report.journeys[mover].left else @plan.hours * 60
-    is_settled = @report.beds[from.number].spells.all(spell => spell.from != @now)
     from.use is :occupied
-      and is_settled
+      and not @has_just_changed(from)
       and moves < @plan.move_limit
       and stays_until > @now + @plan.trip_minutes
       and not @is_closed(from)
@@ -206,11 +242,15 @@ fn check_each_minute(plan: Plan, report: Report) {
   expect report.beds.size == plan.wards.sum(ward => ward.rooms.sum(room => room.beds))
   var waits = List.filled(plan.arrivals.size, [0; Cause.all.size])
   var bed_minutes = List.filled(plan.hours, [0; Use.all.size])
+  var cells_before = List<Cell>()
   for now in 0..plan.hours * 60 {
     minute = minute_of(plan, report, now)
     minute.check_holders()
     minute.check_nobody_waits_needlessly()
+    minute.check_nobody_is_overtaken()
+    minute.check_promises_are_kept(cells_before)
     minute.check_reasons()
+    cells_before = minute.cells
     for patient in minute.waiting() { waits[patient][Int(minute.cause(patient))] += 1 }
     for cell in minute.cells { bed_minutes[now / 60][Int(cell.use)] += 1 }
     if now % 60 == 0 {

@@ -173,7 +173,7 @@ fn Model.do_what_is_due(edit self, bed: Bed) {
   }
 }
 
-// Each of these four does one thing, and says whether there was anything to do.
+// Each of these five does one thing, and says whether there was anything to do.
 fn Model.promise_a_bed(edit self) -> Bool {
   for patient in @waiting() {
     held = @bed_of(patient)
@@ -183,6 +183,23 @@ fn Model.promise_a_bed(edit self) -> Bool {
     bed = @best_of(patient, choices) else continue
     if held is some(given_up) { @beds[given_up.number].holder = none }
     @beds[bed.number].holder = patient
+    return true
+  }
+
+  false
+}
+
+fn Model.make_an_exchange(edit self) -> Bool {
+  promised = @promised_beds()
+  for turn, dirty in promised {
+    if dirty.stage is :clean { continue }
+
+    clean = promised[turn + 1..].last_where(bed => {
+      bed.stage is :clean and bed.ward == dirty.ward and @kind_in(bed) == @kind_in(dirty)
+    }) else continue
+
+    @beds[clean.number].holder = dirty.holder
+    @beds[dirty.number].holder = clean.holder
     return true
   }
 
@@ -225,6 +242,12 @@ fn Model.send_a_cleaner(edit self) -> Bool {
 // These are in their patients' order.
 fn Model.promised_beds(self) -> List<Bed> { @waiting().filter_map(patient => @bed_of(patient)) }
 
+// The group of the bed's holder, and whether they need isolation.
+fn Model.kind_in(self, bed: Bed) -> (Int, Bool) {
+  need = @need(bed.holder else panic("the bed is promised"))
+  (need.group, need.is_isolated)
+}
+
 fn Model.best_move(self, waiter: Size) -> Transfer? {
   if @bed_of(waiter) is not none { return none }
 
@@ -262,7 +285,11 @@ fn Model.may_move(self, patient: Size, from: Bed) -> Bool {
 fn Model.do_minute(edit self, now: Int) {
   @now = now
   for bed in copy @beds { @do_what_is_due(bed) }
-  while @promise_a_bed() or @send_a_porter() or @make_a_transfer() or @send_a_cleaner() {}
+  while @promise_a_bed()
+    or @make_an_exchange()
+    or @send_a_porter()
+    or @make_a_transfer()
+    or @send_a_cleaner() {}
 }
 
 table stage_of(use: Use) -> Stage {

@@ -25,18 +25,6 @@ test "the promise of a dirty bed rules out a move that would free a clean one" {
   expect admitted(plan, 2) == 120
 }
 
-test "of two beds that are being cleaned, the later arrival may get the one that's ready first" {
-  arrivals = [patient(0, care_minutes: 50), patient(0, care_minutes: 65), patient(86), patient(87)]
-  plan = Plan { ..one_day([ward_of([2])], arrivals), cleaners: all_day(2) }
-  expect (admitted(plan, 2), admitted(plan, 3)) == (125, 100)
-}
-
-test "the earlier arrival may get the bed that won't be cleaned until tomorrow" {
-  arrivals = [patient(0, care_minutes: 75), patient(0, care_minutes: 40), patient(86), patient(87)]
-  plan = Plan { ..one_day([ward_of([1, 1])], arrivals), hours: 48, cleaners: [one_person(0, 70)] }
-  expect (admitted(plan, 2), admitted(plan, 3)) == (1480, 100)
-}
-
 test "a wait for a closed room counts as one for lack of a bed" {
   var plan = one_day([ward_of([2])], [patient(0)])
   plan.wards[0].rooms[0].closures = [Period { from: 0, until: 600 }]
