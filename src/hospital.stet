@@ -123,9 +123,23 @@ spec fn Hospital.is_first_for(self, ticket: Ticket, place: Place) -> Bool {
   }
 }
 
+// Whether the patient was promised a bed whose cleaning hasn't started, and no cleaner is on shift.
+spec fn Hospital.is_stranded(self, ticket: Ticket) -> Bool {
+  @promised.has(ticket)
+    and @board.patients.get(ticket.patient)?.place is some(held)
+    and @board.has_bed(held)
+    and @board.rooms[held.room].beds[held.bed].stage is :awaiting_cleaner
+    and not @cleaners.is_staffed(@now)
+}
+
+// Whether a move may be made for the patient.
+spec fn Hospital.awaits_move(self, ticket: Ticket) -> Bool {
+  @is_queuing(ticket) or @is_stranded(ticket)
+}
+
 // Whether the move would free a place for this patient, and a porter could make it now.
 spec fn Hospital.could_move_for(self, ticket: Ticket, move: Move) -> Bool {
-  @is_queuing(ticket)
+  @awaits_move(ticket)
     and @porters.could_start_job(@now)
     and Int.of(@now + @plan.trip_minutes) is some(end)
     and move.helps(@board, Timing { start: @now, end, stays: @stays }, ticket.patient)
@@ -214,8 +228,14 @@ fn Hospital.schedule(edit self, minute: Int, event: Event) {
 
 fn is_sooner(a: Due, b: Due) -> Bool { a.minute < b.minute }
 
+// The end of a cleaners' shift counts, because it may leave someone stranded.
 fn Hospital.next_change(self) -> Int? {
-  minutes = [@diary.peek()?.minute, @cleaners.next_start(@now), @porters.next_start(@now)]
+  minutes = [
+    @diary.peek()?.minute,
+    @cleaners.next_start(@now),
+    @cleaners.next_end(@now),
+    @porters.next_start(@now),
+  ]
   minutes.filter_map(minute => minute).min()
 }
 
@@ -534,7 +554,7 @@ fn Hospital.start_trip(edit self, patient: Size) {
 // The longest waiter for whom one move would free a place, if a porter is spare to make it.
 fn Hospital.next_transfer(self) -> (Size, Move)? {
   claim if result is some((waiter, move)) {
-    move.helps(@board, @move_timing(), waiter) and @queue.need_of(@ticket(waiter)) is not none
+    move.helps(@board, @move_timing(), waiter) and @awaits_move(@ticket(waiter))
   }
 
   // If a porter is spare, nobody whom a move would help is passed over for a later arrival.
@@ -544,12 +564,12 @@ fn Hospital.next_transfer(self) -> (Size, Move)? {
     }
   }
 
-  if @queue.is_empty() or not @porters.has_someone_spare(@now) { return none }
-  fronts = @queue.fronts()
-  waiters = fronts.map(ticket => ticket.patient)
-  prove every i in 0..fronts.size {
-    @ticket(waiters[i]) == fronts[i] and @queue.need_of(fronts[i]) is not none
-  }
+  if not @porters.has_someone_spare(@now) { return none }
+  turns = (@queue.fronts() + @stranded()).sorted()
+  if turns.is_empty() { return none }
+
+  waiters = turns.map(ticket => ticket.patient)
+  prove every i in 0..turns.size { @ticket(waiters[i]) == turns[i] and @awaits_move(turns[i]) }
 
   // A move that helps someone in a line helps the patient at its front.
   prove every other: Ticket {
@@ -557,16 +577,16 @@ fn Hospital.next_transfer(self) -> (Size, Move)? {
       if @is_queuing(other) and move.helps(@board, @move_timing(), other.patient) {
         @line_for(other, move.from.room) is some(want)
           and @queue.is_in_line(want, other)
-          and any front in fronts { front <= other and @queue.is_in_line(want, front) }
+          and any front in turns { front <= other and @queue.is_in_line(want, front) }
       }
     }
   }
 
   prove every other: Ticket {
     every move: Move {
-      if @is_queuing(other) and move.helps(@board, @move_timing(), other.patient) {
-        any i in 0..fronts.size {
-          fronts[i] <= other and move.helps(@board, @move_timing(), waiters[i])
+      if @awaits_move(other) and move.helps(@board, @move_timing(), other.patient) {
+        any i in 0..turns.size {
+          turns[i] <= other and move.helps(@board, @move_timing(), waiters[i])
         }
       }
     }
@@ -574,12 +594,18 @@ fn Hospital.next_transfer(self) -> (Size, Move)? {
 
   found = transfer.find(@board, Vacancies.new(@board), waiters, @move_timing())
 
-  // The fronts are in order, so the first who is helped is the earliest.
-  prove every i in 0..fronts.size {
-    if found is some((waiter, _)) and waiters[..i + 1].has(waiter) { @ticket(waiter) <= fronts[i] }
+  // The turns are in order, so the first who is helped is the earliest.
+  prove every i in 0..turns.size {
+    if found is some((waiter, _)) and waiters[..i + 1].has(waiter) { @ticket(waiter) <= turns[i] }
   }
 
   found
+}
+
+// Those who were promised a bed that no cleaner is coming to.
+fn Hospital.stranded(self) -> List<Ticket> {
+  if @cleaners.has_someone_on_shift(@now) { return [] }
+  @promised.filter(ticket => @board.bed_of(ticket.patient).stage is :awaiting_cleaner)
 }
 
 fn Hospital.move_timing(self) -> Timing {
@@ -588,13 +614,12 @@ fn Hospital.move_timing(self) -> Timing {
 
 // The freed place is promised at once, so that nobody else can take it and waste the move.
 fn Hospital.make_transfer(edit self, waiter: Size, move: Move) {
-  require @board.patients[waiter].place is none
   proved require move.helps(@board, @move_timing(), waiter)
-  proved require @queue.need_of(@ticket(waiter)) is not none and @has_no_bed_to_offer()
+  proved require @awaits_move(@ticket(waiter)) and @has_no_bed_to_offer()
 
-  // The move would help nobody in the queue who came earlier.
+  // The move would help nobody who awaits one and came earlier.
   proved require every other: Ticket {
-    if @is_queuing(other) and move.helps(@board, @move_timing(), other.patient) {
+    if @awaits_move(other) and move.helps(@board, @move_timing(), other.patient) {
       @ticket(waiter) <= other
     }
   }

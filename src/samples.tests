@@ -2,6 +2,7 @@
 
 import ./hospital
 import ./plan { Arrival, Need, Plan, RoomPlan, Shift, Ward }
+import ./waits { Cause }
 
 pub const women = 0
 pub const men = 1
@@ -42,4 +43,10 @@ pub fn one_day(wards: [Ward], arrivals: [Arrival]) -> Plan {
 // When each patient reached their first bed.
 pub fn admissions(plan: Plan) -> List<Int?> {
   hospital.run(plan).journeys.map(journey => journey.admitted)
+}
+
+// The causes that a patient waited for, with their minutes.
+pub fn wait_of(plan: Plan, id: Size) -> List<(Cause, Int)> {
+  wait = hospital.run(plan).journeys[id].wait
+  Cause.all.map(cause => (cause, wait.minutes[Int(cause)])).filter(((_, minutes)) => minutes > 0)
 }

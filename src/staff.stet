@@ -12,6 +12,13 @@ pub spec fn Team.could_start_job(self, now: Int) -> Bool {
   }
 }
 
+// Whether some shift that has people is on duty, however busy they are.
+pub spec fn Team.is_staffed(self, now: Int) -> Bool {
+  any shift in @shifts {
+    (now - shift.start).floor_mod(24 * 60) < shift.minutes and shift.people > 0
+  }
+}
+
 pub fn Team.new(shifts: [Shift]) -> Team {
   Team { shifts: copy shifts, busy: List.filled(shifts.size, 0) }
 }
@@ -20,6 +27,12 @@ pub fn Team.has_someone_spare(self, now: Int) -> Bool {
   claim result == @could_start_job(now)
 
   @spare_shift(now) is not none
+}
+
+pub fn Team.has_someone_on_shift(self, now: Int) -> Bool {
+  claim result == @is_staffed(now)
+
+  @shifts.any(shift => is_on_duty(shift, now) and shift.people > 0)
 }
 
 // Gives a job to someone who is spare, and returns their shift. They'll finish the job even if the
@@ -37,13 +50,22 @@ pub fn Team.next_start(self, now: Int) -> Int? {
   @shifts.map(shift => now + minutes_per_day - minutes_since_start(shift, now)).min()
 }
 
+// The first minute after `now` at which a shift ends.
+pub fn Team.next_end(self, now: Int) -> Int? {
+  @shifts
+    .map(shift => now + minutes_per_day - minutes_since_start(shift, now - shift.minutes))
+    .min()
+}
+
 fn Team.spare_shift(self, now: Int) -> Size? {
   for at, shift in @shifts {
-    if minutes_since_start(shift, now) < shift.minutes and @busy[at] < shift.people { return at }
+    if is_on_duty(shift, now) and @busy[at] < shift.people { return at }
   }
 
   none
 }
+
+fn is_on_duty(shift: Shift, now: Int) -> Bool { minutes_since_start(shift, now) < shift.minutes }
 
 fn minutes_since_start(shift: Shift, now: Int) -> Int {
   (now - shift.start).floor_mod(minutes_per_day)

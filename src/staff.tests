@@ -32,3 +32,15 @@ test "the next start is always later than now" {
   expect [0, 480, 1320].map(now => team.next_start(now)) == [480, 1320, 1920]
   expect Team.new([]).next_start(0) is none
 }
+
+test "the next end is always later than now" {
+  team = Team.new([day_shift, night_shift])
+  expect [0, 479, 480, 960].map(now => team.next_end(now)) == [480, 480, 960, 1920]
+  expect Team.new([]).next_end(0) is none
+}
+
+test "someone who is busy is on shift, but only until it ends" {
+  var team = Team.new([day_shift, Shift { ..night_shift, people: 0 }])
+  expect team.start_job(950) == 0
+  expect [959, 960, 1320].map(now => team.has_someone_on_shift(now)) == [true, false, false]
+}

@@ -1,4 +1,5 @@
-// Finds one move that would free a place for a patient whom no vacancy suits.
+// Finds one move that would free a place for a patient whom no vacancy suits, or a clean bed for
+// one who was promised a dirty one.
 
 part proofs/transfer
 
@@ -42,9 +43,12 @@ pub spec fn Move.is_allowed(self, board: Board, timing: Timing) -> Bool {
     and timing.end < stay.leaves_at
 }
 
-// Whether the move is allowed, and the room that it leaves would then suit the waiter.
+// Whether the move is allowed, and the room that it leaves would then suit the waiter. If they
+// have a promise already, that room has to have a clean bed for them.
 pub spec fn Move.helps(self, board: Board, timing: Timing, waiter: Size) -> Bool {
-  @is_allowed(board, timing) and board.suits(@from.room, waiter, leaver: @patient)
+  @is_allowed(board, timing)
+    and board.suits(@from.room, waiter, leaver: @patient)
+    and (board.patients[waiter].place is none or has_free_bed(board, @from.room))
 }
 
 spec fn has_free_bed(board: Board, room: Size) -> Bool {
@@ -117,6 +121,8 @@ pub fn find(board: Board, vacancies: Vacancies, waiters: [Size], timing: Timing)
         if not room.accepts(board.patients[waiter].guest, without: move.patient) { continue }
 
         needs_cleaning = not room.beds.any(bed => room.state_of(bed) is :free)
+        if needs_cleaning and board.patients[waiter].place is not none { continue }
+
         trips = board.patients[move.patient].trips
         rank = Rank { needs_cleaning, ward_choice, trips, from: move.from }
         if best is some((earlier, _)) and earlier < rank { continue }

@@ -1,6 +1,6 @@
 import ./hospital
-import ./plan { Plan }
-import ./samples { men, one_day, patient, ward_of, women }
+import ./plan { Plan, Shift }
+import ./samples { admissions, men, one_day, one_person, patient, wait_of, ward_of, women }
 
 // Each transfer's minute, who was moved, to which bed, and for whom.
 fn transfers(plan: Plan) -> List<(Int, Int, Int, Int)> {
@@ -119,4 +119,74 @@ test "someone who hasn't been moved goes before someone who has" {
 
   plan = Plan { ..one_day([ward_of([1]), ward_of([1, 1]), ward_of([1])], arrivals), move_limit: 2 }
   expect transfers(plan) == [(50, 0, 1, 1), (200, 2, 3, 3)]
+}
+
+// The last man is promised the single that the first has left, after the cleaner has gone home. He
+// could have a clean bed in the bay, if the woman there moved.
+fn stranded_man() -> Plan {
+  arrivals = [patient(0), patient(0, men, care_minutes: 50), patient(100, men)]
+  var plan = one_day([ward_of([2, 1, 1])], arrivals)
+  plan.hours = 48
+  plan.cleaners = [one_person(0, 10)]
+  plan.wards[0].rooms[1].restriction = :only(women)
+  plan
+}
+
+test "a move is made for someone whose bed no cleaner is coming to" {
+  var plan = stranded_man()
+  if each(false, true) {
+    plan.cleaners.push(Shift { start: 0, minutes: 1440, people: 0 })
+  }
+
+  expect transfers(plan) == [(100, 0, 2, 2)] and admissions(plan)[2] == 120
+  expect wait_of(plan, 2) == [(:porter, 10), (:trip, 10)]
+}
+
+test "nobody is moved to give a stranded patient another dirty bed" {
+  var plan = stranded_man()
+  plan.wards[0].rooms[0].beds = 1
+  expect transfers(plan) == [] and admissions(plan)[2] == 1480
+}
+
+test "nobody is moved beyond the limit for a stranded patient" {
+  plan = Plan { ..stranded_man(), move_limit: 0 }
+  expect transfers(plan) == [] and admissions(plan)[2] == 1480
+}
+
+test "nobody is moved for someone whose bed is being cleaned after hours" {
+  plan = Plan { ..stranded_man(), cleaners: [one_person(0, 80)], clean_minutes: 60 }
+  expect transfers(plan) == [] and admissions(plan)[2] == 140
+}
+
+test "a move is made as the cleaner's shift ends, though they're still at work on another bed" {
+  var plan = Plan { ..stranded_man(), cleaners: [one_person(0, 120)] }
+  plan.wards.push(ward_of([1]))
+  plan.arrivals.push(patient(0, care_minutes: 30, wards: [1], is_isolated: true))
+  expect transfers(plan) == [(120, 0, 2, 2)] and admissions(plan)[2] == 140
+  expect wait_of(plan, 2) == [(:cleaning, 20), (:porter, 10), (:trip, 10)]
+}
+
+// An isolated woman could have the bay too, but not the dirty single. A porter comes at 200.
+fn stranded_man_and_rival(minute: Int) -> Plan {
+  var plan = stranded_man()
+  plan.wards[0].rooms.remove(1)
+  plan.wards[0].rooms[1].restriction = :only(men)
+  plan.wards.push(ward_of([1]))
+  plan.arrivals[0].need.wards = [0, 1]
+  plan.arrivals.push(patient(minute, is_isolated: true))
+  plan.porters = [one_person(0, 20), one_person(200, 60)]
+  plan
+}
+
+test "a stranded patient and one with no promise take their turns for a move by arrival" {
+  expect transfers(stranded_man_and_rival(99)) == [(200, 0, 3, 3)]
+
+  // If he gets the bay, she has to wait until he can be moved out of it the next day.
+  expect transfers(stranded_man_and_rival(each(100, 101))) == [(200, 0, 3, 2), (1640, 2, 2, 3)]
+}
+
+test "the dirty bed that's given up goes to the next in the queue at once" {
+  var plan = stranded_man()
+  plan.arrivals.push(patient(100, men, is_isolated: true))
+  expect wait_of(plan, 3) == [(:cleaning, 1370), (:trip, 10)]
 }

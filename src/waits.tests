@@ -1,12 +1,7 @@
-import ./hospital
 import ./plan { Plan }
-import ./samples { men, one_day, patient, ward_of }
+import ./samples { men, one_day, patient, wait_of, ward_of }
 
-// The causes that the last patient waited for, with their minutes.
-fn last_wait(plan: Plan) -> List<(Cause, Int)> {
-  wait = hospital.run(plan).journeys[plan.arrivals.size - 1].wait
-  Cause.all.map(cause => (cause, wait.minutes[Int(cause)])).filter(((_, minutes)) => minutes > 0)
-}
+fn last_wait(plan: Plan) -> List<(Cause, Int)> { wait_of(plan, plan.arrivals.size - 1) }
 
 test "a wait is split among a full hospital, cleaning, a porter and the trip" {
   var plan = one_day([ward_of([1])], [patient(0, care_minutes: 90), patient(5)])

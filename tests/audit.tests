@@ -117,8 +117,9 @@ fn Minute.check_nobody_waits_needlessly(self) {
   for patient in @needing_clean_beds() {
     suitable = @vacancies().filter(cell => @allows(cell, patient))
     expect suitable.all(cell => cell.is_dirty())
-    if @bed_of(patient) is none {
-      expect suitable.is_empty()
+    held = @bed_of(patient)
+    if held is none { expect suitable.is_empty() }
+    if held is none or (held?.use == :awaiting_cleaner and on_duty(@plan.cleaners, @now) == 0) {
       expect @count(:patient_on_the_way) >= on_duty(@plan.porters, @now)
         or not @would_a_move_help(patient)
     }
@@ -179,6 +180,8 @@ fn Minute.would_a_move_help(self, waiter: Size) -> Bool {
       and stays_until > @now + @plan.trip_minutes
       and not @is_closed(from)
       and @allows(from, waiter, moved: mover)
+      and (@bed_of(waiter) is none
+        or @cells.any(bed => bed.is_free() and (bed.ward, bed.room) == (from.ward, from.room)))
       and @cells.any(
         to => to.is_free() and (to.ward, to.room) != (from.ward, from.room) and @allows(to, mover)
       )

@@ -31,10 +31,11 @@ data Team { shifts: List<Shift>, job_ends: List<List<Int>> }
 
 fn Team.new(shifts: [Shift]) -> Team { Team { shifts: copy shifts, job_ends: shifts.map(_ => []) } }
 
+fn is_on(shift: Shift, now: Int) -> Bool { (now + 1440 - shift.start) % 1440 < shift.minutes }
+
 fn Team.spare_shift(self, now: Int) -> Size? {
   for at, shift in @shifts {
-    is_on = (now + 1440 - shift.start) % 1440 < shift.minutes
-    if is_on and @job_ends[at].count(end => end > now) < shift.people { return at }
+    if is_on(shift, now) and @job_ends[at].count(end => end > now) < shift.people { return at }
   }
 
   none
@@ -226,6 +227,7 @@ fn Model.make_a_transfer(edit self) -> Bool {
 
   freed = @best_of(move.for_patient, @suitable_beds(move.for_patient)) else panic("it freed one")
   expect freed.shares_room_with(@beds[move.from_bed])
+  if @bed_of(move.for_patient) is some(given_up) { @beds[given_up.number].holder = none }
   @beds[freed.number].holder = move.for_patient
   true
 }
@@ -249,11 +251,14 @@ fn Model.kind_in(self, bed: Bed) -> (Int, Bool) {
 }
 
 fn Model.best_move(self, waiter: Size) -> Transfer? {
-  if @bed_of(waiter) is not none { return none }
+  held = @bed_of(waiter)
+  has_cleaners = @plan.cleaners.any(shift => shift.people > 0 and is_on(shift, @now))
+  if held is some(bed) and (bed.stage is not :dirty or has_cleaners) { return none }
 
   moves = @beds.filter_map(from => {
     patient = try from.holder
     if not @may_move(patient, from) or not @suits(from, waiter, leaver: patient) { return none }
+    if held is not none and not @has_clean_bed_beside(from) { return none }
 
     elsewhere = @suitable_beds(patient).filter(bed => not bed.shares_room_with(from))
     to = try @best_of(patient, elsewhere.filter(bed => bed.stage is :clean))
@@ -268,10 +273,12 @@ fn Model.best_move(self, waiter: Size) -> Transfer? {
 
   moves.min_by(move => {
     from = @beds[move.from_bed]
-    frees_clean_bed =
-      @beds.any(bed => bed.shares_room_with(from) and bed.stage is :clean and bed.holder is none)
-    (not frees_clean_bed, @ward_choice(waiter, from), @patients[move.patient].moves)
+    (not @has_clean_bed_beside(from), @ward_choice(waiter, from), @patients[move.patient].moves)
   })
+}
+
+fn Model.has_clean_bed_beside(self, from: Bed) -> Bool {
+  @beds.any(bed => bed.shares_room_with(from) and bed.stage is :clean and bed.holder is none)
 }
 
 fn Model.may_move(self, patient: Size, from: Bed) -> Bool {

@@ -6,23 +6,8 @@ import /src/plan { Period, Plan }
 import /src/samples { all_day, men, one_day, one_person, patient, ward_of, women }
 import /src/waits { Cause }
 
-fn admitted(plan: Plan, id: Size) -> Int? { beds.simulate(plan).journeys[id].admitted }
-
 fn waited(plan: Plan, id: Size, cause: Cause) -> Int {
   beds.simulate(plan).journeys[id].wait.minutes[Int(cause)]
-}
-
-test "the promise of a dirty bed rules out a move that would free a clean one" {
-  arrivals = [patient(0), patient(0, men, care_minutes: 50), patient(100, men)]
-  var plan = one_day([ward_of([2, 1, 1])], arrivals)
-  plan.hours = 48
-  plan.cleaners = [one_person(0, 10)]
-  plan.wards[0].rooms[1].restriction = :only(women)
-  expect admitted(plan, 2) == 1480
-
-  // He's better off if the dirty bed is closed.
-  plan.wards[0].rooms[2].closures = [Period { from: 90, until: 9_999 }]
-  expect admitted(plan, 2) == 120
 }
 
 test "a wait for a closed room counts as one for lack of a bed" {
