@@ -251,7 +251,7 @@ fn Hospital.wait_until(edit self, minute: Int) {
 }
 
 fn Hospital.record_waits(edit self, minutes: Int) {
-  if not @queue.is_empty() { @queue.add_wait(minutes, Vacancies.new(@board)) }
+  if not @queue.is_empty() { @queue.add_wait(minutes, @board) }
   for ticket in @promised {
     cause: Cause = if @has_clean_bed(ticket) { :porter } else { :cleaning }
     @journeys[ticket.patient].wait.add(cause, minutes)

@@ -1,6 +1,8 @@
 // The patients who have been promised no bed. Each stands in a line at every one of their wards,
 // and only the front of a line is looked at, so a long queue costs little more than a short one.
 
+import ./board { Board }
+import ./closures
 import ./lines { Lines, Want }
 import ./plan { Need }
 import ./vacancies { Vacancies }
@@ -54,7 +56,7 @@ pub fn Queue.join(edit self, need: Need, ticket: Ticket) {
     other == ticket or @need_of(other) == (old self).need_of(other)
   }
 
-  @members[ticket] = Member { need, total_on_joining: @ledger.start(need.wards) }
+  @members[ticket] = Member { need, total_on_joining: @ledger.start(need) }
   for at, ward in need.wards {
     invariant every want: Want {
       every other: Ticket {
@@ -98,7 +100,7 @@ pub fn Queue.leave(edit self, ticket: Ticket, edit wait: Wait) {
   }
 
   member = @members.swap_remove(ticket) else panic("this patient is in the queue")
-  wait.add_growth(member.total_on_joining, @ledger.stop(member.need.wards))
+  wait.add_growth(member.total_on_joining, @ledger.stop(member.need))
   for at, ward in member.need.wards {
     invariant every want: Want {
       every other: Ticket {
@@ -115,8 +117,8 @@ pub fn Queue.leave(edit self, ticket: Ticket, edit wait: Wait) {
 }
 
 // Counts time that everyone in the queue has spent waiting.
-pub fn Queue.add_wait(edit self, minutes: Int, vacancies: Vacancies) {
+pub fn Queue.add_wait(edit self, minutes: Int, board: Board) {
   claim every ticket: Ticket { @need_of(ticket) == (old self).need_of(ticket) }
 
-  @ledger.pass_time(minutes, vacancies)
+  @ledger.pass_time(minutes, Vacancies.new(board), closures.shut_out(board, @wants()))
 }

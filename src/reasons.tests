@@ -49,3 +49,9 @@ test "a shared bay is no use to an isolated patient" {
   plan = one_day([ward_of([2])], [patient(0), patient(5, is_isolated: true), patient(9, men)])
   expect uses(plan, 1) == [(0, :no_demand), (5, :not_private), (9, :other_group)]
 }
+
+test "isolation is the reason given, even if the room is also kept for another group" {
+  var plan = one_day([ward_of([2])], [patient(0, is_isolated: true), patient(100, men)])
+  plan.wards[0].rooms[0].restriction = :only(women)
+  expect hospital.run(plan).beds[1].spells.last()?.use == :blocked_by_isolation
+}

@@ -90,32 +90,38 @@ pub fn Room.state_of(self, bed: Bed) -> State {
 // The rule for who may come in. Claims use this and the code uses `accepts`, so that one slip can't
 // change both.
 pub spec fn Room.is_open_to(self, guest: Guest, without: Size?) -> Bool {
-  not @is_closed
-    and (if @restriction is :only(group) { guest.group == group })
-    and every bed in @beds {
-      if bed.holder is some(other) and other.patient != without {
-        not guest.is_isolated
-          and not other.is_isolated
-          and (guest.group == other.group or @restriction is :mixed)
-      }
+  not @is_closed and @is_fit_for(guest.group, guest.is_isolated, without)
+}
+
+// That rule, apart from any closure.
+pub spec fn Room.is_fit_for(self, group: Int, is_isolated: Bool, without: Size?) -> Bool {
+  (if @restriction is :only(kept_for) { group == kept_for }) and every bed in @beds {
+    if bed.holder is some(other) and other.patient != without {
+      not is_isolated and not other.is_isolated and (group == other.group or @restriction is :mixed)
     }
+  }
 }
 
 // Whether the room would take this guest, if the patient `without` had given up their bed in it.
 pub fn Room.accepts(self, guest: Guest, without: Size? = none) -> Bool {
   claim result == @is_open_to(guest, without)
 
-  if @is_closed { return false }
-  if @restriction is :only(group) and group != guest.group { return false }
+  not @is_closed and @accepts_when_open(guest.group, guest.is_isolated, without)
+}
+
+pub fn Room.accepts_when_open(self, group: Int, is_isolated: Bool, without: Size? = none) -> Bool {
+  claim result == @is_fit_for(group, is_isolated, without)
+
+  if @restriction is :only(kept_for) and kept_for != group { return false }
   @beds.all(bed => {
     other = bed.holder else return true
-    other.patient == without or @may_share(guest, other)
+    other.patient == without or @may_share(group, is_isolated, other)
   })
 }
 
-fn Room.may_share(self, a: Guest, b: Guest) -> Bool {
-  if a.is_isolated or b.is_isolated { return false }
-  a.group == b.group or @restriction is :mixed
+fn Room.may_share(self, group: Int, is_isolated: Bool, other: Guest) -> Bool {
+  if is_isolated or other.is_isolated { return false }
+  group == other.group or @restriction is :mixed
 }
 
 // The bed may still be dirty.

@@ -1,6 +1,8 @@
 // Why a patient is waiting, and for how long they have.
 
-import ./plan { Period }
+import ./lines { Want }
+import ./periods { Periods }
+import ./plan { Need, Period }
 import ./vacancies { Vacancies }
 
 // A vacancy is a bed in an open room that's nobody's, whether it's clean or dirty.
@@ -17,6 +19,9 @@ pub type Cause =
   | porter
   // They were on their way.
   | trip
+  // They had been promised no bed, and a closed room had one that was nobody's and would have
+  // suited them. This comes ahead of the first three.
+  | room_closed
 
 pub data Wait {
   // By the position of each Cause.
@@ -31,83 +36,82 @@ pub fn Wait.add_growth(edit self, before: Wait, after: Wait) {
 }
 
 // Counts the waits of those who have been promised no bed. Their cause depends only on which wards
-// have a vacancy, so that's all it records as time passes, however many are waiting.
+// have a vacancy and which lines are shut out of a room, so that's all it records as time passes,
+// however many are waiting.
 pub type Ledger {
   // This clock need only run while someone is waiting.
   now: Int = 0,
-  // When each ward had a vacancy, in order.
-  vacant_periods: List<List<Period>>,
-  // For how long no ward has had one, in all.
-  full_minutes: Int = 0,
-  // One for each list of wards that someone is waiting for.
-  tallies: Map<List<Int>, Tally> = Map(),
+  // When each ward had a vacancy.
+  vacant: List<Periods>,
+  // When no ward had one.
+  full: Periods = Periods.new(),
+  // When a closed room had a bed for those in each line.
+  shut_out: Map<Want, Periods> = Map(),
+  // One for each need that someone is waiting with.
+  tallies: Map<Need, Tally> = Map(),
 }
 
-// Patients who list the same wards wait for the same cause, so they share a running total. Each
-// one's wait is what that gains between their start and their stop.
-data Tally { patients: Size = 0, total: Wait = Wait {}, counted_until: Int, full_minutes: Int }
+// Patients with the same need wait for the same cause, so they share a running total. Each one's
+// wait is what that gains between their start and their stop.
+data Tally { patients: Size = 0, total: Wait = Wait {}, counted_until: Int }
 
 pub fn Ledger.new(ward_count: Size) -> Ledger {
-  Ledger { vacant_periods: List.filled(ward_count, List<Period>()) }
+  Ledger { vacant: List.filled(ward_count, Periods.new()) }
 }
 
 // The causes are right only if all who could have one of these vacancies have been promised a bed.
-pub fn Ledger.pass_time(edit self, minutes: Int, vacancies: Vacancies) {
-  from = @now
-  @now += minutes
-  if not vacancies.is_any { @full_minutes += minutes }
-  for ward, edit periods in @vacant_periods {
-    if vacancies.by_ward[ward].is_empty() { continue }
-    if edit periods.last() is some(last) and last.until == from {
-      last.until = @now
-    } else {
-      periods.push(Period { from, until: @now })
+pub fn Ledger.pass_time(edit self, minutes: Int, vacancies: Vacancies, shut_out: [Want]) {
+  period = Period { from: @now, until: @now + minutes }
+  @now = period.until
+  if not vacancies.is_any { @full.add(period) }
+  for ward, edit periods in @vacant {
+    if not vacancies.by_ward[ward].is_empty() { periods.add(period) }
+  }
+
+  for want in shut_out { @shut_out.get_or_insert(want, Periods.new()).add(period) }
+}
+
+// Someone starts to wait with this need. Returns their running total.
+pub fn Ledger.start(edit self, need: Need) -> Wait {
+  key = tally_key(need)
+  var tally = @up_to_date(@tallies.get(key) else Tally { counted_until: @now }, key)
+  tally.patients += 1
+  @tallies[key] = tally
+  tally.total
+}
+
+// Someone stops waiting with this need. Returns their running total.
+pub fn Ledger.stop(edit self, need: Need) -> Wait {
+  key = tally_key(need)
+  var tally = @up_to_date(@tallies.get(key) else panic("this wait was started"), key)
+  tally.patients -= 1
+  if tally.patients == 0 { @tallies.swap_remove(key) } else { @tallies[key] = tally }
+  tally.total
+}
+
+// The order of a patient's wards doesn't change their cause, and the more who share a tally, the
+// fewer periods have to be read for each.
+fn tally_key(need: Need) -> Need { Need { ..need, wards: need.wards.sorted() } }
+
+fn Ledger.up_to_date(self, tally: Tally, need: Need) -> Tally {
+  since = tally.counted_until
+  var vacant_periods = List<Period>(), closed_periods = List<Period>()
+  for ward in need.wards {
+    vacant_periods.extend(@vacant[ward].ending_after(since))
+    if @shut_out.get(Want.new(ward, need)) is some(periods) {
+      closed_periods.extend(periods.ending_after(since))
     }
   }
-}
 
-// Someone starts to wait for these wards. Returns their running total.
-pub fn Ledger.start(edit self, wards: [Int]) -> Wait {
-  fresh = Tally { counted_until: @now, full_minutes: @full_minutes }
-  var tally = @up_to_date(@tallies.get(wards) else fresh, wards)
-  tally.patients += 1
-  @tallies[wards] = tally
-  tally.total
-}
+  closed = Periods.union(closed_periods)
+  room_closed = closed.minutes_since(since)
+  no_bed = @full.minutes_since(since, outside: closed)
+  room_restriction = Periods.union(vacant_periods).minutes_since(since, outside: closed)
 
-// Someone stops waiting for these wards. Returns their running total.
-pub fn Ledger.stop(edit self, wards: [Int]) -> Wait {
-  var tally = @up_to_date(@tallies.get(wards) else panic("this wait was started"), wards)
-  tally.patients -= 1
-  if tally.patients == 0 { @tallies.swap_remove(wards) } else { @tallies[wards] = tally }
-  tally.total
-}
-
-fn Ledger.up_to_date(self, tally: Tally, wards: [Int]) -> Tally {
-  full = @full_minutes - tally.full_minutes
-  vacant = @minutes_vacant(wards, since: tally.counted_until)
   var total = tally.total
-  total.add(:no_bed, full)
-  total.add(:room_restriction, vacant)
-  total.add(:wrong_ward, @now - tally.counted_until - full - vacant)
-  Tally { ..tally, total, counted_until: @now, full_minutes: @full_minutes }
-}
-
-// In how many of the minutes from `since` on at least one of the wards had a vacancy.
-fn Ledger.minutes_vacant(self, wards: [Int], since: Int) -> Int {
-  var recent = List<Period>()
-  for ward in wards {
-    periods = @vacant_periods[ward]
-    recent.extend(periods[periods.partition_point(period => period.until <= since)..])
-  }
-
-  recent.sort_by(period => period.from)
-  var minutes = 0, counted_until = since
-  for period in recent {
-    if period.until <= counted_until { continue }
-    minutes += period.until - max(period.from, counted_until)
-    counted_until = period.until
-  }
-
-  minutes
+  total.add(:room_closed, room_closed)
+  total.add(:no_bed, no_bed)
+  total.add(:room_restriction, room_restriction)
+  total.add(:wrong_ward, @now - since - room_closed - no_bed - room_restriction)
+  Tally { ..tally, total, counted_until: @now }
 }

@@ -1,5 +1,5 @@
 import ./plan { Plan }
-import ./samples { men, one_day, patient, wait_of, ward_of }
+import ./samples { men, one_day, one_person, patient, wait_of, ward_of, women }
 
 fn last_wait(plan: Plan) -> List<(Cause, Int)> { wait_of(plan, plan.arrivals.size - 1) }
 
@@ -35,4 +35,11 @@ test "a minute in which two of a patient's wards have a vacancy counts once" {
 
   plan = one_day([ward_of([2]), ward_of([2])], arrivals)
   expect last_wait(plan) == [(:no_bed, 310), (:room_restriction, 1030)]
+}
+
+test "a wait for a porter to make a move counts as one for the room" {
+  var plan = one_day([ward_of([2, 1])], [patient(0), patient(100, men)])
+  plan.wards[0].rooms[1].restriction = :only(women)
+  plan.porters = [one_person(0, 60)]
+  expect last_wait(plan) == [(:room_restriction, 1340)]
 }

@@ -223,6 +223,10 @@ fn Minute.cause(self, patient: Size) -> Cause {
     }
   }
 
+  if @cells.any(cell => cell.patient is none and @is_closed(cell) and @allows(cell, patient)) {
+    return :room_closed
+  }
+
   if @vacancies().is_empty() { return :no_bed }
   if @vacancies().any(cell => @need(patient).wards.has(cell.ward)) {
     :room_restriction

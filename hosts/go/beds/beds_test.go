@@ -112,7 +112,7 @@ func TestEachUseAndCauseHasItsName(t *testing.T) {
 		NotPrivate: "not private", OtherGroup: "other group",
 
 		WaitNoBed: "no bed", WaitWrongWard: "wrong ward", WaitRoomRestriction: "room restriction",
-		WaitCleaning: "cleaning", WaitPorter: "porter", WaitTrip: "trip",
+		WaitCleaning: "cleaning", WaitPorter: "porter", WaitTrip: "trip", WaitRoomClosed: "room closed",
 	} {
 		expect(t, value.String(), name)
 	}
@@ -153,6 +153,18 @@ func TestAClosedRoom(t *testing.T) {
 	report := run(t, oneDay([]Room{{Beds: 3, Closures: []Period{{From: 60, Until: 150}}}}))
 	expect(t, report.Hours[1].Census, Census{Closed: 3})
 	expect(t, report.Hours[2].BedMinutes, [UseCount]int{Closed: 90, NoDemand: 90})
+}
+
+func TestAWaitForAClosedRoom(t *testing.T) {
+	bay := Room{Beds: 2, Closures: []Period{{From: 30, Until: 600}}}
+	report := run(t, oneDay([]Room{bay}, patient(0, men, 290), patient(100, women, 9999)))
+	expect(t, report.Journeys[1].Wait, Wait{WaitNoBed: 200, WaitRoomClosed: 300, WaitTrip: 10})
+}
+
+func TestEachCauseKeepsItsNumber(t *testing.T) {
+	expect(t,
+		[]Cause{WaitNoBed, WaitWrongWard, WaitRoomRestriction, WaitCleaning, WaitPorter, WaitTrip, WaitRoomClosed},
+		[]Cause{0, 1, 2, 3, 4, 5, 6})
 }
 
 func TestATransferFreesABay(t *testing.T) {

@@ -37,7 +37,8 @@ func (w Wait) Total() (total int) {
 // Cause is why a patient was waiting.
 type Cause int
 
-// A vacancy is a bed in an open room that's nobody's, whether it's clean or dirty.
+// A vacancy is a bed in an open room that's nobody's, whether it's clean or dirty. WaitRoomClosed
+// is only for someone who had been promised no bed, and comes ahead of the first three.
 const (
 	WaitNoBed           Cause = iota // There was no vacancy in the whole hospital.
 	WaitWrongWard                    // There were vacancies, but only on wards that couldn't care for them.
@@ -45,11 +46,14 @@ const (
 	WaitCleaning                     // They had been promised a bed, which wasn't yet clean.
 	WaitPorter                       // Their bed was ready, and no porter was spare.
 	WaitTrip                         // They were on their way.
+	WaitRoomClosed                   // A closed room had a bed that was nobody's, and would have suited them.
 	CauseCount          = iota
 )
 
 func (c Cause) String() string {
-	return [CauseCount]string{"no bed", "wrong ward", "room restriction", "cleaning", "porter", "trip"}[c]
+	return [CauseCount]string{
+		"no bed", "wrong ward", "room restriction", "cleaning", "porter", "trip", "room closed",
+	}[c]
 }
 
 // Bed is one bed, by its indexes in the plan, and what it did in every minute of the run.

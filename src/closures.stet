@@ -1,0 +1,34 @@
+// Says who is waiting because a room is closed.
+
+import ./board { Board }
+import ./lines { Want }
+
+// Whether a closed room has a bed that's nobody's, and that would meet the want if it were open.
+spec fn is_shut_out(board: Board, want: Want) -> Bool {
+  any room in board.rooms {
+    room.ward == want.ward
+      and room.is_closed
+      and room.is_fit_for(want.group, want.is_isolated, none)
+      and any bed in room.beds { bed.holder is none }
+  }
+}
+
+// Those of the wants that a closed room has a bed for, whether it's clean or dirty.
+pub fn shut_out(board: Board, wants: [Want]) -> List<Want> {
+  claim every want: Want {
+    result.has(want) == (wants.has(want) and is_shut_out(board, want))
+  }
+
+  var closed_by_ward = List.filled(board.rooms_by_ward.size, List<Size>())
+  for at, room in board.rooms {
+    if room.is_closed and room.beds.any(bed => bed.holder is none) {
+      closed_by_ward[room.ward].push(at)
+    }
+  }
+
+  wants.filter(want => {
+    closed_by_ward[want.ward].any(
+      at => board.rooms[at].accepts_when_open(want.group, want.is_isolated)
+    )
+  })
+}
