@@ -46,10 +46,46 @@ func drawWards(plan *beds.Plan, listed, outOf int) {
 	}
 }
 
+// closeOften shuts one side room on each ward for a third of every period, each at its own time.
+func closeOften(plan *beds.Plan, period int) {
+	for i, ward := range plan.Wards {
+		room := &ward.Rooms[len(ward.Rooms)-1]
+		for from := i; from < plan.Hours*hour; from += period {
+			room.Closures = append(room.Closures, beds.Period{From: from, Until: from + period/3})
+		}
+	}
+}
+
 func TestPatientsWhoListDifferentWardsCostLittleMore(t *testing.T) {
 	alike, varied := invent(36, 60, 9, 1), invent(36, 60, 9, 1)
 	drawWards(&varied, 3, 36)
 	expectCostWithin(t, 4, alike, varied)
+}
+
+// Nobody is ever admitted, so each patient waits through all the closures that follow their arrival.
+// If those were counted one by one for each list of wards, time would grow with the square of a run.
+func TestClosuresCostLittleMoreIfPatientsListDifferentWards(t *testing.T) {
+	const wards = 20
+	planOf := func(listed int) beds.Plan {
+		plan := invent(wards, 60, 30, 1)
+		plan.Porters = nil
+		for i := range plan.Wards {
+			plan.Wards[i].Rooms = []beds.Room{{Beds: 1}}
+		}
+		drawWards(&plan, listed, wards)
+		closeOften(&plan, hour)
+		return plan
+	}
+	expectCostWithin(t, 4, planOf(wards), planOf(wards/2))
+}
+
+func TestTimeKeepsInStepWithOneRoomsClosures(t *testing.T) {
+	planOf := func(days int) beds.Plan {
+		plan := invent(1, days-warmUpDays, 9, 1)
+		closeOften(&plan, hour)
+		return plan
+	}
+	expectCostWithin(t, 24, planOf(365), planOf(8*365))
 }
 
 // In each of these, the queue grows all through the run. If serving it cost more as it grew, eight
@@ -69,7 +105,11 @@ func TestTimeKeepsInStepWithTheLengthOfARun(t *testing.T) {
 			}
 		},
 		"cleaners": func(plan *beds.Plan) { plan.Cleaners[0].People = 2 },
-		"porters":  func(plan *beds.Plan) { plan.Porters = []beds.Shift{{Minutes: 12 * hour, People: 1}} },
+		"open rooms": func(plan *beds.Plan) {
+			plan.Cleaners[0].People = 2
+			closeOften(plan, 3*hour)
+		},
+		"porters": func(plan *beds.Plan) { plan.Porters = []beds.Shift{{Minutes: 12 * hour, People: 1}} },
 	}
 	for name, cause := range shortages {
 		t.Run("too few "+name, func(t *testing.T) {
