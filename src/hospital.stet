@@ -213,10 +213,9 @@ fn Hospital.schedule_closures(edit self) {
   for ward, ward_plan in @plan.wards {
     for at, room_plan in ward_plan.rooms {
       room = @board.rooms_by_ward[ward][at]
-
-      // The end of one closure may be inside another, and then the room stays closed.
-      for minute in room_plan.closures.flat_map(closure => [closure.from, closure.until]) {
-        @schedule(minute, :closure(room, room_plan.is_closed_at(minute)))
+      for period in room_plan.closed_periods() {
+        @schedule(period.from, :closure(room, true))
+        @schedule(period.until, :closure(room, false))
       }
     }
   }

@@ -27,8 +27,18 @@ pub data RoomPlan {
   closures: List<Period> = [],
 }
 
-pub fn RoomPlan.is_closed_at(self, minute: Int) -> Bool {
-  @closures.any(closure => closure.from <= minute < closure.until)
+// When the room is closed, in order. None of these is empty, and no two touch.
+pub fn RoomPlan.closed_periods(self) -> List<Period> {
+  var periods = List<Period>()
+  for closure in @closures.sorted_by(closure => closure.from) {
+    if edit periods.last() is some(last) and closure.from <= last.until {
+      last.until = max(last.until, closure.until)
+    } else if closure.from < closure.until {
+      periods.push(closure)
+    }
+  }
+
+  periods
 }
 
 // How a ward sends its patients home.

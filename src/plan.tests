@@ -63,3 +63,18 @@ test "arrivals are checked" {
   expect refused((edit plan) => plan.arrivals[1].need.wards = [])
     == "the size of arrivals[1].need.wards"
 }
+
+type Minute = Int where 0 <= it <= 40
+
+test "closures are joined into periods that don't touch" (ends: List<(Minute, Minute)>) {
+  closures = ends.map(((a, b)) => Period { from: min(a, b), until: max(a, b) })
+  periods = RoomPlan { beds: 1, closures }.closed_periods()
+  for minute in 0..=40 {
+    expect periods.any(period => period.from <= minute < period.until)
+      == closures.any(closure => closure.from <= minute < closure.until)
+  }
+
+  for at, period in periods {
+    expect period.from < period.until and (at == 0 or periods[at - 1].until < period.from)
+  }
+}
