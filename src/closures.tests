@@ -42,3 +42,24 @@ test "patients who list the same ward have their own causes" {
   expect wait_of(plan, 1) == [(:room_closed, 500)]
   expect wait_of(plan, each(2, 3)) == [(:no_bed, 500)]
 }
+
+test "a wait of many months is split to the minute" {
+  arrivals = [patient(0, men, care_minutes: 49_990), patient(7), patient(30_001)]
+  var plan = Plan { ..one_day([ward_of([2]), ward_of([1])], arrivals), hours: 3000 }
+  plan.wards[0].rooms[0].closures = [Period { from: 20_000, until: 170_000 }]
+  plan.wards[1].rooms[0].closures = [Period { from: 35_000, until: 100_000 }]
+  expect wait_of(plan, 1) == [
+    (:no_bed, 15_000),
+    (:wrong_ward, 15_000),
+    (:room_restriction, 19_993),
+    (:trip, 10),
+    (:room_closed, 120_000),
+  ]
+  expect wait_of(plan, 2) == [
+    (:no_bed, 15_000),
+    (:wrong_ward, 4_999),
+    (:porter, 10),
+    (:trip, 10),
+    (:room_closed, 120_000),
+  ]
+}
