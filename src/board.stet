@@ -163,6 +163,13 @@ pub spec fn Board.ward_choice(self, patient: Size, room: Size) -> Int {
   @patients[patient].wards.find(@rooms[room].ward) else @patients[patient].wards.size
 }
 
+// Whether everyone who had a bed, or the promise of one, still has one.
+pub spec fn Board.has_a_bed_for_all_in(self, before: Board) -> Bool {
+  every id, patient in before.patients {
+    if patient.place is not none { id < @patients.size and @patients[id].place is not none }
+  }
+}
+
 spec fn Board.is_in_use_by(self, patient: Int) -> Bool {
   0 <= patient < @patients.size
     and @patients[patient].place is some(place)

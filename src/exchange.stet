@@ -37,15 +37,42 @@ pub fn find(board: Board, promised: [Ticket]) -> (Ticket, Ticket)? {
     }
   }
 
+  // If porters are short, most of the clean beds are ahead of any dirty one, and can be skipped.
+  start = try promised.find_where(ticket => board.bed_of(ticket.patient).is_dirty())
   var last_with_clean_bed = Map<Want, Ticket>()
-  for ticket in promised {
+  for at in start..promised.size {
+    invariant every want, last in last_with_clean_bed {
+      promised[..at].has(last) and clean_bed_for(board, last) == want
+    }
+
+    invariant every i in start..at {
+      if clean_bed_for(board, promised[i]) is some(want) {
+        last_with_clean_bed.get(want) is some(last) and promised[i] <= last
+      }
+    }
+
+    ticket = promised[at]
     if board.bed_of(ticket.patient).stage is :clean {
       last_with_clean_bed[want_met(board, ticket)] = ticket
     }
   }
 
+  prove every first in promised {
+    every second in promised {
+      if is_due(board, first, second) {
+        clean_bed_for(board, second) is some(want)
+          and last_with_clean_bed.get(want) is some(last)
+          and second <= last
+      }
+    }
+  }
+
   if last_with_clean_bed.is_empty() { return none }
-  for earlier in promised {
+  for at, earlier in promised {
+    invariant every i in 0..at {
+      every second in promised { not is_due(board, promised[i], second) }
+    }
+
     if not board.bed_of(earlier.patient).is_dirty() { continue }
     later = last_with_clean_bed.get(want_met(board, earlier)) else continue
     if earlier < later { return (earlier, later) }
@@ -59,4 +86,16 @@ fn want_met(board: Board, ticket: Ticket) -> Want {
   guest = board.patients[ticket.patient].guest
   ward = board.rooms[board.place_of(ticket.patient).room].ward
   Want { ward, group: guest.group, is_isolated: guest.is_isolated }
+}
+
+// That want, if the bed is clean.
+spec fn clean_bed_for(board: Board, ticket: Ticket) -> Want? {
+  patient = try board.patients.get(ticket.patient)
+  place = try patient.place
+  if not board.is_clean(place) { return none }
+  Want {
+    ward: board.rooms[place.room].ward,
+    group: patient.guest.group,
+    is_isolated: patient.guest.is_isolated,
+  }
 }

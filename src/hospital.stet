@@ -5,12 +5,12 @@ import ./board { Board, Place }
 import ./discharge
 import ./exchange
 import ./lines { Want }
-import ./placement
+import ./placement { would_take }
 import ./plan { Need, Plan, minutes_per_hour }
 import ./queue { Queue, Ticket }
 import ./reasons { Demand }
 import ./report { BedHistory, Hour, Journey, Report, Transfer }
-import ./room { Room }
+import ./room { Bed, Room }
 import ./staff { Team }
 import ./timeline { Timeline }
 import ./transfer { Move, Stay, Timing }
@@ -75,6 +75,19 @@ type Hospital {
   }
 
   claim @promised.is_sorted() and every ticket in @promised { is_true_turn(ticket, @plan) }
+
+  // Nobody in the queue holds a bed.
+  claim every ticket: Ticket {
+    if @queue.need_of(ticket) is not none { @board.patients[ticket.patient].place is none }
+  }
+
+  // No promise outlasts its room's closure.
+  claim every ticket in @promised {
+    if @board.patients[ticket.patient].place is some(place) {
+      not @board.rooms[place.room].is_closed
+    }
+  }
+
   claim every method { identical(@plan, old @plan) }
   claim every method except [wait_until] { @now == old @now }
 
@@ -156,6 +169,26 @@ spec fn Hospital.has_no_bed_to_offer(self) -> Bool {
 spec fn Hospital.has_no_move_to_make(self) -> Bool {
   every ticket: Ticket {
     every move: Move { not @could_move_for(ticket, move) }
+  }
+}
+
+// Whether no earlier arrival of the patient's group and need of isolation waits for a dirty bed on
+// the ward.
+spec fn Hospital.overtakes_nobody(self, ticket: Ticket, ward: Size) -> Bool {
+  @plan.arrivals.get(ticket.patient)?.need is some(need) and every other in @promised {
+    if other < ticket
+        and @board.patients[other.patient].place is some(held)
+        and @board.is_dirty(held) {
+      @board.rooms[held.room].ward != ward
+        or @plan.arrivals[other.patient].need.group != need.group
+        or @plan.arrivals[other.patient].need.is_isolated != need.is_isolated
+    }
+  }
+}
+
+spec fn Hospital.has_no_exchange_to_make(self) -> Bool {
+  every earlier in @promised {
+    every later in @promised { not exchange.is_due(@board, earlier, later) }
   }
 }
 
@@ -294,6 +327,13 @@ fn Hospital.empty_queue(edit self) {
   }
 }
 
+fn Hospital.join_queue(edit self, ticket: Ticket) {
+  require @board.patients[ticket.patient].place is none
+  proved require is_true_turn(ticket, @plan)
+
+  @queue.join(@need(ticket.patient), ticket)
+}
+
 fn Hospital.leave_queue(edit self, ticket: Ticket) {
   @queue.leave(ticket, edit @journeys[ticket.patient].wait)
 }
@@ -347,7 +387,7 @@ fn Hospital.handle(edit self, event: Event) {
 
   match event {
     :arrival(patient) => {
-      @queue.join(@need(patient), @ticket(patient))
+      @join_queue(@ticket(patient))
       @waiting += 1
     }
     :end_of_cleaning(place, shift) => {
@@ -371,18 +411,20 @@ fn Hospital.handle(edit self, event: Event) {
       @journeys[patient].left = @now
     }
     :closure(room, is_closed) => {
-      @board.set_closed(room, is_closed)
       if is_closed { @withdraw_promises(room) }
+      @board.set_closed(room, is_closed)
     }
   }
 }
 
 // Those who haven't set off for the room go back to the queue, and keep their turn.
 fn Hospital.withdraw_promises(edit self, room: Size) {
+  claim every ticket in @promised { @board.patients[ticket.patient].place?.room != room }
+
   while @promised.find_where(ticket => @board.place_of(ticket.patient).room == room) is some(at) {
     ticket = @promised.remove(at)
     @board.withdraw_promise(ticket.patient)
-    @queue.join(@need(ticket.patient), ticket)
+    @join_queue(ticket)
   }
 }
 
@@ -500,6 +542,17 @@ fn Hospital.promise(edit self, ticket: Ticket, place: Place) {
 }
 
 fn Hospital.exchange_promises(edit self, earlier: Ticket, later: Ticket) {
+  proved require @promised.has(earlier)
+    and @promised.has(later)
+    and exchange.is_due(@board, earlier, later)
+  proved require @has_no_bed_to_offer()
+
+  // Each gets the other's bed. Nobody is left without one, and nobody's move is used up.
+  claim @board.patients[earlier.patient].place == (old @board).patients[later.patient].place
+  claim @board.patients[later.patient].place == (old @board).patients[earlier.patient].place
+  claim @board.has_a_bed_for_all_in(old @board)
+  claim every id, patient in @board.patients { patient.trips == (old @board).patients[id].trips }
+
   dirty = @board.place_of(earlier.patient)
   clean = @board.place_of(later.patient)
   @board.withdraw_promise(earlier.patient)
@@ -513,10 +566,12 @@ fn Hospital.exchange_promises(edit self, earlier: Ticket, later: Ticket) {
 }
 
 fn Hospital.send_porters(edit self) {
-  proved require @has_no_bed_to_offer()
+  proved require @has_no_bed_to_offer() and @has_no_exchange_to_make()
   claim @has_no_bed_to_offer()
 
   while @porters.has_someone_spare(@now) {
+    invariant @has_no_exchange_to_make()
+
     at = @promised.find_where(ticket => @has_clean_bed(ticket)) else return
     spec before = self
     patient = @promised.remove(at).patient
@@ -533,6 +588,11 @@ fn Hospital.send_porters(edit self) {
 }
 
 fn Hospital.start_trip(edit self, patient: Size) {
+  // Unless it's a move, like patients get clean beds in order of arrival.
+  proved require @stays.get(patient) is some(some(_))
+    or (@board.patients.get(patient)?.place is some(place)
+      and @overtakes_nobody(@ticket(patient), @board.rooms[place.room].ward))
+
   claim every id, other in @board.patients { other.place == (old @board).patients[id].place }
   claim every other: Size {
     every place: Place {
@@ -542,7 +602,8 @@ fn Hospital.start_trip(edit self, patient: Size) {
 
   claim every place: Place {
     @board.is_dirty(place) == (old @board).is_dirty(place)
-      and (if @board.is_clean(place) { (old @board).is_clean(place) })
+      and @board.is_clean(place)
+        == ((old @board).is_clean(place) and place != @board.patients[patient].place)
   }
 
   @board.set_off(patient)
@@ -564,9 +625,7 @@ fn Hospital.next_transfer(self) -> (Size, Move)? {
   }
 
   if not @porters.has_someone_spare(@now) { return none }
-  turns = (@queue.fronts() + @stranded()).sorted()
-  if turns.is_empty() { return none }
-
+  turns = @turns_for_moves()
   waiters = turns.map(ticket => ticket.patient)
   prove every i in 0..turns.size { @ticket(waiters[i]) == turns[i] and @awaits_move(turns[i]) }
 
@@ -591,6 +650,7 @@ fn Hospital.next_transfer(self) -> (Size, Move)? {
     }
   }
 
+  if turns.is_empty() { return none }
   found = transfer.find(@board, Vacancies.new(@board), waiters, @move_timing())
 
   // The turns are in order, so the first who is helped is the earliest.
@@ -601,8 +661,29 @@ fn Hospital.next_transfer(self) -> (Size, Move)? {
   found
 }
 
+// Those who are stranded or first in some line, in order of arrival.
+fn Hospital.turns_for_moves(self) -> List<Ticket> {
+  claim result.is_sorted()
+  claim every ticket in result { @awaits_move(ticket) }
+  claim every ticket: Ticket {
+    if @is_stranded(ticket) { result.has(ticket) }
+  }
+
+  claim every want: Want {
+    every ticket: Ticket {
+      if @queue.is_in_line(want, ticket) {
+        any front in result { @queue.is_in_line(want, front) and front <= ticket }
+      }
+    }
+  }
+
+  (@queue.fronts() + @stranded()).sorted()
+}
+
 // Those who were promised a bed that no cleaner is coming to.
 fn Hospital.stranded(self) -> List<Ticket> {
+  claim every ticket: Ticket { result.has(ticket) == @is_stranded(ticket) }
+
   if @cleaners.has_someone_on_shift(@now) { return [] }
   @promised.filter(ticket => @board.bed_of(ticket.patient).stage is :awaiting_cleaner)
 }
@@ -627,28 +708,40 @@ fn Hospital.make_transfer(edit self, waiter: Size, move: Move) {
   claim @board.patients[waiter].place is some(freed) and freed.room == move.from.room
   claim @board.patients[move.patient].place == move.to
 
-  prove every place: Place { not @board.could_have(waiter, place) } by {
-    prove not @could_offer(@ticket(waiter), place)
+  // Nobody is left without a bed, and a waiter who gives one up gets a clean one.
+  claim @board.has_a_bed_for_all_in(old @board)
+  claim if (old @board).patients[waiter].place is not none {
+    @board.patients[waiter].place is some(freed) and @board.is_clean(freed)
   }
 
   spec before = self
-  @leave_bed(move.patient)
-  prove @board.could_have(waiter, move.from)
+  spec must_be_clean = @board.patients[waiter].place is not none
   prove every place: Place {
-    if @board.could_have(waiter, place) { place.room == move.from.room }
+    not would_take(@board, @ticket(waiter), place, must_be_clean)
+  } by {
+    prove not @could_offer(@ticket(waiter), place)
+  }
+
+  // This is a bed that the move frees.
+  spec free_bed = @board.rooms[move.from.room].beds.find(Bed {})
+  spec freed = Place { room: move.from.room, bed: free_bed else move.from.bed }
+  @leave_bed(move.patient)
+  prove would_take(@board, @ticket(waiter), freed, must_be_clean)
+  prove every place: Place {
+    if would_take(@board, @ticket(waiter), place, must_be_clean) { place.room == move.from.room }
   }
 
   // allow(slow-guard): It looks at one patient's wards, and is what keeps them off any other.
   @board.promise(move.patient, move.to)
-  prove @board.could_have(waiter, move.from)
+  prove would_take(@board, @ticket(waiter), freed, must_be_clean)
   prove every place: Place {
-    if @board.could_have(waiter, place) { place.room == move.from.room }
+    if would_take(@board, @ticket(waiter), place, must_be_clean) { place.room == move.from.room }
   }
 
   @start_trip(move.patient)
 
   // So the search below always finds a bed.
-  prove @board.could_have(waiter, move.from)
+  prove would_take(@board, @ticket(waiter), freed, must_be_clean)
   place =
     placement.best_bed(@board, Vacancies.new(@board), waiter) else panic("the move freed a place")
   prove every other: Ticket {

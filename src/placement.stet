@@ -92,7 +92,7 @@ pub fn best_bed(
   best?.place
 }
 
-spec fn would_take(board: Board, ticket: Ticket, place: Place, must_be_clean: Bool) -> Bool {
+pub spec fn would_take(board: Board, ticket: Ticket, place: Place, must_be_clean: Bool) -> Bool {
   board.could_have(ticket.patient, place) and (board.is_clean(place) or not must_be_clean)
 }
 
