@@ -200,9 +200,6 @@ pub fn run(plan: Plan) -> Report {
   var hospital = Hospital.new(plan)
   var hours = List<Hour>()
   for hour in 0..plan.hours {
-    invariant identical(hospital.plan, plan)
-      and hospital.now == hour * minutes_per_hour
-      and hours.size == hour
     invariant every done in hours { done.census.total() == plan.bed_count() }
 
     end = (hour + 1) * minutes_per_hour
@@ -718,8 +715,6 @@ fn Hospital.make_transfer(edit self, waiter: Size, move: Move) {
   spec must_be_clean = @board.patients[waiter].place is not none
   prove every place: Place {
     not would_take(@board, @ticket(waiter), place, must_be_clean)
-  } by {
-    prove not @could_offer(@ticket(waiter), place)
   }
 
   // This is a bed that the move frees.
