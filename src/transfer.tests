@@ -164,6 +164,10 @@ test "a move is made as the cleaner's shift ends, though they're still at work o
   plan.arrivals.push(patient(0, care_minutes: 30, wards: [1], is_isolated: true))
   expect transfers(plan) == [(120, 0, 2, 2)] and admissions(plan)[2] == 140
   expect wait_of(plan, 2) == [(:cleaning, 20), (:porter, 10), (:trip, 10)]
+
+  // That's so even in a minute when nothing else happens, not even the hourly census.
+  plan.cleaners = [one_person(0, 113)]
+  expect transfers(plan) == [(113, 0, 2, 2)]
 }
 
 // An isolated woman could have the bay too, but not the dirty single. A porter comes at 200.

@@ -399,3 +399,8 @@ test "every rule holds when much happens in the same minute" {
   set_time_limit(120s)
   for seed in 0..1000 { _ = audit(invented.plan_in_a_rush(seed)) }
 }
+
+test "every rule holds when many wait for dirty beds" {
+  set_time_limit(120s)
+  for seed in 0..1000 { _ = audit(invented.plan_with_dirty_beds(seed)) }
+}

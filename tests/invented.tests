@@ -158,3 +158,21 @@ fn shifts(edit rng: Rng) -> List<Shift> {
 
 // A few are after the end of the run.
 fn time(edit rng: Rng) -> Int { 5 * rng.below(minutes / 5 + 3) }
+
+// Few cleaners, who come and go, so that many are stranded or exchange promises.
+pub fn plan_with_dirty_beds(seed: Int) -> Plan {
+  var rng = random.stream(seed, 1)
+  var plan = plan_with_many_moves(seed)
+  plan.cleaners = List.filled_by(rng.between(1, 6), _ => Shift {
+    start: rng.below(180),
+    minutes: rng.between(1, 20),
+    people: rng.below(4),
+  })
+
+  plan.porters[0].people = rng.between(1, 3)
+  for edit patient in plan.arrivals {
+    if rng.chance(0.6) { patient.care_minutes = rng.between(1, 10) }
+  }
+
+  plan
+}

@@ -357,3 +357,8 @@ test "the simulation does what the model does, when much happens in the same min
   set_time_limit(120s)
   for seed in 0..1000 { compare(invented.plan_in_a_rush(seed)) }
 }
+
+test "the simulation does what the model does, when many wait for dirty beds" {
+  set_time_limit(120s)
+  for seed in 0..1000 { compare(invented.plan_with_dirty_beds(seed)) }
+}
