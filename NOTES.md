@@ -1,29 +1,31 @@
 # Notes
 
 ## Open questions about the spec
-None.
+- Should "last resort" also rank transfers? The ticket only gives an order for choosing a bed, so it decides where the moved patient goes, but not which move is made. A move that frees a place in an open escalation room, or fills one, can therefore be chosen over one that uses only ordinary rooms.
 
 ## Rules that must always hold
 1. A bed is never promised to two people, and nobody holds two beds.
 2. Nobody is put in a bed that hasn't been cleaned since its last patient.
 3. Nobody is placed on a ward that can't care for them, or in a room whose restrictions they or their roommates would break.
-4. Nobody is moved more often than the limit, and every move frees a place for someone who is waiting.
+4. Nobody is moved more often than the limit, counting moves out. Every other move frees a place for someone who is waiting.
 5. Occupied, reserved, dirty, closed and free beds always add up to the total.
 6. Every unused minute of every bed has exactly one reason, and so does every minute of every wait. The reason is true.
 7. Nobody waits for a bed while one that suits them is free.
 8. No porter sets off to admit someone while an earlier arrival, of the same group and need of isolation, waits for a dirty bed on that ward.
 9. Neither an exchange nor a move leaves anyone who had a promise without one.
+10. An escalation room opens only for someone who has waited its trigger, and no minute passes while one could be opened.
+11. Nobody is promised a bed in a room while it's stood down.
 
 ## Other rules
 **Beds**
 - Beds, porters and cleaners go to patients in order of arrival, and a tie goes to the first in the plan. Someone whom no bed suits holds up nobody. There's no clinical priority, and nobody gives up waiting.
-- A patient gets a clean bed on any of their wards before a dirty one, and otherwise the earliest ward in their list.
+- A patient gets a clean bed on any of their wards before a dirty one, then an ordinary room before an escalation room, and then the earliest ward in their list.
 - Within a ward, an isolated patient gets the smallest empty room. Others get a bay that's in use, then an empty bay, and then a single room. Their own promise doesn't make a bay count as in use.
 - A tie goes to the first room in the plan. In that room, it's the first clean bed, or else the last that's being cleaned, or else the first dirty one.
 - A dirty bed may be promised. It counts as dirty, and not as reserved, until it's clean.
 - A promise counts toward a room's restrictions as soon as it's made.
 - Someone who was promised a dirty bed takes a suitable free one if that turns up first. They get one that's promised to someone else only by an exchange.
-- Within a minute, vacant beds are handed out, then promises are exchanged, then porters are sent to admit, then moves are made, and then cleaners are sent. After each exchange or move, that order starts again. A porter who has set off isn't called back.
+- Within a minute, vacant beds are handed out, then promises are exchanged, then porters are sent to admit, then transfers are made, then escalation rooms are opened, then patients are moved out of them, and then cleaners are sent. After each exchange, transfer, opening or move out, that order starts again. A porter who has set off isn't called back.
 
 **Exchanges**
 - Two waiting patients exchange promises if they're in the same group, both or neither need isolation, their beds are on the same ward, and only the later arrival's bed is clean. It doesn't matter how the later one came by it, so long as no porter has come for them.
@@ -53,19 +55,34 @@ None.
 - A closure turns nobody out, even someone who is on their way. Anyone else who was promised a bed in the room goes back to the queue, and keeps their turn.
 - A bed in a closed room counts as closed only once it's empty and clean. It's cleaned as usual.
 
+**Escalation rooms**
+- Any room may be one, with a trigger and a length. It keeps its restriction and closures, and starts stood down.
+- While it's stood down, it takes nobody new, and its beds are cleaned as usual. An empty clean one counts as closed in the census. Its reason is "stood down", or "closed" during a closure.
+- It opens for someone who has been promised no bed or is stranded, once its trigger has passed since they arrived. It can't be in a closure, and has to have a clean bed that's nobody's and would suit them. Opening needs no porter.
+- The earliest such arrival goes first. They get the room on their earliest ward, and then the first in the plan. They're promised its first such bed at once, and give up any dirty one. That promise can be exchanged like any other.
+- While it's open, anyone may use it, however short their wait, and so may a transfer.
+- It stands down exactly its length after opening, even if a closure came between. That acts as the start of a closure does. It may open again, even in that minute, which is reported as another opening.
+- A patient in bed in a stood-down room, in a closure or not, is moved out to their best clean bed in an ordinary room, once there is one and a porter is spare. The earliest arrival who can be moved goes first.
+- A move out counts toward the limit and the patient's moves, but isn't a transfer. The rules on a transfer's timing, cleaning and leaving time apply.
+- A room is staffed while it hasn't stood down, even in a closure, and while anyone is in it or on their way to it. Someone who is moved out leaves it when their trip starts.
+
 **Reasons and causes**
 - Time is kept in minutes, and each minute has one reason, so a bed-hour may be split among several.
 - If isolation and a group both keep a waiter out, the bed's reason is "blocked by isolation" or "not private".
 - Someone who has been promised no bed waits for "room closed" if a closed room has a bed that's nobody's, clean or dirty, and that would suit them if the room were open. That comes ahead of no bed, wrong ward and room restriction.
+- A stood-down room plays no part in the cause of anyone's wait, even "room closed".
 - A wait for a porter to make a move has no cause of its own. It keeps the cause that it would have if no move were possible.
-- "Room closed" is the last cause in Go, so that the other six have the numbers 0 to 5.
+- "Room closed" is the last cause in Go, so that the other six have the numbers 0 to 5. Likewise, "stood down" is the last reason.
 
 **The plan**
 - A plan with an arrival and no wards is refused, by an error that names the arrival and says that there are no wards. A plan with neither runs.
 - An arrival after the end of the run is ignored, and its journey is empty.
-- Cleaning, trips and care take at least a minute. Times and counts can't be negative, or exceed 2,147,483,647, and nor can the run's length in minutes.
+- Cleaning, trips, care and an escalation room's length take at least a minute. Times and counts can't be negative, or exceed 2,147,483,647, and nor can the run's length in minutes.
 - A run lasts at least an hour, a room has at least one bed, and a patient lists at least one of the plan's wards. A round is a minute of the week, and a closure can't end before it starts. A shift starts at a minute of the day, and lasts from a minute to a day.
 
 **The planner**
 - It takes at most 1,000 wards, 36,500 days and ten million patients.
 - Its table counts only the patients who arrive after two weeks of warm-up, even in "still waiting". The mean includes the waits that haven't ended, as far as they've gone, so it understates those of an overloaded hospital.
+- Its fifth way adds an escalation bay of four to each ward, with a trigger of 240 minutes and a length of 720.
+- A wait of over four or twelve hours includes the trip, and counts even if it hasn't ended. "Transfers" leaves out moves out.
+- Its staffed escalation hours are added up over the rooms, and leave out the warm-up.
