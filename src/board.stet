@@ -97,7 +97,9 @@ pub type Board {
   // What a room allows and what a patient needs never change.
   claim every method {
     @rooms.size == old @rooms.size and every r, room in @rooms {
-      room.ward == (old @rooms)[r].ward and room.restriction == (old @rooms)[r].restriction
+      room.ward == (old @rooms)[r].ward
+        and room.restriction == (old @rooms)[r].restriction
+        and room.escalation == (old @rooms)[r].escalation
     }
   }
 
@@ -111,7 +113,7 @@ pub type Board {
   claim every method {
     every place: Place {
       if @has_bed(place) and (old self).has_bed(place) {
-        room.may_become((old self).bed(place), @bed(place), (old @rooms)[place.room].is_closed)
+        room.may_become((old self).bed(place), @bed(place), (old @rooms)[place.room].is_shut())
       }
     }
   }
@@ -141,6 +143,7 @@ pub spec fn Board.is_vacancy(self, place: Place) -> Bool {
   @has_bed(place)
     and @rooms[place.room].beds[place.bed].holder is none
     and not @rooms[place.room].is_closed
+    and not @rooms[place.room].is_stood_down
 }
 
 // Whether the room's ward can care for the patient, and the room would take them once `leaver` had
@@ -189,6 +192,7 @@ spec fn are_as_planned(rooms: [Room], listed: [Size], planned: [RoomPlan]) -> Bo
   listed.size == planned.size and every at, r in listed {
     r < rooms.size
       and rooms[r].restriction == planned[at].restriction
+      and rooms[r].escalation == planned[at].escalation
       and rooms[r].beds.size == planned[at].beds
   }
 }
@@ -226,7 +230,7 @@ pub fn Board.new(plan: Plan) -> Board {
             + ward.rooms[..position].sum(done => done.beds)
 
       rooms_by_ward[at].push(rooms.size)
-      rooms.push(Room.new(at, room.restriction, room.beds))
+      rooms.push(Room.new(at, room.restriction, room.beds, room.escalation))
     }
   }
 

@@ -1,11 +1,11 @@
-// Says who is waiting because a room is closed.
+// Says who is waiting because a room is closed. One that's also stood down doesn't count.
 
 import ./board { Board }
 import ./lines { Want }
 import ./room { Room }
 
 spec fn has_closed_bed(room: Room) -> Bool {
-  room.is_closed and any bed in room.beds { bed.holder is none }
+  room.is_closed and not room.is_stood_down and any bed in room.beds { bed.holder is none }
 }
 
 // Whether a closed room has a bed that's nobody's, and that would meet the want if it were open.
@@ -35,7 +35,7 @@ pub fn shut_out(board: Board, wants: [Want]) -> List<Want> {
       if has_closed_bed(board.rooms[r]) { closed_by_ward[board.rooms[r].ward].has(r) }
     }
 
-    if room.is_closed and room.beds.any(bed => bed.holder is none) {
+    if room.is_closed and not room.is_stood_down and room.beds.any(bed => bed.holder is none) {
       closed_by_ward[room.ward].push(at)
     }
   }

@@ -1,5 +1,5 @@
 import ./plan { Arrival, Period, Plan }
-import ./samples { admissions, men, one_day, patient, wait_of, ward_of }
+import ./samples { admissions, men, one_day, patient, wait_of, ward_of, with_spare_bay }
 
 // Two days on one ward, whose first room is closed until 600.
 fn closed_from(from: Int, rooms: [Int], arrivals: [Arrival]) -> Plan {
@@ -62,4 +62,10 @@ test "a wait of many months is split to the minute" {
     (:trip, 10),
     (:room_closed, 120_000),
   ]
+}
+
+test "a stood-down room is no part of a wait's cause, even in a closure" {
+  var plan = Plan { ..with_spare_bay([patient(0), patient(60)]), hours: 4 }
+  plan.wards[0].rooms[1].closures = [Period { from: 100, until: 200 }]
+  expect wait_of(plan, 1) == [(:no_bed, 180)]
 }

@@ -81,10 +81,10 @@ type Hospital {
     if @queue.need_of(ticket) is not none { @board.patients[ticket.patient].place is none }
   }
 
-  // No promise outlasts its room's closure.
+  // Nobody is promised a bed in a room that's closed or stood down.
   claim every ticket in @promised {
     if @board.patients[ticket.patient].place is some(place) {
-      not @board.rooms[place.room].is_closed
+      not @board.rooms[place.room].is_closed and not @board.rooms[place.room].is_stood_down
     }
   }
 

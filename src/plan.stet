@@ -20,11 +20,21 @@ pub type Restriction =
 // The minutes from `from` up to, but not including, `until`.
 pub data Period { from: Int, until: Int }
 
+// What makes a room a spare one, which is stood down until someone has waited too long.
+pub data Escalation {
+  // How long someone has to have waited for it to be opened.
+  trigger: Int,
+  // How long it then stays open.
+  length: Int,
+}
+
 pub data RoomPlan {
   beds: Int,
   restriction: Restriction = :one_group,
   // When the room takes nobody new. These may overlap.
   closures: List<Period> = [],
+  // This is none for an ordinary room.
+  escalation: Escalation? = none,
 }
 
 // When the room is closed, in order. None of these is empty, and no two touch.
@@ -114,9 +124,13 @@ spec fn Ward.is_valid(self) -> Bool {
 }
 
 spec fn RoomPlan.is_valid(self) -> Bool {
-  fits(@beds, from: 1) and every closure in @closures {
-    fits(closure.from, from: 0) and fits(closure.until, from: closure.from)
-  }
+  fits(@beds, from: 1)
+    and every closure in @closures {
+      fits(closure.from, from: 0) and fits(closure.until, from: closure.from)
+    }
+    and if @escalation is some(escalation) {
+      fits(escalation.trigger, from: 0) and fits(escalation.length, from: 1)
+    }
 }
 
 spec fn Shift.is_valid(self) -> Bool {
@@ -175,6 +189,11 @@ fn RoomPlan.validate(self, name: Str) {
   for at, closure in @closures {
     check_range("{name}.closures[{at}].from", closure.from, 0, largest)
     check_range("{name}.closures[{at}].until", closure.until, closure.from, largest)
+  }
+
+  if @escalation is some(escalation) {
+    check_range("{name}.escalation.trigger", escalation.trigger, 0, largest)
+    check_range("{name}.escalation.length", escalation.length, 1, largest)
   }
 }
 

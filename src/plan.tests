@@ -50,6 +50,23 @@ test "wards are checked" {
     == "wards[0].rooms[0].closures[0].until"
 }
 
+test "an escalation room's times are checked" {
+  expect refused((edit plan) => plan.wards[0].rooms[1].escalation = Escalation {
+    trigger: each(-1, largest + 1),
+    length: 720,
+  }) == "wards[0].rooms[1].escalation.trigger"
+
+  expect refused((edit plan) => plan.wards[0].rooms[1].escalation = Escalation {
+    trigger: 240,
+    length: each(0, largest + 1),
+  }) == "wards[0].rooms[1].escalation.length"
+
+  expect refused((edit plan) => plan.wards[0].rooms[1].escalation = Escalation {
+    trigger: 0,
+    length: 1,
+  }) == "nothing"
+}
+
 test "shifts are checked" {
   expect refused((edit plan) => plan.cleaners[0].start = 1440) == "cleaners[0].start"
   expect refused((edit plan) => plan.porters[0].minutes = each(0, 1441)) == "porters[0].minutes"

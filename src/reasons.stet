@@ -27,7 +27,9 @@ pub fn use_of(room: Room, bed: Bed, demand: Demand) -> Use {
     :being_cleaned => :being_cleaned
     :patient_on_the_way => :patient_on_the_way
     :clean if bed.holder is not none => :awaiting_porter
-    :clean => if room.is_closed { :closed } else { why_free(room, demand) }
+    :clean if room.is_closed => :closed
+    :clean if room.is_stood_down => :stood_down
+    :clean => why_free(room, demand)
   }
 }
 

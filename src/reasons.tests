@@ -1,11 +1,7 @@
+import ./board { Census }
 import ./hospital
-import ./plan { Plan }
-import ./samples { men, one_day, patient, ward_of, women }
-
-// When each of a bed's spells began, and its use.
-fn uses(plan: Plan, bed: Size) -> List<(Int, Use)> {
-  hospital.run(plan).beds[bed].spells.map(spell => (spell.from, spell.use))
-}
+import ./plan { Period }
+import ./samples { men, one_day, patient, uses, ward_of, with_spare_bay, women }
 
 test "a bed waits for a porter and for a cleaner" {
   var plan = one_day([ward_of([1])], [patient(5, care_minutes: 50)])
@@ -54,4 +50,11 @@ test "isolation is the reason given, even if the room is also kept for another g
   var plan = one_day([ward_of([2])], [patient(0, is_isolated: true), patient(100, men)])
   plan.wards[0].rooms[0].restriction = :only(women)
   expect hospital.run(plan).beds[1].spells.last()?.use == :blocked_by_isolation
+}
+
+test "an escalation room starts stood down, and its beds count as closed" {
+  var plan = with_spare_bay([patient(0)])
+  plan.wards[0].rooms[1].closures = [Period { from: 200, until: 500 }]
+  expect uses(plan, each(1, 2)) == [(0, :stood_down), (200, :closed), (500, :stood_down)]
+  expect hospital.run(plan).hours[0].census == Census { reserved: 1, closed: 2 }
 }

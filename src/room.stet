@@ -1,6 +1,6 @@
 // One room and its beds. Nothing outside this module can change a bed.
 
-import ./plan { Restriction }
+import ./plan { Escalation, Restriction }
 
 // What a room has to know about a patient.
 pub data Guest { patient: Size, group: Int, is_isolated: Bool }
@@ -16,9 +16,14 @@ pub type State = occupied | reserved | dirty | closed | free
 pub type Room {
   pub readonly ward: Size,
   pub readonly restriction: Restriction,
+  pub readonly escalation: Escalation?,
   pub readonly beds: List<Bed>,
+  // Whether it's in one of its closures.
   pub readonly is_closed: Bool = false,
+  pub readonly is_stood_down: Bool,
 }
+  claim if @is_stood_down { @escalation is not none }
+
   // A bed that's in use is somebody's.
   claim every bed in @beds {
     if bed.stage is :patient_on_the_way | :occupied { bed.holder is not none }
@@ -39,19 +44,24 @@ pub type Room {
   }
 
   claim every method {
-    @ward == old @ward and @restriction == old @restriction and @beds.size == old @beds.size
+    @ward == old @ward
+      and @restriction == old @restriction
+      and @escalation == old @escalation
+      and @beds.size == old @beds.size
   }
 
   claim every method {
-    every i in 0..@beds.size { may_become((old @beds)[i], @beds[i], old @is_closed) }
+    every i in 0..@beds.size {
+      may_become((old @beds)[i], @beds[i], old @is_closed or old @is_stood_down)
+    }
   }
 
 // All that one step may do to a bed.
-pub spec fn may_become(before: Bed, after: Bed, is_closed: Bool) -> Bool {
+pub spec fn may_become(before: Bed, after: Bed, is_shut: Bool) -> Bool {
   is_same_holder = after.holder == before.holder
   if after.stage == before.stage {
-    // A promise is never passed straight to someone else, and a closed room makes none.
-    return is_same_holder or after.holder is none or (before.holder is none and not is_closed)
+    // A promise is never passed straight to someone else, and a shut room makes none.
+    return is_same_holder or after.holder is none or (before.holder is none and not is_shut)
   }
 
   // No stage is skipped, so a bed is cleaned between one patient and the next.
@@ -64,9 +74,23 @@ pub spec fn may_become(before: Bed, after: Bed, is_closed: Bool) -> Bool {
   }
 }
 
-pub fn Room.new(ward: Size, restriction: Restriction, beds: Size) -> Room {
-  Room { ward, restriction, beds: List.filled(beds, Bed {}) }
+pub fn Room.new(
+  ward: Size,
+  restriction: Restriction,
+  beds: Size,
+  escalation: Escalation? = none,
+) -> Room {
+  Room {
+    ward,
+    restriction,
+    escalation,
+    beds: List.filled(beds, Bed {}),
+    is_stood_down: escalation is not none,
+  }
 }
+
+// Whether the room takes nobody new.
+pub fn Room.is_shut(self) -> Bool { @is_closed or @is_stood_down }
 
 pub fn Bed.is_held_by(self, patient: Size) -> Bool {
   @holder is some(guest) and guest.patient == patient
@@ -83,17 +107,17 @@ pub fn Room.state_of(self, bed: Bed) -> State {
     :awaiting_cleaner | :being_cleaned => :dirty
     :patient_on_the_way => :reserved
     :clean if bed.holder is not none => :reserved
-    :clean => if @is_closed { :closed } else { :free }
+    :clean => if @is_shut() { :closed } else { :free }
   }
 }
 
 // The rule for who may come in. Claims use this and the code uses `accepts`, so that one slip can't
 // change both.
 pub spec fn Room.is_open_to(self, guest: Guest, without: Size?) -> Bool {
-  not @is_closed and @is_fit_for(guest.group, guest.is_isolated, without)
+  not @is_closed and not @is_stood_down and @is_fit_for(guest.group, guest.is_isolated, without)
 }
 
-// That rule, apart from any closure.
+// That rule, as if the room weren't shut.
 pub spec fn Room.is_fit_for(self, group: Int, is_isolated: Bool, without: Size?) -> Bool {
   (if @restriction is :only(kept_for) { group == kept_for }) and every bed in @beds {
     if bed.holder is some(other) and other.patient != without {
@@ -106,7 +130,7 @@ pub spec fn Room.is_fit_for(self, group: Int, is_isolated: Bool, without: Size?)
 pub fn Room.accepts(self, guest: Guest, without: Size? = none) -> Bool {
   claim result == @is_open_to(guest, without)
 
-  not @is_closed and @accepts_when_open(guest.group, guest.is_isolated, without)
+  not @is_shut() and @accepts_when_open(guest.group, guest.is_isolated, without)
 }
 
 pub fn Room.accepts_when_open(self, group: Int, is_isolated: Bool, without: Size? = none) -> Bool {

@@ -1,7 +1,8 @@
 // Small plans for tests to start from, and ways to read what came of them.
 
 import ./hospital
-import ./plan { Arrival, Need, Plan, RoomPlan, Shift, Ward }
+import ./plan { Arrival, Escalation, Need, Plan, RoomPlan, Shift, Ward }
+import ./timeline { Use }
 import ./waits { Cause }
 
 pub const women = 0
@@ -13,6 +14,10 @@ pub fn one_person(start: Int, minutes: Int) -> Shift { Shift { start, minutes, p
 
 // A ward with a one-group room of each size.
 pub fn ward_of(sizes: [Int]) -> Ward { Ward { rooms: sizes.map(beds => RoomPlan { beds }) } }
+
+pub fn escalation_room(beds: Int, trigger: Int = 240, length: Int = 720) -> RoomPlan {
+  RoomPlan { beds, escalation: Escalation { trigger, length } }
+}
 
 // A patient for the first ward, who by default stays for longer than the run.
 pub fn patient(
@@ -40,6 +45,12 @@ pub fn one_day(wards: [Ward], arrivals: [Arrival]) -> Plan {
   }
 }
 
+// Two days on a ward with a single room, and then an escalation bay of two.
+pub fn with_spare_bay(arrivals: [Arrival]) -> Plan {
+  ward = Ward { rooms: [RoomPlan { beds: 1 }, escalation_room(2)] }
+  Plan { ..one_day([ward], arrivals), hours: 48 }
+}
+
 // When each patient reached their first bed.
 pub fn admissions(plan: Plan) -> List<Int?> {
   hospital.run(plan).journeys.map(journey => journey.admitted)
@@ -49,4 +60,9 @@ pub fn admissions(plan: Plan) -> List<Int?> {
 pub fn wait_of(plan: Plan, id: Size) -> List<(Cause, Int)> {
   wait = hospital.run(plan).journeys[id].wait
   Cause.all.map(cause => (cause, wait.minutes[Int(cause)])).filter(((_, minutes)) => minutes > 0)
+}
+
+// When each of a bed's spells began, and its use.
+pub fn uses(plan: Plan, bed: Size) -> List<(Int, Use)> {
+  hospital.run(plan).beds[bed].spells.map(spell => (spell.from, spell.use))
 }

@@ -10,7 +10,7 @@ pub type Use =
   | awaiting_porter
   | patient_on_the_way
   | closed
-  // The rest are for a free bed, which gets the first that applies. Nobody needed a clean bed.
+  // The next five are for a free bed, which gets the first that applies. Nobody needed a clean bed.
   | no_demand
   // Nobody who needed one could be cared for on this ward.
   | wrong_ward
@@ -20,6 +20,8 @@ pub type Use =
   | not_private
   // The room was kept for another group, by its restriction or by who had a bed in it.
   | other_group
+  // Its escalation room was stood down, and not in a closure. The census counts it as closed.
+  | stood_down
 
 // The minutes from `from` up to, but not including, `until`.
 pub data Spell {

@@ -54,6 +54,7 @@ pub spec fn Move.helps(self, board: Board, timing: Timing, waiter: Size) -> Bool
 spec fn has_free_bed(board: Board, room: Size) -> Bool {
   room < board.rooms.size
     and not board.rooms[room].is_closed
+    and not board.rooms[room].is_stood_down
     and any bed in board.rooms[room].beds { bed.stage is :clean and bed.holder is none }
 }
 

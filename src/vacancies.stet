@@ -59,16 +59,16 @@ pub fn Vacancies.new(board: Board) -> Vacancies {
 
 fn readiest_vacancy(room: Room) -> Size? {
   claim if result is some(at) {
-    not room.is_closed and at < room.beds.size and room.beds[at].holder is none
+    not room.is_shut() and at < room.beds.size and room.beds[at].holder is none
   }
 
   claim every bed in room.beds {
-    if bed.holder is none and not room.is_closed {
+    if bed.holder is none and not room.is_shut() {
       result is some(at) and (room.beds[at].stage is :clean or bed.stage is not :clean)
     }
   }
 
-  if room.is_closed { return none }
+  if room.is_shut() { return none }
   var best: Size? = none
   for at, bed in room.beds {
     if bed.holder is not none { continue }

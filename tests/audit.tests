@@ -3,7 +3,7 @@
 
 import /beds
 import /src/board { Census }
-import /src/plan { Need, Plan, RoomPlan, Shift }
+import /src/plan { Escalation, Need, Plan, RoomPlan, Shift }
 import /src/report { BedHistory, Report }
 import /src/timeline { Spell, Use }
 import /src/waits { Cause }
@@ -240,7 +240,7 @@ fn Minute.census(self) -> Census {
     occupied: @count(:occupied),
     reserved: @count(:awaiting_porter) + @count(:patient_on_the_way),
     dirty: @count(:awaiting_cleaner) + @count(:being_cleaned),
-    closed: @count(:closed),
+    closed: @count(:closed) + @count(:stood_down),
     free: @cells.count(cell => cell.is_free()),
   }
 }
@@ -372,7 +372,10 @@ test "every rule holds in an invented hospital" (seed: Int) { _ = audit(invented
 
 test "every rule holds in hospitals that between them show every reason and cause" {
   set_time_limit(120s)
-  reports = List.filled_by(2000, seed => audit(invented.plan_from(seed)))
+  var reports = List.filled_by(2000, seed => audit(invented.plan_from(seed)))
+  var unvisited = Plan { ..invented.plan_with_many_moves(0), arrivals: [] }
+  unvisited.wards[0].rooms[0].escalation = Escalation { trigger: 0, length: 1 }
+  reports.push(audit(unvisited))
   hours = reports.flat_map(report => report.hours)
   journeys = reports.flat_map(report => report.journeys)
   for use in Use.all { expect hours.any(hour => hour.bed_minutes[Int(use)] > 0) }

@@ -105,6 +105,10 @@ func (w Ward) toC(pins *runtime.Pinner) (ward C.beds_Ward) {
 func (r Room) toC(pins *runtime.Pinner) C.beds_RoomPlan {
 	room := C.beds_RoomPlan{beds: C.int64_t(r.Beds), restriction: r.Restriction.toC()}
 	room.closures.data, room.closures.size = lend(pins, r.Closures, Period.toC)
+	if e := r.Escalation; e != nil {
+		room.escalation.is_some = true
+		room.escalation.value = C.beds_Escalation{trigger: C.int64_t(e.Trigger), length: C.int64_t(e.Length)}
+	}
 	return room
 }
 
@@ -217,6 +221,7 @@ var usesFromC = [UseCount]Use{
 	C.beds_Use_blocked_by_isolation: BlockedByIsolation,
 	C.beds_Use_not_private:          NotPrivate,
 	C.beds_Use_other_group:          OtherGroup,
+	C.beds_Use_stood_down:           StoodDown,
 }
 
 func spellFromC(spell C.beds_Spell) Spell {

@@ -109,7 +109,7 @@ func TestEachUseAndCauseHasItsName(t *testing.T) {
 		Occupied: "occupied", AwaitingCleaner: "awaiting cleaner", BeingCleaned: "being cleaned",
 		AwaitingPorter: "awaiting porter", PatientOnTheWay: "patient on the way", Closed: "closed",
 		NoDemand: "no demand", WrongWard: "wrong ward", BlockedByIsolation: "blocked by isolation",
-		NotPrivate: "not private", OtherGroup: "other group",
+		NotPrivate: "not private", OtherGroup: "other group", StoodDown: "stood down",
 
 		WaitNoBed: "no bed", WaitWrongWard: "wrong ward", WaitRoomRestriction: "room restriction",
 		WaitCleaning: "cleaning", WaitPorter: "porter", WaitTrip: "trip", WaitRoomClosed: "room closed",
@@ -165,6 +165,40 @@ func TestEachCauseKeepsItsNumber(t *testing.T) {
 	expect(t,
 		[]Cause{WaitNoBed, WaitWrongWard, WaitRoomRestriction, WaitCleaning, WaitPorter, WaitTrip, WaitRoomClosed},
 		[]Cause{0, 1, 2, 3, 4, 5, 6})
+}
+
+func TestEachUseKeepsItsNumber(t *testing.T) {
+	expect(t,
+		[]Use{
+			Occupied, AwaitingCleaner, BeingCleaned, AwaitingPorter, PatientOnTheWay, Closed,
+			NoDemand, WrongWard, BlockedByIsolation, NotPrivate, OtherGroup, StoodDown,
+		},
+		[]Use{0, 1, 2, 3, 4, 5, 6, 7, 8, 9, 10, 11})
+}
+
+// withSpareBay is two days on a ward with a single room, and then an escalation bay of two.
+func withSpareBay(arrivals ...Arrival) Plan {
+	plan := oneDay([]Room{{Beds: 1}, {Beds: 2, Escalation: &Escalation{Trigger: 240, Length: 720}}}, arrivals...)
+	plan.Hours = 48
+	return plan
+}
+
+func TestAnEscalationRoomStartsStoodDown(t *testing.T) {
+	hour := run(t, withSpareBay()).Hours[0]
+	expect(t, hour.Census, Census{Free: 1, Closed: 2})
+	expect(t, hour.BedMinutes, [UseCount]int{NoDemand: 60, StoodDown: 120})
+}
+
+func TestABadEscalationNamesItsWardRoomAndField(t *testing.T) {
+	for escalation, want := range map[Escalation]RangeError{
+		{Trigger: -1, Length: 720}: {Field: "wards[0].rooms[1].escalation.trigger", Value: -1, High: 1<<31 - 1},
+		{Trigger: 240, Length: 0}:  {Field: "wards[0].rooms[1].escalation.length", Low: 1, High: 1<<31 - 1},
+	} {
+		plan := withSpareBay()
+		plan.Wards[0].Rooms[1].Escalation = &escalation
+		_, err := Simulate(plan)
+		expect[error](t, err, &want)
+	}
 }
 
 func TestATransferFreesABay(t *testing.T) {

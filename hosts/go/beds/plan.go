@@ -31,7 +31,14 @@ type Habit struct {
 type Room struct {
 	Beds        int
 	Restriction Restriction
-	Closures    []Period // When it takes nobody new.
+	Closures    []Period    // When it takes nobody new.
+	Escalation  *Escalation // Nil for an ordinary room.
+}
+
+// Escalation makes a room a spare one, which is stood down until someone has waited too long.
+type Escalation struct {
+	Trigger int // How long someone has to have waited for it to be opened.
+	Length  int // How long it then stays open.
 }
 
 // Period is the minutes from From up to, but not including, Until.

@@ -72,7 +72,7 @@ type Spell struct {
 // Use says that a bed was occupied, or else why it wasn't.
 type Use int
 
-// A free bed gets the first that applies of NoDemand and those after it.
+// A free bed gets the first that applies of those from NoDemand to OtherGroup.
 const (
 	Occupied           Use = iota
 	AwaitingCleaner        // It was dirty, and no cleaner was spare.
@@ -85,13 +85,14 @@ const (
 	BlockedByIsolation     // An isolated patient had the room.
 	NotPrivate             // Only isolated patients needed this ward, and the room wasn't empty.
 	OtherGroup             // The room was kept for another group.
+	StoodDown              // Its escalation room was stood down, and not in a closure. The census counts it as closed.
 	UseCount           = iota
 )
 
 func (u Use) String() string {
 	return [UseCount]string{
 		"occupied", "awaiting cleaner", "being cleaned", "awaiting porter", "patient on the way", "closed",
-		"no demand", "wrong ward", "blocked by isolation", "not private", "other group",
+		"no demand", "wrong ward", "blocked by isolation", "not private", "other group", "stood down",
 	}[u]
 }
 

@@ -19,6 +19,7 @@ var bands = []struct {
 	{beds.WrongWard, "#2e8b6e"}, {beds.OtherGroup, "#7b4fa3"},
 	{beds.BlockedByIsolation, "#c75d9b"}, {beds.NotPrivate, "#e9b3d3"},
 	{beds.Closed, "#666666"}, {beds.NoDemand, "#e2e2e2"},
+	{beds.StoodDown, "#f3ecc2"},
 }
 
 const (
