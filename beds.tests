@@ -1,5 +1,5 @@
-import ./src/plan { Period }
-import ./src/samples { one_day, patient, ward_of }
+import ./src/plan { Period, Ward }
+import ./src/samples { escalation_room, one_day, patient, ward_of }
 
 test "a bad plan is refused before it's run" {
   expect simulate(one_day([ward_of([0])], [])) fails OutOfRange {
@@ -27,4 +27,11 @@ test "the largest times and counts that are allowed don't overflow" {
   report = simulate(plan)
   expect report.journeys[0].wait.minutes.sum() == min(plan.trip_minutes, 1440)
   expect report.hours.all(hour => hour.bed_minutes.sum() == 120)
+}
+
+test "the largest trigger and length that are allowed don't overflow" {
+  most = 2_147_483_647
+  trigger = each(0, most)
+  ward = Ward { rooms: [escalation_room(1, trigger, length: most)] }
+  expect simulate(one_day([ward], [patient(5)])).openings.size == if trigger == 0 { 1 } else { 0 }
 }

@@ -37,6 +37,8 @@ pub type Board {
   pub readonly rooms: List<Room>,
   // The positions of each ward's rooms.
   pub readonly rooms_by_ward: List<List<Size>>,
+  // The positions of the escalation rooms, in order.
+  pub readonly escalation_rooms: List<Size>,
   pub readonly patients: List<Patient>,
   pub readonly move_limit: Size,
 }
@@ -160,6 +162,10 @@ pub spec fn Board.could_have(self, patient: Size, place: Place) -> Bool {
   @is_vacancy(place) and @suits(place.room, patient, leaver: patient)
 }
 
+pub spec fn Board.is_escalation_room(self, room: Size) -> Bool {
+  room < @rooms.size and @rooms[room].escalation is not none
+}
+
 // Where the room's ward first comes in the patient's list. Any other ward comes after those.
 pub spec fn Board.ward_choice(self, patient: Size, room: Size) -> Int {
   if patient >= @patients.size or room >= @rooms.size { return 0 }
@@ -240,7 +246,12 @@ pub fn Board.new(plan: Plan) -> Board {
     Patient { guest, wards: need.wards }
   })
 
-  Board { rooms, rooms_by_ward, patients, move_limit: plan.move_limit }
+  var escalation_rooms = List<Size>()
+  for at, room in rooms {
+    if room.escalation is not none { escalation_rooms.push(at) }
+  }
+
+  Board { rooms, rooms_by_ward, escalation_rooms, patients, move_limit: plan.move_limit }
 }
 
 pub fn Board.bed(self, place: Place) -> Bed { @rooms[place.room].beds[place.bed] }
@@ -249,6 +260,9 @@ pub fn Board.bed(self, place: Place) -> Bed { @rooms[place.room].beds[place.bed]
 pub fn Board.bed_number(self, place: Place) -> Size {
   @rooms[..place.room].sum(room => room.beds.size) + place.bed
 }
+
+// A room's position among its ward's rooms.
+pub fn Board.room_number(self, room: Size) -> Size { room - @rooms_by_ward[@rooms[room].ward][0] }
 
 pub fn Board.place_of(self, patient: Size) -> Place {
   @patients[patient].place else panic("this patient holds a bed")
@@ -306,6 +320,10 @@ pub fn Board.finish_cleaning(edit self, place: Place) {
 
 pub fn Board.set_closed(edit self, room: Size, is_closed: Bool) {
   @rooms[room].set_closed(is_closed)
+}
+
+pub fn Board.set_stood_down(edit self, room: Size, is_stood_down: Bool) {
+  @rooms[room].set_stood_down(is_stood_down)
 }
 
 pub fn Board.census(self) -> Census {

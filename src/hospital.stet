@@ -3,13 +3,14 @@
 
 import ./board { Board, Place }
 import ./discharge
+import ./escalation { Call }
 import ./exchange
 import ./lines { Want }
 import ./placement { would_take }
 import ./plan { Need, Plan, minutes_per_hour }
 import ./queue { Queue, Ticket }
 import ./reasons { Demand }
-import ./report { BedHistory, Hour, Journey, Report, Transfer }
+import ./report { BedHistory, Hour, Journey, Opening, Report, Transfer }
 import ./room { Bed, Room }
 import ./staff { Team }
 import ./timeline { Timeline }
@@ -27,6 +28,8 @@ type Event =
   | discharge(Size)
   // A room, and whether it's closed from now on.
   | closure(Size, Bool)
+  // An escalation room has been open for its length.
+  | standing_down(Size)
 
 // The position of the shift that's doing a job.
 type Shift = Size
@@ -53,6 +56,7 @@ type Hospital {
   stays: List<Stay?>,
   journeys: List<Journey>,
   transfers: List<Transfer> = [],
+  openings: List<Opening> = [],
   // One for each bed, in the board's order.
   timelines: List<Timeline>,
 }
@@ -145,7 +149,7 @@ spec fn Hospital.is_stranded(self, ticket: Ticket) -> Bool {
     and not @cleaners.is_staffed(@now)
 }
 
-// Whether a move may be made for the patient.
+// Whether a move may be made for the patient, or a room opened.
 spec fn Hospital.awaits_move(self, ticket: Ticket) -> Bool {
   @is_queuing(ticket) or @is_stranded(ticket)
 }
@@ -216,7 +220,13 @@ pub fn run(plan: Plan) -> Report {
   hospital.empty_queue()
   beds = hospital.bed_histories()
   report.add_to_hours(edit hours, beds)
-  Report { journeys: hospital.journeys, beds, transfers: hospital.transfers, hours }
+  Report {
+    journeys: hospital.journeys,
+    beds,
+    transfers: hospital.transfers,
+    openings: hospital.openings,
+    hours,
+  }
 }
 
 fn Hospital.new(plan: Plan) -> Hospital {
@@ -264,6 +274,7 @@ fn Hospital.next_change(self) -> Int? {
     @cleaners.next_start(@now),
     @cleaners.next_end(@now),
     @porters.next_start(@now),
+    @next_call()?.minute,
   ]
   minutes.filter_map(minute => minute).min()
 }
@@ -343,7 +354,7 @@ fn Hospital.bed_histories(self) -> List<BedHistory> {
   for at, room in @board.rooms {
     invariant histories.size == board.bed_count(@board.rooms[..at])
 
-    position = at - @board.rooms_by_ward[room.ward][0]
+    position = @board.room_number(at)
     for bed in 0..room.beds.size {
       spells = @timelines[histories.size].spells
       histories.push(BedHistory { ward: room.ward, room: position, bed, spells })
@@ -372,8 +383,13 @@ fn Hospital.do_this_minute(edit self) {
     }
 
     @send_porters()
-    (waiter, move) = @next_transfer() else break
-    @make_transfer(waiter, move)
+    if @next_transfer() is some((waiter, move)) {
+      @make_transfer(waiter, move)
+    } else if @next_call() is some(call) and call.minute == @now {
+      @open_room(call.ticket, call.place)
+    } else {
+      break
+    }
   }
 
   @send_cleaners()
@@ -410,6 +426,10 @@ fn Hospital.handle(edit self, event: Event) {
     :closure(room, is_closed) => {
       if is_closed { @withdraw_promises(room) }
       @board.set_closed(room, is_closed)
+    }
+    :standing_down(room) => {
+      @withdraw_promises(room)
+      @board.set_stood_down(room, true)
     }
   }
 }
@@ -756,6 +776,28 @@ fn Hospital.make_transfer(edit self, waiter: Size, move: Move) {
     to_bed: @board.bed_number(move.to),
     for_patient: waiter,
   })
+}
+
+// The next room to open, now or later, if nothing else changes first.
+fn Hospital.next_call(self) -> Call? {
+  if @board.escalation_rooms.is_empty() { return none }
+  escalation.next_call(@board, @turns_for_moves(), @now)
+}
+
+fn Hospital.open_room(edit self, ticket: Ticket, place: Place) {
+  @board.set_stood_down(place.room, false)
+  @promise(ticket, place)
+
+  room = @board.rooms[place.room]
+  length = room.escalation?.length else panic("only an escalation room is opened")
+  @openings.push(Opening {
+    minute: @now,
+    ward: room.ward,
+    room: @board.room_number(place.room),
+    patient: ticket.patient,
+  })
+
+  @schedule(@now + length, :standing_down(place.room))
 }
 
 fn Hospital.send_cleaners(edit self) {

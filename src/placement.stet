@@ -6,14 +6,18 @@ import ./room { Guest, Room }
 import ./vacancies { Vacancies }
 
 // A bed that a patient could have. The fields are in order of importance, and less is better.
-data Offer { is_dirty: Bool, ward_choice: Size, waste: Int, place: Place }
+data Offer { is_dirty: Bool, is_last_resort: Bool, ward_choice: Size, waste: Int, place: Place }
 
 Offer is Ordered
 
 // Whether the patient would rather have `chosen` than `other`, or likes them equally: clean beds
-// come first, and then the wards in the patient's order.
+// come first, then ordinary rooms, and then the wards in the patient's order.
 spec fn is_as_good(board: Board, patient: Size, chosen: Place, other: Place) -> Bool {
   if board.is_clean(chosen) != board.is_clean(other) { return board.is_clean(chosen) }
+  if board.is_escalation_room(chosen.room) != board.is_escalation_room(other.room) {
+    return board.is_escalation_room(other.room)
+  }
+
   board.ward_choice(patient, chosen.room) <= board.ward_choice(patient, other.room)
 }
 
@@ -56,6 +60,7 @@ pub fn best_bed(
       board.could_have(patient, offer.place)
         and offer.place.room != outside
         and offer.is_dirty != board.is_clean(offer.place)
+        and offer.is_last_resort == board.is_escalation_room(offer.place.room)
         and board.ward_choice(patient, offer.place.room) == offer.ward_choice
     }
 
@@ -69,6 +74,7 @@ pub fn best_bed(
         board.could_have(patient, offer.place)
           and offer.place.room != outside
           and offer.is_dirty != board.is_clean(offer.place)
+          and offer.is_last_resort == board.is_escalation_room(offer.place.room)
           and board.ward_choice(patient, offer.place.room) == offer.ward_choice
       }
 
@@ -83,7 +89,8 @@ pub fn best_bed(
       if place.room == outside or not room.accepts(guest, without: patient) { continue }
 
       is_dirty = room.beds[place.bed].stage is not :clean
-      offer = Offer { is_dirty, ward_choice, waste: waste(room, guest), place }
+      is_last_resort = room.escalation is not none
+      offer = Offer { is_dirty, is_last_resort, ward_choice, waste: waste(room, guest), place }
       if best is some(earlier) and earlier < offer { continue }
       best = offer
     }

@@ -20,6 +20,9 @@ pub data Journey {
 // A move that freed a place for `for_patient`. Its beds are positions in the report's `beds`.
 pub data Transfer { minute: Int, patient: Size, from_bed: Size, to_bed: Size, for_patient: Size }
 
+// An escalation room, by its positions in the plan, was opened for `patient`.
+pub data Opening { minute: Int, ward: Size, room: Size, patient: Size }
+
 // A bed, by its positions in the plan, and what it did in every minute of the run.
 pub data BedHistory { ward: Size, room: Size, bed: Size, spells: List<Spell> }
 
@@ -39,6 +42,8 @@ pub data Report {
   beds: List<BedHistory>,
   // In the order that they began.
   transfers: List<Transfer>,
+  // In order.
+  openings: List<Opening>,
   // One for each hour of the run.
   hours: List<Hour>,
 }

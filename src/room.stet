@@ -193,3 +193,9 @@ pub fn Room.finish_cleaning(edit self, bed: Size) {
 }
 
 pub fn Room.set_closed(edit self, is_closed: Bool) { @is_closed = is_closed }
+
+pub fn Room.set_stood_down(edit self, is_stood_down: Bool) {
+  require @escalation is not none
+
+  @is_stood_down = is_stood_down
+}

@@ -169,6 +169,7 @@ func reportFromC(report *C.beds_Report) *Report {
 		Journeys:  copyOut(report.journeys.data, report.journeys.size, journeyFromC),
 		Beds:      copyOut(report.beds.data, report.beds.size, bedFromC),
 		Transfers: copyOut(report.transfers.data, report.transfers.size, transferFromC),
+		Openings:  copyOut(report.openings.data, report.openings.size, openingFromC),
 		Hours:     copyOut(report.hours.data, report.hours.size, hourFromC),
 	}
 }
@@ -189,6 +190,15 @@ func transferFromC(transfer C.beds_Transfer) Transfer {
 		ForPatient: int(transfer.for_patient),
 		FromBed:    int(transfer.from_bed),
 		ToBed:      int(transfer.to_bed),
+	}
+}
+
+func openingFromC(opening C.beds_Opening) Opening {
+	return Opening{
+		Minute:  int(opening.minute),
+		Ward:    int(opening.ward),
+		Room:    int(opening.room),
+		Patient: int(opening.patient),
 	}
 }
 

@@ -189,6 +189,11 @@ func TestAnEscalationRoomStartsStoodDown(t *testing.T) {
 	expect(t, hour.BedMinutes, [UseCount]int{NoDemand: 60, StoodDown: 120})
 }
 
+func TestAnEscalationRoomOpensAndOpensAgain(t *testing.T) {
+	report := run(t, withSpareBay(patient(0, women, 9999), patient(1100, women, 9999), patient(60, women, 9999)))
+	expect(t, report.Openings, []Opening{{Minute: 300, Room: 1, Patient: 2}, {Minute: 1340, Room: 1, Patient: 1}})
+}
+
 func TestABadEscalationNamesItsWardRoomAndField(t *testing.T) {
 	for escalation, want := range map[Escalation]RangeError{
 		{Trigger: -1, Length: 720}: {Field: "wards[0].rooms[1].escalation.trigger", Value: -1, High: 1<<31 - 1},

@@ -5,6 +5,7 @@ type Report struct {
 	Journeys  []Journey  // One for each of the plan's arrivals, in the same order.
 	Beds      []Bed      // One for each bed, in the plan's order.
 	Transfers []Transfer // In the order that they began.
+	Openings  []Opening  // In order.
 	Hours     []Hour     // One for each hour of the run.
 }
 
@@ -21,6 +22,13 @@ type Transfer struct {
 	Minute              int
 	Patient, ForPatient int // Indexes in the plan's Arrivals.
 	FromBed, ToBed      int // Indexes in the report's Beds.
+}
+
+// Opening is an escalation room that was opened for Patient.
+type Opening struct {
+	Minute     int
+	Ward, Room int // Indexes in the plan's Wards, and in that ward's Rooms.
+	Patient    int // An index in the plan's Arrivals.
 }
 
 // Wait is the minutes that a patient waited for each Cause.

@@ -1,0 +1,112 @@
+import ./board { Census }
+import ./hospital
+import ./plan { Period, Plan, RoomPlan, Ward }
+import ./samples {
+  admissions, escalation_room, men, one_day, one_person, patient, uses, wait_of, ward_of,
+  with_spare_bay, women,
+}
+
+// Each opening's minute, ward, room and patient.
+fn openings(plan: Plan) -> List<(Int, Int, Int, Int)> {
+  hospital.run(plan).openings
+    .map(opening => (opening.minute, opening.ward, opening.room, opening.patient))
+}
+
+test "a bay opens once someone has waited its trigger, and is then for anyone" {
+  plan = with_spare_bay([patient(0), patient(60), patient(400)])
+  expect openings(plan) == [(300, 0, 1, 1)] and admissions(plan) == [10, 310, 410]
+  expect wait_of(plan, 1) == [(:no_bed, 240), (:trip, 10)]
+  expect uses(plan, 2)[..3] == [(0, :stood_down), (300, :no_demand), (400, :patient_on_the_way)]
+  expect hospital.run(plan).hours[0].census == Census { reserved: 1, closed: 2 }
+}
+
+test "a room opens in the very minute, even if nothing else happens in it" {
+  expect openings(with_spare_bay([patient(0), patient(67)])) == [(307, 0, 1, 1)]
+}
+
+test "a transfer is tried before a room is opened" {
+  rooms = [
+    RoomPlan { beds: 2 },
+    RoomPlan { beds: 1, restriction: :only(women) },
+    escalation_room(1, trigger: 0),
+  ]
+  var plan = Plan { ..one_day([Ward { rooms }], [patient(0), patient(100, men)]), hours: 48 }
+  expect hospital.run(plan).transfers.map(move => (move.patient, move.to_bed)) == [(0, 2)]
+  expect openings(plan) == [] and admissions(plan) == [10, 120]
+
+  plan.move_limit = 0
+  expect openings(plan) == [(100, 0, 2, 1)] and admissions(plan) == [10, 110]
+}
+
+fn stranded_at_100() -> Plan {
+  plan = with_spare_bay([patient(0, care_minutes: 50), patient(100)])
+  Plan { ..plan, cleaners: [one_person(0, 10)] }
+}
+
+test "a room opens for someone who is stranded, and they give up their dirty bed" {
+  plan = stranded_at_100()
+  expect openings(plan) == [(340, 0, 1, 1)] and admissions(plan) == [10, 350]
+  expect wait_of(plan, 1) == [(:cleaning, 240), (:trip, 10)]
+  expect hospital.run(plan).beds[0].spells.first_where(spell => spell.from == 340)?.use
+    == :awaiting_cleaner
+}
+
+test "no room opens for someone whose bed is being cleaned" {
+  plan = Plan { ..stranded_at_100(), cleaners: [one_person(60, 1)], clean_minutes: 900 }
+  expect openings(plan) == [] and admissions(plan) == [10, 970]
+}
+
+test "a room doesn't open during a closure" {
+  var plan = with_spare_bay([patient(0), patient(60)])
+  plan.wards[0].rooms[1].closures = [Period { from: 200, until: 500 }]
+  expect openings(plan) == [(500, 0, 1, 1)] and wait_of(plan, 1) == [(:no_bed, 440), (:trip, 10)]
+  expect uses(plan, 2) == [(0, :stood_down), (200, :closed), (500, :no_demand), (1220, :stood_down)]
+}
+
+test "a closure of an open room is a cause of waits, and doesn't put off its standing down" {
+  var plan = with_spare_bay([patient(0), patient(60), patient(400, care_minutes: 10)])
+  plan.wards[0].rooms[1].closures = [Period { from: 350, until: 500 }]
+  expect wait_of(plan, 2) == [(:trip, 10), (:room_closed, 100)] and admissions(plan)[2] == 510
+  expect uses(plan, 2).last() == (1020, :stood_down)
+}
+
+test "a room opens again, but only for someone who may share it" {
+  var plan = with_spare_bay([patient(0), patient(60), patient(1100)])
+  expect openings(plan) == [(300, 0, 1, 1), (1340, 0, 1, 2)] and admissions(plan)[2] == 1350
+
+  plan.arrivals[2].need.group = men
+  expect openings(plan) == [(300, 0, 1, 1)] and wait_of(plan, 2) == [(:no_bed, 1780)]
+}
+
+test "the room is on the patient's earliest ward, of those whose trigger has passed" {
+  ward = Ward { rooms: [escalation_room(2)] }
+  var plan = Plan { ..one_day([ward, ward], [patient(0, wards: [1, 0])]), hours: 48 }
+  expect openings(plan) == [(240, 1, 0, 0)]
+
+  plan.wards[0].rooms[0] = escalation_room(2, trigger: 100)
+  expect openings(plan) == [(100, 0, 0, 0)]
+}
+
+test "standing down takes back a promise, and the room may open again in that minute" {
+  ward = Ward { rooms: [escalation_room(1, trigger: 5, length: 100)] }
+  plan = Plan { ..one_day([ward], [patient(0)]), porters: [one_person(250, 1)] }
+  expect openings(plan) == [(5, 0, 0, 0), (105, 0, 0, 0), (205, 0, 0, 0)]
+  expect wait_of(plan, 0) == [(:no_bed, 5), (:porter, 245), (:trip, 10)]
+}
+
+test "standing down turns nobody out, even if they're still on their way" {
+  plan = one_day([Ward { rooms: [escalation_room(1, trigger: 0, length: 1)] }], [patient(0)])
+  expect openings(plan) == [(0, 0, 0, 0)] and admissions(plan) == [10]
+}
+
+test "an ordinary room on a later ward comes before an escalation room" {
+  arrivals = [patient(0), patient(300, wards: [0, 1])]
+  plan = one_day([Ward { rooms: [escalation_room(2)] }, ward_of([1])], arrivals)
+  expect hospital.run(plan).beds.map(bed => bed.spells.last()?.patient) == [0, none, 1]
+}
+
+test "a transfer may take someone to an open escalation room" {
+  arrivals = [patient(0), patient(0, wards: [1, 0]), patient(300, wards: [1])]
+  plan = one_day([Ward { rooms: [escalation_room(2)] }, ward_of([1])], arrivals)
+  expect hospital.run(plan).transfers.map(move => (move.minute, move.to_bed)) == [(300, 1)]
+}
