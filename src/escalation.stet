@@ -1,8 +1,11 @@
-// Decides when an escalation room opens, and for whom.
+// Decides when an escalation room opens, and who is moved out once it has stood down.
 
 import ./board { Board, Place }
+import ./placement
 import ./queue { Ticket }
 import ./room { Bed }
+import ./transfer { Move, Timing }
+import ./vacancies { Vacancies }
 
 // A room that could be opened at `minute`, and the bed that the patient would get in it. The fields
 // are in order of importance, and less is better.
@@ -32,4 +35,42 @@ pub fn next_call(board: Board, waiters: [Ticket], now: Int) -> Call? {
   }
 
   first
+}
+
+// The patients who are in bed in a room that has stood down.
+pub fn left_behind(board: Board) -> List<Size> {
+  var patients = List<Size>()
+  for at in board.escalation_rooms {
+    if not board.rooms[at].is_stood_down { continue }
+    for bed in board.rooms[at].beds {
+      if bed.stage is :occupied and bed.holder is some(guest) { patients.push(guest.patient) }
+    }
+  }
+
+  patients
+}
+
+// Of these patients who were left behind, the earliest who can be moved, to their best clean bed in
+// an ordinary room.
+pub fn first_move_out(
+  board: Board,
+  vacancies: Vacancies,
+  tickets: [Ticket],
+  timing: Timing,
+) -> Move? {
+  proved require vacancies.are_of(board)
+
+  var first: (Ticket, Move)? = none
+  for ticket in tickets {
+    if first is some((earliest, _)) and earliest < ticket { continue }
+    patient = ticket.patient
+    if not board.has_trips_left(patient) or not timing.has_time_to_move(patient) { continue }
+
+    to = placement.best_bed(board, vacancies, patient) else continue
+    if board.bed(to).stage is :clean and board.rooms[to.room].escalation is none {
+      first = (ticket, Move { patient, from: board.place_of(patient), to })
+    }
+  }
+
+  first.map(((_, move)) => move)
 }

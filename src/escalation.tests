@@ -110,3 +110,78 @@ test "a transfer may take someone to an open escalation room" {
   plan = one_day([Ward { rooms: [escalation_room(2)] }, ward_of([1])], arrivals)
   expect hospital.run(plan).transfers.map(move => (move.minute, move.to_bed)) == [(300, 1)]
 }
+
+// Each move out's minute, patient and beds.
+fn moves_out(plan: Plan) -> List<(Int, Int, Int, Int)> {
+  hospital.run(plan).moves_out.map(move => (move.minute, move.patient, move.from_bed, move.to_bed))
+}
+
+// The second patient is in the bay from 310, and the first leaves the single after their care.
+fn single_free_after(care_minutes: Int) -> Plan {
+  with_spare_bay([patient(0, care_minutes: care_minutes), patient(60)])
+}
+
+test "a patient is moved out once the room has stood down, and an ordinary bed is clean" {
+  report = hospital.run(single_free_after(590))
+  expect report.journeys[1].moves == 1 and report.transfers.is_empty()
+  expect moves_out(single_free_after(590)) == [(1020, 1, 1, 0)]
+  expect uses(single_free_after(590), 1)[3..] == [(1020, :being_cleaned), (1050, :stood_down)]
+  expect moves_out(single_free_after(1190)) == [(1230, 1, 1, 0)]
+  expect moves_out(stranded_at_100()) == [(1470, 1, 1, 0)]
+}
+
+test "a move out needs a move left, and a spare porter" {
+  expect moves_out(Plan { ..single_free_after(590), move_limit: 0 }) == []
+  expect moves_out(Plan { ..single_free_after(590), porters: [one_person(0, 400)] })
+    == [(1440, 1, 1, 0)]
+}
+
+test "a patient is moved out during a closure too" {
+  var plan = single_free_after(590)
+  plan.wards[0].rooms[1].closures = [Period { from: 900, until: 2000 }]
+  expect moves_out(plan) == [(1020, 1, 1, 0)]
+}
+
+test "nobody is moved out who would go home by the end of the trip" {
+  var plan = single_free_after(590)
+  plan.arrivals[1].care_minutes = 720
+  expect moves_out(plan) == []
+
+  plan.arrivals[1].care_minutes = 721
+  expect moves_out(plan) == [(1020, 1, 1, 0)] and hospital.run(plan).journeys[1].left == 1031
+}
+
+test "nobody is moved out in the minute that they reach their bed" {
+  var plan = with_spare_bay([patient(0)])
+  plan.wards[0].rooms[0].closures = [Period { from: 0, until: 5 }]
+  plan.wards[0].rooms[1] = escalation_room(2, trigger: 0, length: 1)
+  expect moves_out(plan) == [(11, 0, 1, 0)]
+}
+
+test "a newcomer gets a clean ordinary bed, though the bay is open and in use" {
+  var plan = single_free_after(590)
+  plan.arrivals.push(patient(700))
+  report = hospital.run(plan)
+  expect report.beds[0].spells.last()?.patient == 2
+  expect report.journeys.all(journey => journey.moves == 0)
+}
+
+test "a clean bed in the bay comes before a dirty one, and the earlier arrival is moved out" {
+  var plan = single_free_after(590)
+  plan.arrivals.push(patient(610))
+  expect admissions(plan)[2] == 620 and moves_out(plan) == [(1020, 1, 1, 0)]
+  expect hospital.run(plan).beds[2].spells.last()?.patient == 2
+}
+
+test "nobody is moved out to another escalation room" {
+  var plan = with_spare_bay([patient(0), patient(60), patient(900)])
+  plan.wards[0].rooms.push(escalation_room(1, trigger: 0))
+  expect openings(plan) == [(60, 0, 2, 1), (1140, 0, 1, 2)] and moves_out(plan) == []
+}
+
+test "a move out may let the room open in the same minute, for someone who couldn't share it" {
+  var plan = single_free_after(1190)
+  plan.wards[0].rooms[0].restriction = :only(women)
+  plan.arrivals.push(patient(400, men))
+  expect moves_out(plan) == [(1230, 1, 1, 0)] and openings(plan).last() == (1230, 0, 1, 2)
+}

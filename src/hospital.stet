@@ -10,7 +10,7 @@ import ./placement { would_take }
 import ./plan { Need, Plan, minutes_per_hour }
 import ./queue { Queue, Ticket }
 import ./reasons { Demand }
-import ./report { BedHistory, Hour, Journey, Opening, Report, Transfer }
+import ./report { BedHistory, Hour, Journey, MoveOut, Opening, Report, Transfer }
 import ./room { Bed, Room }
 import ./staff { Team }
 import ./timeline { Timeline }
@@ -57,6 +57,7 @@ type Hospital {
   journeys: List<Journey>,
   transfers: List<Transfer> = [],
   openings: List<Opening> = [],
+  moves_out: List<MoveOut> = [],
   // One for each bed, in the board's order.
   timelines: List<Timeline>,
 }
@@ -225,6 +226,7 @@ pub fn run(plan: Plan) -> Report {
     beds,
     transfers: hospital.transfers,
     openings: hospital.openings,
+    moves_out: hospital.moves_out,
     hours,
   }
 }
@@ -388,7 +390,8 @@ fn Hospital.do_this_minute(edit self) {
     } else if @next_call() is some(call) and call.minute == @now {
       @open_room(call.ticket, call.place)
     } else {
-      break
+      move = @next_move_out() else break
+      @move_out(move)
     }
   }
 
@@ -798,6 +801,29 @@ fn Hospital.open_room(edit self, ticket: Ticket, place: Place) {
   })
 
   @schedule(@now + length, :standing_down(place.room))
+}
+
+// The earliest arrival who can be moved out of a stood-down room, if a porter is spare to do it.
+fn Hospital.next_move_out(self) -> Move? {
+  tickets = escalation.left_behind(@board).map(patient => @ticket(patient))
+  if tickets.is_empty() or not @porters.has_someone_spare(@now) { return none }
+  escalation.first_move_out(@board, Vacancies.new(@board), tickets, @move_timing())
+}
+
+fn Hospital.move_out(edit self, move: Move) {
+  @leave_bed(move.patient)
+
+  // allow(slow-guard): It looks at one patient's wards, and is what keeps them off any other.
+  @board.promise(move.patient, move.to)
+  @start_trip(move.patient)
+
+  @journeys[move.patient].moves += 1
+  @moves_out.push(MoveOut {
+    minute: @now,
+    patient: move.patient,
+    from_bed: @board.bed_number(move.from),
+    to_bed: @board.bed_number(move.to),
+  })
 }
 
 fn Hospital.send_cleaners(edit self) {

@@ -13,7 +13,7 @@ pub data Journey {
   admitted: Int? = none,
   // When they went home.
   left: Int? = none,
-  // How often they were moved from one bed to another.
+  // How often they were moved from one bed to another, by a transfer or a move out.
   moves: Size = 0,
 }
 
@@ -22,6 +22,9 @@ pub data Transfer { minute: Int, patient: Size, from_bed: Size, to_bed: Size, fo
 
 // An escalation room, by its positions in the plan, was opened for `patient`.
 pub data Opening { minute: Int, ward: Size, room: Size, patient: Size }
+
+// A move from a stood-down room to an ordinary one. Its beds are positions in the report's `beds`.
+pub data MoveOut { minute: Int, patient: Size, from_bed: Size, to_bed: Size }
 
 // A bed, by its positions in the plan, and what it did in every minute of the run.
 pub data BedHistory { ward: Size, room: Size, bed: Size, spells: List<Spell> }
@@ -44,6 +47,8 @@ pub data Report {
   transfers: List<Transfer>,
   // In order.
   openings: List<Opening>,
+  // In the order that they began. These aren't among the transfers.
+  moves_out: List<MoveOut>,
   // One for each hour of the run.
   hours: List<Hour>,
 }

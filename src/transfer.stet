@@ -16,7 +16,7 @@ pub data Stay { in_bed_since: Int, leaves_at: Int }
 pub data Timing { start: Int, end: Int, stays: [Stay?] }
 
 // Someone who left a bed in the minute that they reached it wouldn't show in its timeline.
-fn Timing.has_time_to_move(self, patient: Size) -> Bool {
+pub fn Timing.has_time_to_move(self, patient: Size) -> Bool {
   stay = @stays[patient] else panic("a patient in a bed has been admitted")
   stay.in_bed_since < @start and stay.leaves_at > @end
 }

@@ -170,6 +170,7 @@ func reportFromC(report *C.beds_Report) *Report {
 		Beds:      copyOut(report.beds.data, report.beds.size, bedFromC),
 		Transfers: copyOut(report.transfers.data, report.transfers.size, transferFromC),
 		Openings:  copyOut(report.openings.data, report.openings.size, openingFromC),
+		MovesOut:  copyOut(report.moves_out.data, report.moves_out.size, moveOutFromC),
 		Hours:     copyOut(report.hours.data, report.hours.size, hourFromC),
 	}
 }
@@ -199,6 +200,15 @@ func openingFromC(opening C.beds_Opening) Opening {
 		Ward:    int(opening.ward),
 		Room:    int(opening.room),
 		Patient: int(opening.patient),
+	}
+}
+
+func moveOutFromC(move C.beds_MoveOut) MoveOut {
+	return MoveOut{
+		Minute:  int(move.minute),
+		Patient: int(move.patient),
+		FromBed: int(move.from_bed),
+		ToBed:   int(move.to_bed),
 	}
 }
 

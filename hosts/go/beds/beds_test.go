@@ -194,6 +194,13 @@ func TestAnEscalationRoomOpensAndOpensAgain(t *testing.T) {
 	expect(t, report.Openings, []Opening{{Minute: 300, Room: 1, Patient: 2}, {Minute: 1340, Room: 1, Patient: 1}})
 }
 
+func TestAMoveOutIsNotATransfer(t *testing.T) {
+	report := run(t, withSpareBay(patient(0, women, 590), patient(60, women, 300), patient(9999, women, 1), patient(70, women, 9999)))
+	expect(t, report.MovesOut, []MoveOut{{Minute: 1020, Patient: 3, FromBed: 2, ToBed: 0}})
+	expect(t, report.Journeys[3].Moves, 1)
+	expect(t, len(report.Transfers), 0)
+}
+
 func TestABadEscalationNamesItsWardRoomAndField(t *testing.T) {
 	for escalation, want := range map[Escalation]RangeError{
 		{Trigger: -1, Length: 720}: {Field: "wards[0].rooms[1].escalation.trigger", Value: -1, High: 1<<31 - 1},

@@ -6,6 +6,7 @@ type Report struct {
 	Beds      []Bed      // One for each bed, in the plan's order.
 	Transfers []Transfer // In the order that they began.
 	Openings  []Opening  // In order.
+	MovesOut  []MoveOut  // In the order that they began. These aren't among the Transfers.
 	Hours     []Hour     // One for each hour of the run.
 }
 
@@ -14,7 +15,7 @@ type Journey struct {
 	Wait     Wait // Every minute from their arrival to their first bed, or to the end of the run.
 	Admitted *int // When they reached their first bed.
 	Left     *int // When they went home.
-	Moves    int  // How often they were moved from one bed to another.
+	Moves    int  // How often they were moved from one bed to another, by a transfer or a move out.
 }
 
 // Transfer is a move of Patient that freed a place for ForPatient.
@@ -29,6 +30,13 @@ type Opening struct {
 	Minute     int
 	Ward, Room int // Indexes in the plan's Wards, and in that ward's Rooms.
 	Patient    int // An index in the plan's Arrivals.
+}
+
+// MoveOut is a move of Patient from a stood-down room to an ordinary one.
+type MoveOut struct {
+	Minute         int
+	Patient        int // An index in the plan's Arrivals.
+	FromBed, ToBed int // Indexes in the report's Beds.
 }
 
 // Wait is the minutes that a patient waited for each Cause.
