@@ -12,12 +12,17 @@ fn openings(plan: Plan) -> List<(Int, Int, Int, Int)> {
     .map(opening => (opening.minute, opening.ward, opening.room, opening.patient))
 }
 
+fn staffed_minutes(plan: Plan) -> List<Int> {
+  hospital.run(plan).staffing.map(room => room.minutes)
+}
+
 test "a bay opens once someone has waited its trigger, and is then for anyone" {
   plan = with_spare_bay([patient(0), patient(60), patient(400)])
   expect openings(plan) == [(300, 0, 1, 1)] and admissions(plan) == [10, 310, 410]
   expect wait_of(plan, 1) == [(:no_bed, 240), (:trip, 10)]
   expect uses(plan, 2)[..3] == [(0, :stood_down), (300, :no_demand), (400, :patient_on_the_way)]
   expect hospital.run(plan).hours[0].census == Census { reserved: 1, closed: 2 }
+  expect staffed_minutes(plan) == [2580]
 }
 
 test "a room opens in the very minute, even if nothing else happens in it" {
@@ -81,7 +86,7 @@ test "a room opens again, but only for someone who may share it" {
 test "the room is on the patient's earliest ward, of those whose trigger has passed" {
   ward = Ward { rooms: [escalation_room(2)] }
   var plan = Plan { ..one_day([ward, ward], [patient(0, wards: [1, 0])]), hours: 48 }
-  expect openings(plan) == [(240, 1, 0, 0)]
+  expect openings(plan) == [(240, 1, 0, 0)] and staffed_minutes(plan) == [0, 2640]
 
   plan.wards[0].rooms[0] = escalation_room(2, trigger: 100)
   expect openings(plan) == [(100, 0, 0, 0)]
@@ -184,4 +189,24 @@ test "a move out may let the room open in the same minute, for someone who could
   plan.wards[0].rooms[0].restriction = :only(women)
   plan.arrivals.push(patient(400, men))
   expect moves_out(plan) == [(1230, 1, 1, 0)] and openings(plan).last() == (1230, 0, 1, 2)
+}
+
+test "a room is staffed until it has stood down, and its last patient has left" {
+  expect staffed_minutes(single_free_after(590)) == [720]
+  expect staffed_minutes(single_free_after(1190)) == [930]
+  expect staffed_minutes(Plan { ..single_free_after(590), move_limit: 0 }) == [2580]
+  expect staffed_minutes(stranded_at_100()) == [1130]
+}
+
+test "an open room is staffed while it's empty, even in a closure" {
+  var plan = with_spare_bay([patient(0), patient(60, care_minutes: 1), patient(2000)])
+  plan.wards[0].rooms[1].closures = [Period { from: 400, until: 1500 }]
+  [bay] = hospital.run(plan).staffing else panic("there's one escalation room")
+  expect (bay.ward, bay.room, bay.minutes) == (0, 1, 720 + 640)
+  expect bay.periods == [Period { from: 300, until: 1020 }, Period { from: 2240, until: 2880 }]
+}
+
+test "a room that has stood down is staffed for someone who is on their way" {
+  ward = Ward { rooms: [escalation_room(1, trigger: 0, length: 1)] }
+  expect staffed_minutes(one_day([ward], [patient(0, care_minutes: 5)])) == [15]
 }

@@ -7,10 +7,10 @@ import ./escalation { Call }
 import ./exchange
 import ./lines { Want }
 import ./placement { would_take }
-import ./plan { Need, Plan, minutes_per_hour }
+import ./plan { Need, Period, Plan, minutes_per_hour }
 import ./queue { Queue, Ticket }
 import ./reasons { Demand }
-import ./report { BedHistory, Hour, Journey, MoveOut, Opening, Report, Transfer }
+import ./report { BedHistory, Hour, Journey, MoveOut, Opening, Report, Staffing, Transfer }
 import ./room { Bed, Room }
 import ./staff { Team }
 import ./timeline { Timeline }
@@ -58,6 +58,8 @@ type Hospital {
   transfers: List<Transfer> = [],
   openings: List<Opening> = [],
   moves_out: List<MoveOut> = [],
+  // One for each of the board's escalation rooms.
+  staffing: List<Staffing>,
   // One for each bed, in the board's order.
   timelines: List<Timeline>,
 }
@@ -227,6 +229,7 @@ pub fn run(plan: Plan) -> Report {
     transfers: hospital.transfers,
     openings: hospital.openings,
     moves_out: hospital.moves_out,
+    staffing: hospital.staffing,
     hours,
   }
 }
@@ -238,6 +241,10 @@ fn Hospital.new(plan: Plan) -> Hospital {
   var hospital = Hospital {
     plan,
     timelines: List.filled(bed_board.rooms.sum(room => room.beds.size), Timeline.new()),
+    staffing: bed_board.escalation_rooms.map(at => Staffing {
+      ward: bed_board.rooms[at].ward,
+      room: bed_board.room_number(at),
+    }),
     board: bed_board,
     queue: Queue.new(plan.wards.size),
     cleaners: Team.new(plan.cleaners),
@@ -288,6 +295,7 @@ fn Hospital.wait_until(edit self, minute: Int) {
   claim @now == minute
 
   @record_waits(minute - @now)
+  @record_staffing(minute)
   record_beds(edit @timelines, @board.rooms, @demand(), minute)
   @now = minute
 }
@@ -297,6 +305,12 @@ fn Hospital.record_waits(edit self, minutes: Int) {
   for ticket in @promised {
     cause: Cause = if @has_clean_bed(ticket) { :porter } else { :cleaning }
     @journeys[ticket.patient].wait.add(cause, minutes)
+  }
+}
+
+fn Hospital.record_staffing(edit self, until: Int) {
+  for at, room in @board.escalation_rooms {
+    if @board.rooms[room].is_staffed() { @staffing[at].add(Period { from: @now, until }) }
   }
 }
 

@@ -1,7 +1,7 @@
 // What the caller gets back. Times are minutes from the start of the run.
 
 import ./board { Census }
-import ./plan { Plan, minutes_per_hour }
+import ./plan { Period, Plan, minutes_per_hour }
 import ./timeline { Spell, Use }
 import ./waits { Wait }
 
@@ -26,6 +26,27 @@ pub data Opening { minute: Int, ward: Size, room: Size, patient: Size }
 // A move from a stood-down room to an ordinary one. Its beds are positions in the report's `beds`.
 pub data MoveOut { minute: Int, patient: Size, from_bed: Size, to_bed: Size }
 
+// An escalation room, by its positions in the plan. It's staffed while it hasn't stood down, or has
+// anyone in it or on their way to it.
+pub data Staffing {
+  ward: Size,
+  room: Size,
+  // How long it was staffed, in all.
+  minutes: Int = 0,
+  // When that was, in order. No two of these touch.
+  periods: List<Period> = [],
+}
+
+// The period has to come after all those that were added before.
+pub fn Staffing.add(edit self, period: Period) {
+  @minutes += period.until - period.from
+  if edit @periods.last() is some(last) and last.until == period.from {
+    last.until = period.until
+  } else {
+    @periods.push(period)
+  }
+}
+
 // A bed, by its positions in the plan, and what it did in every minute of the run.
 pub data BedHistory { ward: Size, room: Size, bed: Size, spells: List<Spell> }
 
@@ -49,6 +70,8 @@ pub data Report {
   openings: List<Opening>,
   // In the order that they began. These aren't among the transfers.
   moves_out: List<MoveOut>,
+  // One for each escalation room, in the plan's order.
+  staffing: List<Staffing>,
   // One for each hour of the run.
   hours: List<Hour>,
 }

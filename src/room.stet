@@ -101,6 +101,9 @@ pub fn Bed.is_in_use(self) -> Bool { @stage is :patient_on_the_way | :occupied }
 
 pub fn Bed.is_dirty(self) -> Bool { @stage is :awaiting_cleaner | :being_cleaned }
 
+// Whether it hasn't stood down, or has anyone in it or on their way to it.
+pub fn Room.is_staffed(self) -> Bool { not @is_stood_down or @beds.any(bed => bed.is_in_use()) }
+
 pub fn Room.state_of(self, bed: Bed) -> State {
   match bed.stage {
     :occupied => :occupied

@@ -171,6 +171,7 @@ func reportFromC(report *C.beds_Report) *Report {
 		Transfers: copyOut(report.transfers.data, report.transfers.size, transferFromC),
 		Openings:  copyOut(report.openings.data, report.openings.size, openingFromC),
 		MovesOut:  copyOut(report.moves_out.data, report.moves_out.size, moveOutFromC),
+		Staffing:  copyOut(report.staffing.data, report.staffing.size, staffingFromC),
 		Hours:     copyOut(report.hours.data, report.hours.size, hourFromC),
 	}
 }
@@ -210,6 +211,19 @@ func moveOutFromC(move C.beds_MoveOut) MoveOut {
 		FromBed: int(move.from_bed),
 		ToBed:   int(move.to_bed),
 	}
+}
+
+func staffingFromC(staffing C.beds_Staffing) Staffing {
+	return Staffing{
+		Ward:    int(staffing.ward),
+		Room:    int(staffing.room),
+		Minutes: int(staffing.minutes),
+		Periods: copyOut(staffing.periods.data, staffing.periods.size, periodFromC),
+	}
+}
+
+func periodFromC(period C.beds_Period) Period {
+	return Period{From: int(period.from), Until: int(period.until)}
 }
 
 // The library and this package list their causes in the same order.

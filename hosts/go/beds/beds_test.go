@@ -201,6 +201,17 @@ func TestAMoveOutIsNotATransfer(t *testing.T) {
 	expect(t, len(report.Transfers), 0)
 }
 
+func TestEachEscalationRoomHasItsStaffing(t *testing.T) {
+	plan := withSpareBay(Arrival{Wards: []int{1}, CareMinutes: 100})
+	plan.Wards = append(plan.Wards, Ward{Rooms: plan.Wards[0].Rooms[1:]})
+	report := run(t, plan)
+	expect(t, report.Openings, []Opening{{Minute: 240, Ward: 1}})
+	expect(t, report.Staffing, []Staffing{
+		{Room: 1, Periods: []Period{}},
+		{Ward: 1, Minutes: 720, Periods: []Period{{From: 240, Until: 960}}},
+	})
+}
+
 func TestABadEscalationNamesItsWardRoomAndField(t *testing.T) {
 	for escalation, want := range map[Escalation]RangeError{
 		{Trigger: -1, Length: 720}: {Field: "wards[0].rooms[1].escalation.trigger", Value: -1, High: 1<<31 - 1},

@@ -7,6 +7,7 @@ type Report struct {
 	Transfers []Transfer // In the order that they began.
 	Openings  []Opening  // In order.
 	MovesOut  []MoveOut  // In the order that they began. These aren't among the Transfers.
+	Staffing  []Staffing // One for each escalation room, in the plan's order.
 	Hours     []Hour     // One for each hour of the run.
 }
 
@@ -37,6 +38,13 @@ type MoveOut struct {
 	Minute         int
 	Patient        int // An index in the plan's Arrivals.
 	FromBed, ToBed int // Indexes in the report's Beds.
+}
+
+// Staffing is when an escalation room hadn't stood down, or had anyone in it or on their way to it.
+type Staffing struct {
+	Ward, Room int      // Indexes in the plan's Wards, and in that ward's Rooms.
+	Minutes    int      // How long it was staffed, in all.
+	Periods    []Period // When that was, in order. No two of these touch.
 }
 
 // Wait is the minutes that a patient waited for each Cause.
