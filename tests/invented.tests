@@ -2,7 +2,9 @@
 
 import random { Rng }
 
-import /src/plan { Arrival, Habit, Need, Period, Plan, Restriction, RoomPlan, Shift, Ward }
+import /src/plan {
+  Arrival, Escalation, Habit, Need, Period, Plan, Restriction, RoomPlan, Shift, Ward,
+}
 
 const hours = 5
 const minutes = hours * 60
@@ -172,6 +174,35 @@ pub fn plan_with_dirty_beds(seed: Int) -> Plan {
   plan.porters[0].people = rng.between(1, 3)
   for edit patient in plan.arrivals {
     if rng.chance(0.6) { patient.care_minutes = rng.between(1, 10) }
+  }
+
+  plan
+}
+
+// One of the short plans above, with escalation rooms.
+pub fn plan_with_escalation(seed: Int) -> Plan {
+  with_escalation(match seed.floor_mod(4) {
+    0 => plan_from(seed)
+    1 => plan_with_many_moves(seed)
+    2 => plan_in_a_rush(seed)
+    else => plan_with_dirty_beds(seed)
+  })
+}
+
+// Makes some of the rooms escalation rooms. Their times are in proportion to the run, and some are
+// as short as they can be.
+pub fn with_escalation(take plan: Plan) -> Plan {
+  var rng = random.stream(plan.seed, 2)
+  share = 0.2 * F64(rng.between(1, 3))
+  hours_run = plan.hours
+  for edit ward in plan.wards {
+    for edit room in ward.rooms {
+      if not rng.chance(share) { continue }
+      room.escalation = Escalation {
+        trigger: rng.below(3) * rng.below(6 * hours_run),
+        length: 1 + rng.below(4) * rng.below(8 * hours_run),
+      }
+    }
   }
 
   plan

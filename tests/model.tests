@@ -6,7 +6,7 @@ import random
 
 import /beds
 import /src/plan { Need, Plan, RoomPlan, Shift }
-import /src/report { Report, Transfer }
+import /src/report { MoveOut, Opening, Report, Transfer }
 import /src/timeline { Use }
 import ./invented
 
@@ -22,6 +22,8 @@ data Bed {
   holder: Size? = none,
   // How long it takes to clean after its last patient.
   clean_minutes: Int = 0,
+  // When its room stands down, if that's an escalation room.
+  open_until: Int = 0,
 }
 
 data Patient { id: Size, admitted: Int? = none, leaves_at: Int? = none, moves: Size = 0 }
@@ -51,6 +53,8 @@ data Model {
   cleaners: Team,
   porters: Team,
   transfers: List<Transfer> = [],
+  openings: List<Opening> = [],
+  moves_out: List<MoveOut> = [],
 }
 
 fn Model.new(plan: Plan) -> Model {
@@ -80,6 +84,10 @@ fn Model.is_closed(self, bed: Bed) -> Bool {
   @room(bed).closures.any(closure => closure.from <= @now < closure.until)
 }
 
+fn Model.is_ordinary(self, bed: Bed) -> Bool { @room(bed).escalation is none }
+
+fn Model.is_stood_down(self, bed: Bed) -> Bool { not @is_ordinary(bed) and bed.open_until <= @now }
+
 fn Bed.shares_room_with(self, other: Bed) -> Bool { @ward == other.ward and @room == other.room }
 
 fn Model.bed_of(self, patient: Size) -> Bed? { @beds.first_where(bed => bed.holder == patient) }
@@ -102,6 +110,11 @@ fn Model.roommates(self, bed: Bed, leaver: Size) -> List<Size> {
 
 // Whether the patient may be given this bed, once `leaver` has given up theirs.
 fn Model.suits(self, bed: Bed, patient: Size, leaver: Size) -> Bool {
+  not @is_stood_down(bed) and @would_suit(bed, patient, leaver)
+}
+
+// The same, if the room weren't stood down.
+fn Model.would_suit(self, bed: Bed, patient: Size, leaver: Size) -> Bool {
   need = @need(patient)
   if not need.wards.has(bed.ward) or @is_closed(bed) { return false }
 
@@ -132,7 +145,14 @@ fn Model.best_of(self, patient: Size, choices: [Bed]) -> Bed? {
   choices.min_by(bed => {
     in_room = if bed.stage is :being_cleaned { -1 - bed.number } else { bed.number }
     is_dirty = bed.stage is not :clean
-    (is_dirty, @ward_choice(patient, bed), @room_choice(patient, bed), bed.room, in_room)
+    (
+      is_dirty,
+      not @is_ordinary(bed),
+      @ward_choice(patient, bed),
+      @room_choice(patient, bed),
+      bed.room,
+      in_room,
+    )
   })
 }
 
@@ -170,11 +190,11 @@ fn Model.do_what_is_due(edit self, bed: Bed) {
       if @patients[patient].admitted is none { @admit(patient, bed.ward) }
     }
     :occupied => if @patients[patient].leaves_at == @now { @vacate(bed.number, patient) }
-    else => if @is_closed(bed) { @beds[bed.number].holder = none }
+    else => if @is_closed(bed) or @is_stood_down(bed) { @beds[bed.number].holder = none }
   }
 }
 
-// Each of these five does one thing, and says whether there was anything to do.
+// Each of these seven does one thing, and says whether there was anything to do.
 fn Model.promise_a_bed(edit self) -> Bool {
   for patient in @waiting() {
     held = @bed_of(patient)
@@ -218,11 +238,7 @@ fn Model.send_a_porter(edit self) -> Bool {
 fn Model.make_a_transfer(edit self) -> Bool {
   shift = @porters.spare_shift(@now) else return false
   move = @waiting().filter_map(waiter => @best_move(waiter)).first() else return false
-  @porters.job_ends[shift].push(@now + @plan.trip_minutes)
-  @vacate(move.from_bed, move.patient)
-  @beds[move.to_bed].holder = move.patient
-  @begin(move.to_bed, :on_the_way)
-  @patients[move.patient].moves += 1
+  @start_move(shift, move.patient, move.from_bed, move.to_bed)
   @transfers.push(move)
 
   freed = @best_of(move.for_patient, @suitable_beds(move.for_patient)) else panic("it freed one")
@@ -230,6 +246,49 @@ fn Model.make_a_transfer(edit self) -> Bool {
   if @bed_of(move.for_patient) is some(given_up) { @beds[given_up.number].holder = none }
   @beds[freed.number].holder = move.for_patient
   true
+}
+
+fn Model.open_a_room(edit self) -> Bool {
+  for patient in @waiting().filter(patient => @is_unplaced_or_stranded(patient)) {
+    waited = @now - @plan.arrivals[patient].minute
+    choices = @beds.filter(bed => {
+      @is_stood_down(bed)
+        and @room(bed).escalation is some(escalation)
+        and waited >= escalation.trigger
+        and bed.stage is :clean
+        and bed.holder is none
+        and @would_suit(bed, patient, leaver: patient)
+    })
+
+    chosen = choices.min_by(bed => (@ward_choice(patient, bed), bed.number)) else continue
+    length = @room(chosen).escalation?.length else panic("it was stood down")
+    for edit bed in @beds {
+      if bed.shares_room_with(chosen) { bed.open_until = @now + length }
+    }
+
+    if @bed_of(patient) is some(given_up) { @beds[given_up.number].holder = none }
+    @beds[chosen.number].holder = patient
+    @openings.push(Opening { minute: @now, ward: chosen.ward, room: chosen.room, patient })
+    return true
+  }
+
+  false
+}
+
+fn Model.make_a_move_out(edit self) -> Bool {
+  shift = @porters.spare_shift(@now) else return false
+  for patient in copy @turns {
+    from = @bed_of(patient) else continue
+    if not @is_stood_down(from) or not @may_move(patient, from) { continue }
+
+    choices = @suitable_beds(patient).filter(bed => bed.stage is :clean and @is_ordinary(bed))
+    to = @best_of(patient, choices) else continue
+    @start_move(shift, patient, from.number, to.number)
+    @moves_out.push(MoveOut { minute: @now, patient, from_bed: from.number, to_bed: to.number })
+    return true
+  }
+
+  false
 }
 
 fn Model.send_a_cleaner(edit self) -> Bool {
@@ -241,6 +300,14 @@ fn Model.send_a_cleaner(edit self) -> Bool {
   true
 }
 
+fn Model.start_move(edit self, shift: Size, patient: Size, from_bed: Size, to_bed: Size) {
+  @porters.job_ends[shift].push(@now + @plan.trip_minutes)
+  @vacate(from_bed, patient)
+  @beds[to_bed].holder = patient
+  @begin(to_bed, :on_the_way)
+  @patients[patient].moves += 1
+}
+
 // These are in their patients' order.
 fn Model.promised_beds(self) -> List<Bed> { @waiting().filter_map(patient => @bed_of(patient)) }
 
@@ -250,11 +317,15 @@ fn Model.kind_in(self, bed: Bed) -> (Int, Bool) {
   (need.group, need.is_isolated)
 }
 
-fn Model.best_move(self, waiter: Size) -> Transfer? {
-  held = @bed_of(waiter)
-  has_cleaners = @plan.cleaners.any(shift => shift.people > 0 and is_on(shift, @now))
-  if held is some(bed) and (bed.stage is not :dirty or has_cleaners) { return none }
+fn Model.is_unplaced_or_stranded(self, waiter: Size) -> Bool {
+  bed = @bed_of(waiter) else return true
+  bed.stage is :dirty and not @plan.cleaners.any(shift => shift.people > 0 and is_on(shift, @now))
+}
 
+fn Model.best_move(self, waiter: Size) -> Transfer? {
+  if not @is_unplaced_or_stranded(waiter) { return none }
+
+  held = @bed_of(waiter)
   moves = @beds.filter_map(from => {
     patient = try from.holder
     if not @may_move(patient, from) or not @suits(from, waiter, leaver: patient) { return none }
@@ -296,6 +367,8 @@ fn Model.do_minute(edit self, now: Int) {
     or @make_an_exchange()
     or @send_a_porter()
     or @make_a_transfer()
+    or @open_a_room()
+    or @make_a_move_out()
     or @send_a_cleaner() {}
 }
 
@@ -326,6 +399,7 @@ fn compare(plan: Plan) {
   }
 
   expect report.transfers == model.transfers
+  expect report.openings == model.openings and report.moves_out == model.moves_out
   for patient in model.patients {
     journey = report.journeys[patient.id]
     left = if patient.leaves_at is some(minute) and minute < end { minute } else { none }
@@ -361,4 +435,16 @@ test "the simulation does what the model does, when much happens in the same min
 test "the simulation does what the model does, when many wait for dirty beds" {
   set_time_limit(120s)
   for seed in 0..1000 { compare(invented.plan_with_dirty_beds(seed)) }
+}
+
+test "the simulation does what the model does, with escalation rooms" {
+  set_time_limit(120s)
+  for seed in 0..2000 { compare(invented.plan_with_escalation(seed)) }
+}
+
+test "the simulation does what the model does, with escalation rooms over nine days" {
+  set_time_limit(120s)
+  for seed in 0..30 {
+    compare(invented.with_escalation(invented.plan_over_days(seed)))
+  }
 }
