@@ -3,8 +3,8 @@
 
 import /beds
 import /src/board { Census }
-import /src/plan { Escalation, Need, Plan, RoomPlan, Shift }
-import /src/report { BedHistory, Report }
+import /src/plan { Need, Period, Plan, RoomPlan, Shift }
+import /src/report { BedHistory, MoveOut, Opening, Report }
 import /src/timeline { Spell, Use }
 import /src/waits { Cause }
 import ./invented
@@ -13,6 +13,8 @@ import ./invented
 data Cell { number: Size, ward: Size, room: Size, use: Use, patient: Size? }
 
 fn Cell.is_dirty(self) -> Bool { @use is :awaiting_cleaner | :being_cleaned }
+
+fn Cell.is_in_room(self, ward: Size, room: Size) -> Bool { @ward == ward and @room == room }
 
 fn Cell.is_free(self) -> Bool {
   @use is :no_demand | :wrong_ward | :blocked_by_isolation | :not_private | :other_group
@@ -37,6 +39,25 @@ fn Minute.room(self, cell: Cell) -> read RoomPlan { @plan.wards[cell.ward].rooms
 
 fn Minute.is_closed(self, cell: Cell) -> Bool {
   @room(cell).closures.any(closure => closure.from <= @now < closure.until)
+}
+
+// Each time that the bed's room was opened, and when it was then due to stand down.
+fn Minute.times_open(self, cell: Cell) -> List<Period> {
+  length = @room(cell).escalation?.length else return []
+  @report.openings
+    .filter(opening => cell.is_in_room(opening.ward, opening.room))
+    .map(opening => Period { from: opening.minute, until: opening.minute + length })
+}
+
+fn Minute.is_stood_down(self, cell: Cell) -> Bool {
+  @room(cell).escalation is not none
+    and not @times_open(cell).any(open => open.from <= @now < open.until)
+}
+
+fn Minute.is_shut(self, cell: Cell) -> Bool { @is_closed(cell) or @is_stood_down(cell) }
+
+fn Minute.has_just_opened(self, cell: Cell) -> Bool {
+  @times_open(cell).any(open => open.from == @now)
 }
 
 fn Minute.bed_of(self, patient: Size) -> Cell? {
@@ -64,7 +85,7 @@ fn Minute.allows(self, cell: Cell, patient: Size, moved: Size? = none) -> Bool {
 }
 
 fn Minute.vacancies(self) -> List<Cell> {
-  @cells.filter(cell => cell.patient is none and not @is_closed(cell))
+  @cells.filter(cell => cell.patient is none and not @is_shut(cell))
 }
 
 // Those who have arrived, and not yet reached a bed.
@@ -94,9 +115,12 @@ fn Minute.check_holders(self) {
   for cell in @cells {
     expect (cell.use is :closed)
       == (cell.patient is none and not cell.is_dirty() and @is_closed(cell))
+    expect (cell.use is :closed | :stood_down)
+      == (cell.patient is none and not cell.is_dirty() and @is_shut(cell))
     patient = cell.patient else continue
     expect not cell.is_free() and @allows(cell, patient)
-    expect cell.use is :occupied | :patient_on_the_way or not @is_closed(cell)
+    expect cell.use is :occupied | :patient_on_the_way or not @is_shut(cell)
+    if cell.use is :patient_on_the_way and @has_just_changed(cell) { expect not @is_shut(cell) }
   }
 
   waiting = @waiting()
@@ -122,9 +146,12 @@ fn Minute.check_nobody_waits_needlessly(self) {
     if held is none or (held?.use == :awaiting_cleaner and on_duty(@plan.cleaners, @now) == 0) {
       expect @count(:patient_on_the_way) >= on_duty(@plan.porters, @now)
         or not @would_a_move_help(patient)
+      expect not @could_open_a_room_for(patient)
     }
   }
 
+  expect @count(:patient_on_the_way) >= on_duty(@plan.porters, @now)
+    or not @could_move_someone_out()
   expect @count(:awaiting_cleaner) == 0 or @count(:being_cleaned) >= on_duty(@plan.cleaners, @now)
   expect @count(:awaiting_porter) == 0
     or @count(:patient_on_the_way) >= on_duty(@plan.porters, @now)
@@ -148,9 +175,14 @@ fn Minute.check_nobody_is_overtaken(self) {
     cell = @bed_of(patient) else continue
     if cell.use is :awaiting_porter { expect @overtaken_by(cell).is_empty() }
     if cell.use is :patient_on_the_way and @has_just_changed(cell) {
-      // Moves come after admissions, so a promise that follows one is made after this porter left.
-      has_move = @report.transfers.any(move => move.minute == @now)
-      expect @overtaken_by(cell).all(dirty => has_move and @has_just_changed(dirty))
+      // Moves and openings come after admissions, so a promise that follows one is made after this
+      // porter left. If a room stood down and opened again, that may be a promise that it had
+      // before.
+      has_later_step = @report.transfers.any(move => move.minute == @now)
+        or @report.openings.any(opening => opening.minute == @now)
+        or @report.moves_out.any(move => move.minute == @now)
+      expect @overtaken_by(cell)
+        .all(dirty => (has_later_step and @has_just_changed(dirty)) or @has_just_opened(dirty))
     }
   }
 }
@@ -159,26 +191,61 @@ fn Minute.has_just_changed(self, cell: Cell) -> Bool {
   @report.beds[cell.number].spells.any(spell => spell.from == @now)
 }
 
-// Only a closure leaves someone who had a promise without one.
+// Only a closure or standing down leaves someone who had a promise without one.
 fn Minute.check_promises_are_kept(self, before: [Cell]) {
   for cell in before.filter(cell => cell.is_dirty() or cell.use is :awaiting_porter) {
     patient = cell.patient else continue
-    expect @bed_of(patient) is not none or @is_closed(cell)
+    expect @bed_of(patient) is not none
+      or @is_closed(cell)
+      or @times_open(cell).any(open => open.until == @now)
   }
+}
+
+// A patient's moves of both kinds, in order.
+fn moves_of(report: Report, patient: Size) -> List<MoveOut> {
+  transfers = report.transfers.map(move => MoveOut {
+    minute: move.minute,
+    patient: move.patient,
+    from_bed: move.from_bed,
+    to_bed: move.to_bed,
+  })
+
+  (transfers + report.moves_out)
+    .filter(move => move.patient == patient)
+    .sorted_by(move => move.minute)
+}
+
+fn Minute.may_move(self, mover: Size, from: Cell) -> Bool {
+  // For someone who outstays the run, the report only shows that they stay until its end.
+  stays_until = @report.journeys[mover].left else @plan.hours * 60
+  from.use is :occupied
+    and not @has_just_changed(from)
+    and stays_until > @now + @plan.trip_minutes
+    and moves_of(@report, mover).count(move => move.minute <= @now) < @plan.move_limit
+}
+
+fn Minute.could_open_a_room_for(self, patient: Size) -> Bool {
+  waited = @now - @plan.arrivals[patient].minute
+  @cells.any(cell => {
+    trigger = @room(cell).escalation?.trigger else return false
+    cell.use is :stood_down and waited >= trigger and @allows(cell, patient)
+  })
+}
+
+fn Minute.could_move_someone_out(self) -> Bool {
+  @cells.any(from => {
+    mover = from.patient else return false
+    @is_stood_down(from)
+      and @may_move(mover, from)
+      and @cells.any(to => to.is_free() and @room(to).escalation is none and @allows(to, mover))
+  })
 }
 
 fn Minute.would_a_move_help(self, waiter: Size) -> Bool {
   @cells.any(from => {
     mover = from.patient else return false
-    moves = @report.transfers.count(move => move.patient == mover and move.minute <= @now)
-
-    // For someone who outstays the run, the report only shows that they stay until its end.
-    stays_until = @report.journeys[mover].left else @plan.hours * 60
-    from.use is :occupied
-      and not @has_just_changed(from)
-      and moves < @plan.move_limit
-      and stays_until > @now + @plan.trip_minutes
-      and not @is_closed(from)
+    @may_move(mover, from)
+      and not @is_shut(from)
       and @allows(from, waiter, moved: mover)
       and (@bed_of(waiter) is none
         or @cells.any(bed => bed.is_free() and (bed.ward, bed.room) == (from.ward, from.room)))
@@ -223,7 +290,12 @@ fn Minute.cause(self, patient: Size) -> Cause {
     }
   }
 
-  if @cells.any(cell => cell.patient is none and @is_closed(cell) and @allows(cell, patient)) {
+  if @cells.any(
+    cell => cell.patient is none
+      and @is_closed(cell)
+      and not @is_stood_down(cell)
+      and @allows(cell, patient)
+  ) {
     return :room_closed
   }
 
@@ -245,6 +317,21 @@ fn Minute.census(self) -> Census {
   }
 }
 
+fn Minute.check_staffed_rooms(self) {
+  first_beds =
+    @cells.filter(cell => @room(cell).escalation is not none and @report.beds[cell.number].bed == 0)
+  expect @report.staffing.size == first_beds.size
+  for at, cell in first_beds {
+    staffing = @report.staffing[at]
+    is_in_use = @cells.any(
+      bed => bed.is_in_room(cell.ward, cell.room) and bed.use is :occupied | :patient_on_the_way
+    )
+    expect cell.is_in_room(staffing.ward, staffing.room)
+    expect staffing.periods.count(period => period.from <= @now < period.until)
+      == if is_in_use or not @is_stood_down(cell) { 1 } else { 0 }
+  }
+}
+
 fn check_each_minute(plan: Plan, report: Report) {
   expect report.beds.size == plan.wards.sum(ward => ward.rooms.sum(room => room.beds))
   var waits = List.filled(plan.arrivals.size, [0; Cause.all.size])
@@ -257,6 +344,7 @@ fn check_each_minute(plan: Plan, report: Report) {
     minute.check_nobody_is_overtaken()
     minute.check_promises_are_kept(cells_before)
     minute.check_reasons()
+    minute.check_staffed_rooms()
     cells_before = minute.cells
     for patient in minute.waiting() { waits[patient][Int(minute.cause(patient))] += 1 }
     for cell in minute.cells { bed_minutes[now / 60][Int(cell.use)] += 1 }
@@ -268,6 +356,10 @@ fn check_each_minute(plan: Plan, report: Report) {
 
   expect report.journeys.map(journey => journey.wait.minutes) == waits
   expect report.hours.map(hour => hour.bed_minutes) == bed_minutes
+  for room in report.staffing {
+    expect room.minutes == room.periods.sum(period => period.until - period.from)
+    expect room.periods.all(period => 0 <= period.from < period.until <= plan.hours * 60)
+  }
 }
 
 // A bed is cleaned for the full time after each patient, before anything else happens to it.
@@ -322,7 +414,7 @@ fn trips_of(report: Report, patient: Size) -> List<(Size, Spell)> {
 
 fn check_moves(plan: Plan, report: Report, patient: Size) {
   trips = trips_of(report, patient)
-  moves = report.transfers.filter(move => move.patient == patient)
+  moves = moves_of(report, patient)
   expect moves.size == max(trips.size - 1, 0) and moves.size == report.journeys[patient].moves
   expect moves.size <= plan.move_limit
   for (_, trip) in trips {
@@ -332,12 +424,33 @@ fn check_moves(plan: Plan, report: Report, patient: Size) {
   for at, move in moves {
     expect (move.from_bed, move.to_bed) == (trips[at].0, trips[at + 1].0)
     expect move.minute == trips[at + 1].1.from
+  }
 
+  for move in report.transfers.filter(move => move.patient == patient) {
     // It was made for someone who was waiting, and they now have a bed.
     minute = minute_of(plan, report, move.minute)
     expect minute.waiting().has(move.for_patient) and minute.bed_of(move.for_patient) is not none
     expect minute.need(move.for_patient).wards.has(report.beds[move.from_bed].ward)
   }
+}
+
+// The room was stood down and out of any closure, and the patient had waited its trigger.
+fn Minute.check_opening(self, opening: Opening) {
+  cell = @cells.first_where(cell => cell.is_in_room(opening.ward, opening.room))
+    else panic("it's in the plan")
+  trigger = @room(cell).escalation?.trigger else panic("it's an escalation room")
+  expect @times_open(cell).count(open => open.from <= @now < open.until) == 1
+    and not @is_closed(cell)
+  expect @now >= @plan.arrivals[opening.patient].minute + trigger
+  expect @waiting().has(opening.patient) and @bed_of(opening.patient) is not none
+  expect @need(opening.patient).wards.has(opening.ward)
+}
+
+// The move may itself let the room open again.
+fn Minute.check_move_out(self, move: MoveOut) {
+  from = @cells[move.from_bed]
+  expect @is_stood_down(from) or @has_just_opened(from)
+  expect @room(@cells[move.to_bed]).escalation is none
 }
 
 fn check_discharge(plan: Plan, report: Report, patient: Size) {
@@ -365,6 +478,12 @@ fn audit(plan: Plan) -> Report {
     check_discharge(plan, report, patient)
   }
 
+  for opening in report.openings {
+    minute_of(plan, report, opening.minute).check_opening(opening)
+  }
+
+  for move in report.moves_out { minute_of(plan, report, move.minute).check_move_out(move) }
+
   report
 }
 
@@ -372,10 +491,8 @@ test "every rule holds in an invented hospital" (seed: Int) { _ = audit(invented
 
 test "every rule holds in hospitals that between them show every reason and cause" {
   set_time_limit(120s)
-  var reports = List.filled_by(2000, seed => audit(invented.plan_from(seed)))
-  var unvisited = Plan { ..invented.plan_with_many_moves(0), arrivals: [] }
-  unvisited.wards[0].rooms[0].escalation = Escalation { trigger: 0, length: 1 }
-  reports.push(audit(unvisited))
+  reports = List.filled_by(2000, seed => audit(invented.plan_from(seed)))
+    + List.filled_by(20, seed => audit(invented.plan_with_escalation(seed)))
   hours = reports.flat_map(report => report.hours)
   journeys = reports.flat_map(report => report.journeys)
   for use in Use.all { expect hours.any(hour => hour.bed_minutes[Int(use)] > 0) }
@@ -406,4 +523,25 @@ test "every rule holds when much happens in the same minute" {
 test "every rule holds when many wait for dirty beds" {
   set_time_limit(120s)
   for seed in 0..1000 { _ = audit(invented.plan_with_dirty_beds(seed)) }
+}
+
+test "every rule holds with escalation rooms" {
+  set_time_limit(120s)
+  reports = List.filled_by(2000, seed => audit(invented.plan_with_escalation(seed)))
+
+  // Between them, someone is moved both ways, and a move out lets its room open again at once.
+  expect reports.any(
+    report => report.moves_out.any(out => report.transfers.any(move => move.patient == out.patient))
+  )
+  expect reports.any(report => report.moves_out.any(out => report.openings.any(opening => {
+    bed = report.beds[out.from_bed]
+    (opening.minute, opening.ward, opening.room) == (out.minute, bed.ward, bed.room)
+  })))
+}
+
+test "every rule holds with escalation rooms over nine days" {
+  set_time_limit(120s)
+  for seed in 0..30 {
+    _ = audit(invented.with_escalation(invented.plan_over_days(seed)))
+  }
 }
