@@ -30,6 +30,16 @@ var scenarios = []scenario{
 		plan.Cleaners = append(slices.Clone(plan.Cleaners), evening)
 	}},
 	{"no transfers", func(plan *beds.Plan) { plan.MoveLimit = 0 }},
+	{"escalation bays", addEscalationBays},
+}
+
+// addEscalationBays gives each ward one more bay of four, which opens after a wait of four hours.
+func addEscalationBays(plan *beds.Plan) {
+	bay := beds.Room{Beds: 4, Escalation: &beds.Escalation{Trigger: 4 * hour, Length: 12 * hour}}
+	plan.Wards = slices.Clone(plan.Wards)
+	for i, ward := range plan.Wards {
+		plan.Wards[i].Rooms = append(slices.Clone(ward.Rooms), bay)
+	}
 }
 
 func main() {

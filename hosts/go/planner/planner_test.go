@@ -6,6 +6,7 @@ import (
 	"math"
 	"os"
 	"path/filepath"
+	"reflect"
 	"strings"
 	"testing"
 
@@ -70,13 +71,62 @@ func TestASummaryLeavesOutTheWarmUp(t *testing.T) {
 	}
 }
 
+func TestASummaryCountsLongWaitsAndStaffingAfterTheWarmUp(t *testing.T) {
+	const start = warmUpDays * day
+	plan := beds.Plan{Hours: (warmUpDays + 2) * 24, Arrivals: []beds.Arrival{{Minute: start - 1}}}
+	report := &beds.Report{
+		Journeys: []beds.Journey{{Wait: beds.Wait{beds.WaitNoBed: day}, Moves: 1}},
+		MovesOut: []beds.MoveOut{{Patient: 0}, {Patient: 1}},
+		Staffing: []beds.Staffing{
+			{Periods: []beds.Period{{From: 0, Until: day}, {From: start - day, Until: start + hour}}},
+			{Periods: []beds.Period{{From: start + day, Until: start + day + 2*hour}}},
+		},
+		Hours: make([]beds.Hour, plan.Hours),
+	}
+	for _, minutes := range []int{240, 241, 720, 721} {
+		plan.Arrivals = append(plan.Arrivals, beds.Arrival{Minute: start})
+		wait := beds.Wait{beds.WaitNoBed: minutes - 10, beds.WaitTrip: 10}
+		report.Journeys = append(report.Journeys, beds.Journey{Wait: wait, Moves: 1})
+	}
+
+	s := summarize("", plan, report)
+	if s.overFourHours != 3 || s.overTwelveHours != 1 || s.transfers != 3 || s.staffedHoursPerDay() != 1.5 {
+		t.Errorf("it adds up to %+v", s)
+	}
+}
+
+func TestEscalationBaysCutLongWaits(t *testing.T) {
+	usual := invent(4, 91, 6, 1)
+	var summaries []summary
+	for _, scenario := range []scenario{scenarios[0], scenarios[4]} {
+		plan := usual
+		scenario.change(&plan)
+		report, err := beds.Simulate(plan)
+		if err != nil {
+			t.Fatal(err)
+		}
+		summaries = append(summaries, summarize(scenario.name, plan, report))
+	}
+	before, after := summaries[0], summaries[1]
+	if after.overTwelveHours >= before.overTwelveHours || before.staffedMinutes != 0 || after.staffedMinutes == 0 {
+		t.Errorf("it went from %+v to %+v", before, after)
+	}
+	if !reflect.DeepEqual(usual, invent(4, 91, 6, 1)) {
+		t.Error("the bays were added to the plan that the other scenarios share")
+	}
+}
+
 func TestTheTableOfAnEmptyHospital(t *testing.T) {
 	var out strings.Builder
 	if err := run([]string{"-wards", "1", "-days", "1", "-arrivals", "0"}, &out); err != nil {
 		t.Fatal(err)
 	}
 	words := strings.Join(strings.Fields(out.String()), " ")
-	for _, want := range []string{"Mean wait in minutes 0 0 0 0", "closed 96.0 96.0", "no demand 576.0 576.0"} {
+	for _, want := range []string{
+		"Mean wait in minutes 0 0 0 0 0", "closed 96.0 96.0", "no demand 576.0 576.0",
+		"waited over 4 hours 0 0 0 0 0", "waited over 12 hours 0 0 0 0 0",
+		"stood down 0.0 0.0 0.0 0.0 96.0", "Staffed escalation hours a day 0.0 0.0 0.0 0.0 0.0",
+	} {
 		if !strings.Contains(words, want) {
 			t.Errorf("%q isn't in\n%s", want, out.String())
 		}

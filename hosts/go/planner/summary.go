@@ -12,6 +12,8 @@ import (
 type summary struct {
 	name                                  string
 	days, patients, unadmitted, transfers int
+	overFourHours, overTwelveHours        int // How many patients waited that long.
+	staffedMinutes                        int // Of all the escalation rooms.
 	wait                                  beds.Wait
 	bedMinutes                            [24][beds.UseCount]int // By the hour of the day.
 	waiting                               [24]int                // By the hour of the day.
@@ -30,6 +32,26 @@ func summarize(name string, plan beds.Plan, report *beds.Report) summary {
 		}
 		for cause, minutes := range journey.Wait {
 			s.wait[cause] += minutes
+		}
+		if journey.Wait.Total() > 4*hour {
+			s.overFourHours++
+		}
+		if journey.Wait.Total() > 12*hour {
+			s.overTwelveHours++
+		}
+	}
+
+	// A journey's moves include these, which aren't transfers.
+	for _, move := range report.MovesOut {
+		if plan.Arrivals[move.Patient].Minute >= warmUpDays*day {
+			s.transfers--
+		}
+	}
+	for _, room := range report.Staffing {
+		for _, period := range room.Periods {
+			if period.Until > warmUpDays*day {
+				s.staffedMinutes += period.Until - max(period.From, warmUpDays*day)
+			}
 		}
 	}
 	for i, h := range report.Hours[warmUpDays*24:] {
@@ -64,10 +86,14 @@ func (s summary) bedHoursPerDay(use beds.Use) (total float64) {
 	return total
 }
 
+func (s summary) staffedHoursPerDay() float64 {
+	return float64(s.staffedMinutes) / float64(hour*s.days)
+}
+
 func printTable(out io.Writer, summaries []summary) error {
 	table := tabwriter.NewWriter(out, 0, 0, 2, ' ', tabwriter.AlignRight)
 	row := func(label, format string, cell func(summary) any) {
-		fmt.Fprintf(table, "%-24s\t", label)
+		fmt.Fprintf(table, "%-30s\t", label)
 		for _, s := range summaries {
 			fmt.Fprintf(table, format+"\t", cell(s))
 		}
@@ -78,6 +104,8 @@ func printTable(out io.Writer, summaries []summary) error {
 	row("Patients", "%d", func(s summary) any { return s.patients })
 	row("  still waiting", "%d", func(s summary) any { return s.unadmitted })
 	row("  transfers", "%d", func(s summary) any { return s.transfers })
+	row("  waited over 4 hours", "%d", func(s summary) any { return s.overFourHours })
+	row("  waited over 12 hours", "%d", func(s summary) any { return s.overTwelveHours })
 	row("Mean wait in minutes", "%.0f", func(s summary) any { return s.perPatient(s.wait.Total()) })
 	for cause := range beds.Cause(beds.CauseCount) {
 		row("  "+cause.String(), "%.0f", func(s summary) any { return s.perPatient(s.wait[cause]) })
@@ -86,5 +114,6 @@ func printTable(out io.Writer, summaries []summary) error {
 	for use := range beds.Use(beds.UseCount) {
 		row("  "+use.String(), "%.1f", func(s summary) any { return s.bedHoursPerDay(use) })
 	}
+	row("Staffed escalation hours a day", "%.1f", func(s summary) any { return s.staffedHoursPerDay() })
 	return table.Flush()
 }
