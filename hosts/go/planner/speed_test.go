@@ -112,14 +112,31 @@ func TestTimeKeepsInStepWithTheLengthOfARun(t *testing.T) {
 		"porters": func(plan *beds.Plan) { plan.Porters = []beds.Shift{{Minutes: 12 * hour, People: 1}} },
 	}
 	for name, cause := range shortages {
-		t.Run("too few "+name, func(t *testing.T) {
-			planOf := func(days int) beds.Plan {
-				plan := invent(wards, days-warmUpDays, 6, 1)
-				drawWards(&plan, 5, wards)
-				cause(&plan)
-				return plan
-			}
-			expectCostWithin(t, 24, planOf(shortDays), planOf(8*shortDays))
-		})
+		for suffix, change := range map[string]func(*beds.Plan){"": func(*beds.Plan) {}, " with escalation bays": addEscalationBays} {
+			t.Run("too few "+name+suffix, func(t *testing.T) {
+				planOf := func(days int) beds.Plan {
+					plan := invent(wards, days-warmUpDays, 6, 1)
+					drawWards(&plan, 5, wards)
+					cause(&plan)
+					change(&plan)
+					return plan
+				}
+				expectCostWithin(t, 24, planOf(shortDays), planOf(8*shortDays))
+			})
+		}
+	}
+}
+
+// With no porters, the queue only grows. The bay either opens again in every minute, or stays stood
+// down while everyone waits for its trigger.
+func TestTimeKeepsInStepWhateverTheTriggerAndLength(t *testing.T) {
+	for _, trigger := range []int{0, 1000 * day} {
+		planOf := func(days int) beds.Plan {
+			plan := invent(1, days-warmUpDays, 100, 1)
+			plan.Porters = nil
+			plan.Wards[0].Rooms = []beds.Room{{Beds: 2, Escalation: &beds.Escalation{Trigger: trigger, Length: 1}}}
+			return plan
+		}
+		expectCostWithin(t, 24, planOf(20), planOf(8*20))
 	}
 }
