@@ -53,6 +53,10 @@ pub type Board {
     every r in listed { r < @rooms.size and @rooms[r].ward == ward }
   }
 
+  claim every r, room in @rooms {
+    if room.escalation is not none { @escalation_rooms.has(r) }
+  }
+
   // A bed's holder has that bed and no other, and it's on a ward that can care for them.
   claim every r, room in @rooms {
     every b, bed in room.beds {
@@ -215,6 +219,7 @@ pub fn Board.new(plan: Plan) -> Board {
   claim bed_count(result.rooms) == plan.bed_count()
   claim every room in result.rooms { is_in_plan(room, plan) }
   claim result.follows(plan)
+  claim every room in result.rooms { room.is_stood_down == (room.escalation is not none) }
   claim result.patients.size == plan.arrivals.size
   claim every id, patient in result.patients {
     need = plan.arrivals[id].need

@@ -1,5 +1,7 @@
 // Decides when an escalation room opens, and who is moved out once it has stood down.
 
+part proofs/escalation
+
 import ./board { Board, Place }
 import ./placement
 import ./queue { Ticket }
@@ -13,13 +15,71 @@ pub data Call { minute: Int, ticket: Ticket, ward_choice: Size, place: Place }
 
 Call is Ordered
 
+// Whether the bed is clean and nobody's, and its room is stood down, out of any closure, and would
+// suit the patient.
+pub spec fn could_open(board: Board, patient: Size, place: Place) -> Bool {
+  board.is_clean(place)
+    and board.rooms[place.room].beds[place.bed].holder is none
+    and board.rooms[place.room].is_stood_down
+    and not board.rooms[place.room].is_closed
+    and board.patients.get(patient) is some(waiter)
+    and waiter.wards.has(board.rooms[place.room].ward)
+    and board.rooms[place.room].is_fit_for(waiter.guest.group, waiter.guest.is_isolated, none)
+}
+
+// The minute from which the patient has waited the room's trigger.
+pub spec fn triggered_at(board: Board, ticket: Ticket, room: Size) -> Int {
+  ticket.arrived + (board.rooms.get(room)?.escalation?.trigger else 0)
+}
+
+// Whether the room could be opened for the patient, and this is the first minute in which it may.
+pub spec fn Call.is_true(self, board: Board, now: Int) -> Bool {
+  could_open(board, @ticket.patient, @place)
+    and @minute == max(triggered_at(board, @ticket, @place.room), now)
+}
+
+// Whether the call comes before this room could be opened for this patient, or else in that minute
+// and for nobody who arrived later.
+pub spec fn is_no_later(first: Call?, board: Board, ticket: Ticket, room: Size, now: Int) -> Bool {
+  minute = max(triggered_at(board, ticket, room), now)
+  first is some(call)
+    and (call.minute < minute or (call.minute == minute and call.ticket <= ticket))
+}
+
 // The first room that will open for any of these patients, from `now` on, if nothing else changes.
 pub fn next_call(board: Board, waiters: [Ticket], now: Int) -> Call? {
+  claim if result is some(call) { waiters.has(call.ticket) and call.is_true(board, now) }
+  claim every ticket in waiters {
+    every place: Place {
+      if could_open(board, ticket.patient, place) {
+        is_no_later(result, board, ticket, place.room, now)
+      }
+    }
+  }
+
   var first: Call? = none
-  for ticket in waiters {
+  for turn, ticket in waiters {
+    invariant if first is some(call) { waiters.has(call.ticket) and call.is_true(board, now) }
+    invariant overlooks_nobody(first, board, waiters[..turn], now)
+
     patient = board.patients[ticket.patient]
     for ward_choice, ward in patient.wards {
-      for at in board.rooms_by_ward[ward] {
+      invariant if first is some(call) { waiters.has(call.ticket) and call.is_true(board, now) }
+      invariant overlooks_nobody(first, board, waiters[..turn], now)
+      invariant overlooks_no_ward(first, board, ticket, patient.wards[..ward_choice], now)
+
+      for position, at in board.rooms_by_ward[ward] {
+        invariant if first is some(call) { waiters.has(call.ticket) and call.is_true(board, now) }
+        invariant overlooks_nobody(first, board, waiters[..turn], now)
+        invariant overlooks_no_ward(first, board, ticket, patient.wards[..ward_choice], now)
+        invariant overlooks_no_room(
+          first,
+          board,
+          ticket,
+          board.rooms_by_ward[ward][..position],
+          now,
+        )
+
         room = board.rooms[at]
         if not room.is_stood_down or room.is_closed { continue }
         bed = room.beds.find(Bed { stage: :clean, holder: none }) else continue
@@ -37,12 +97,42 @@ pub fn next_call(board: Board, waiters: [Ticket], now: Int) -> Call? {
   first
 }
 
+// Whether the move is allowed, and is from a stood-down room to an ordinary one.
+pub spec fn is_move_out(move: Move, board: Board, timing: Timing) -> Bool {
+  move.is_allowed(board, timing)
+    and board.rooms[move.from.room].is_stood_down
+    and not board.is_escalation_room(move.to.room)
+}
+
+pub spec fn is_left_behind(board: Board, patient: Size) -> Bool {
+  board.patients.get(patient)?.place is some(place)
+    and board.rooms[place.room].is_stood_down
+    and board.rooms[place.room].beds[place.bed].stage is :occupied
+}
+
 // The patients who are in bed in a room that has stood down.
 pub fn left_behind(board: Board) -> List<Size> {
+  claim every patient: Size { result.has(patient) == is_left_behind(board, patient) }
+
   var patients = List<Size>()
-  for at in board.escalation_rooms {
+  for position, at in board.escalation_rooms {
+    invariant every patient: Size {
+      patients.has(patient)
+        == (is_left_behind(board, patient)
+          and board.patients[patient].place is some(place)
+          and board.escalation_rooms[..position].has(place.room))
+    }
+
     if not board.rooms[at].is_stood_down { continue }
-    for bed in board.rooms[at].beds {
+    for number, bed in board.rooms[at].beds {
+      invariant every patient: Size {
+        patients.has(patient)
+          == (is_left_behind(board, patient)
+            and board.patients[patient].place is some(place)
+            and (board.escalation_rooms[..position].has(place.room)
+              or (place.room == at and place.bed < number)))
+      }
+
       if bed.stage is :occupied and bed.holder is some(guest) { patients.push(guest.patient) }
     }
   }
@@ -57,8 +147,20 @@ pub fn first_move_out(
   vacancies: Vacancies,
   tickets: [Ticket],
   timing: Timing,
-) -> Move? {
+) -> (Ticket, Move)? {
   proved require vacancies.are_of(board)
+  proved require every ticket in tickets { is_left_behind(board, ticket.patient) }
+  claim if result is some((ticket, move)) {
+    tickets.has(ticket) and move.patient == ticket.patient and is_move_out(move, board, timing)
+  }
+
+  claim every other in tickets {
+    every move: Move {
+      if move.patient == other.patient and is_move_out(move, board, timing) {
+        result is some((ticket, _)) and ticket <= other
+      }
+    }
+  }
 
   var first: (Ticket, Move)? = none
   for ticket in tickets {
@@ -72,5 +174,5 @@ pub fn first_move_out(
     }
   }
 
-  first.map(((_, move)) => move)
+  first
 }

@@ -98,6 +98,13 @@ type Hospital {
   claim every method { identical(@plan, old @plan) }
   claim every method except [wait_until] { @now == old @now }
 
+  // Only `open_room` opens a room, so what that requires holds of every opening.
+  claim every method except [open_room, do_this_minute] {
+    @board.rooms.size == (old @board).rooms.size and every r, room in @board.rooms {
+      if (old @board).rooms[r].is_stood_down { room.is_stood_down }
+    }
+  }
+
   // Nobody who is waiting is forgotten, until the queue is emptied at the end of the run.
   claim every method except [empty_queue, leave_queue] {
     every ticket: Ticket {
@@ -177,6 +184,41 @@ spec fn Hospital.has_no_move_to_make(self) -> Bool {
   every ticket: Ticket {
     every move: Move { not @could_move_for(ticket, move) }
   }
+}
+
+// Whether the bed's room could be opened for the patient, once they had waited its trigger.
+spec fn Hospital.could_open_for(self, ticket: Ticket, place: Place) -> Bool {
+  @awaits_move(ticket) and escalation.could_open(@board, ticket.patient, place)
+}
+
+// If nothing changes, no room could be opened now, or in any minute before `until`.
+spec fn Hospital.has_no_room_to_open(self, until: Int) -> Bool {
+  every ticket: Ticket {
+    every place: Place {
+      if @could_open_for(ticket, place) {
+        until <= escalation.triggered_at(@board, ticket, place.room)
+      }
+    }
+  }
+}
+
+// Whether the move is out of a stood-down room, and a porter could make it now.
+spec fn Hospital.could_move_out(self, move: Move) -> Bool {
+  @porters.could_start_job(@now)
+    and Int.of(@now + @plan.trip_minutes) is some(end)
+    and escalation.is_move_out(move, @board, Timing { start: @now, end, stays: @stays })
+}
+
+spec fn Hospital.has_nobody_to_move_out(self) -> Bool {
+  every move: Move { not @could_move_out(move) }
+}
+
+// Whether the bed team has done all that it can in this minute, apart from sending cleaners.
+spec fn Hospital.is_settled(self) -> Bool {
+  @has_no_bed_to_offer()
+    and @has_no_move_to_make()
+    and @has_no_room_to_open(until: @now + 1)
+    and @has_nobody_to_move_out()
 }
 
 // Whether no earlier arrival of the patient's group and need of isolation waits for a dirty bed on
@@ -278,6 +320,16 @@ fn is_sooner(a: Due, b: Due) -> Bool { a.minute < b.minute }
 
 // The end of a cleaners' shift counts, because it may leave someone stranded.
 fn Hospital.next_change(self) -> Int? {
+  // No trigger is slept through.
+  claim every ticket: Ticket {
+    every place: Place {
+      if @could_open_for(ticket, place) {
+        result is some(minute)
+          and minute <= max(escalation.triggered_at(@board, ticket, place.room), @now)
+      }
+    }
+  }
+
   minutes = [
     @diary.peek()?.minute,
     @cleaners.next_start(@now),
@@ -291,7 +343,7 @@ fn Hospital.next_change(self) -> Int? {
 // Lets time pass in which nothing changes. No other method can, so what this requires holds in
 // every minute.
 fn Hospital.wait_until(edit self, minute: Int) {
-  proved require @has_no_bed_to_offer() and @has_no_move_to_make()
+  proved require @is_settled() and @has_no_room_to_open(until: minute)
   claim @now == minute
 
   @record_waits(minute - @now)
@@ -381,7 +433,7 @@ fn Hospital.bed_histories(self) -> List<BedHistory> {
 }
 
 fn Hospital.do_this_minute(edit self) {
-  claim @has_no_bed_to_offer() and @has_no_move_to_make()
+  claim @is_settled()
 
   while @diary.peek() is some(due) and due.minute == @now {
     event = due.event
@@ -758,6 +810,14 @@ fn Hospital.make_transfer(edit self, waiter: Size, move: Move) {
   spec free_bed = @board.rooms[move.from.room].beds.find(Bed {})
   spec freed = Place { room: move.from.room, bed: free_bed else move.from.bed }
   @leave_bed(move.patient)
+  spec vacated = @board
+  prove every other: Size {
+    if vacated.suits(move.from.room, other, leaver: other)
+        and before.board.patients[other].place is none {
+      before.board.suits(move.from.room, other, leaver: move.patient)
+    }
+  }
+
   prove would_take(@board, @ticket(waiter), freed, must_be_clean)
   prove every place: Place {
     if would_take(@board, @ticket(waiter), place, must_be_clean) { place.room == move.from.room }
@@ -770,12 +830,23 @@ fn Hospital.make_transfer(edit self, waiter: Size, move: Move) {
     if would_take(@board, @ticket(waiter), place, must_be_clean) { place.room == move.from.room }
   }
 
+  prove every other: Size {
+    if @board.suits(move.from.room, other, leaver: other) {
+      vacated.suits(move.from.room, other, leaver: other)
+    }
+  }
+
   @start_trip(move.patient)
 
   // So the search below always finds a bed.
   prove would_take(@board, @ticket(waiter), freed, must_be_clean)
   place =
     placement.best_bed(@board, Vacancies.new(@board), waiter) else panic("the move freed a place")
+  prove place.room == move.from.room
+  prove every other: Size {
+    if @board.could_have(other, place) { vacated.suits(move.from.room, other, leaver: other) }
+  }
+
   prove every other: Ticket {
     if @is_queuing(other) and @board.could_have(other.patient, place) {
       before.is_queuing(other)
@@ -797,11 +868,62 @@ fn Hospital.make_transfer(edit self, waiter: Size, move: Move) {
 
 // The next room to open, now or later, if nothing else changes first.
 fn Hospital.next_call(self) -> Call? {
+  claim if result is some(call) { @awaits_move(call.ticket) and call.is_true(@board, @now) }
+  claim every other: Ticket {
+    every place: Place {
+      if @could_open_for(other, place) {
+        escalation.is_no_later(result, @board, other, place.room, @now)
+      }
+    }
+  }
+
   if @board.escalation_rooms.is_empty() { return none }
-  escalation.next_call(@board, @turns_for_moves(), @now)
+  turns = @turns_for_moves()
+
+  // A room that could be opened for someone in a line could be for the patient at its front.
+  prove every other: Ticket {
+    every place: Place {
+      if @is_queuing(other) and escalation.could_open(@board, other.patient, place) {
+        @line_for(other, place.room) is some(want)
+          and @queue.is_in_line(want, other)
+          and any front in turns { front <= other and @queue.is_in_line(want, front) }
+      }
+    }
+  }
+
+  prove every other: Ticket {
+    every place: Place {
+      if @could_open_for(other, place) {
+        any front in turns {
+          front <= other and escalation.could_open(@board, front.patient, place)
+        }
+      }
+    }
+  }
+
+  escalation.next_call(@board, turns, @now)
 }
 
 fn Hospital.open_room(edit self, ticket: Ticket, place: Place) {
+  proved require @could_open_for(ticket, place)
+    and @has_no_bed_to_offer()
+    and @has_no_move_to_make()
+
+  // The patient has waited the plan's trigger, and no room could be opened for an earlier arrival.
+  proved require @board.rooms[place.room].escalation is some(planned)
+    and @now - @plan.arrivals[ticket.patient].minute >= planned.trigger
+  proved require every other: Ticket {
+    every bed: Place {
+      if @could_open_for(other, bed) and escalation.triggered_at(@board, other, bed.room) <= @now {
+        ticket <= other
+      }
+    }
+  }
+
+  // They get the clean bed, and nobody is left without one.
+  claim @board.patients[ticket.patient].place == place and @board.is_clean(place)
+  claim @board.has_a_bed_for_all_in(old @board)
+
   @board.set_stood_down(place.room, false)
   @promise(ticket, place)
 
@@ -819,12 +941,30 @@ fn Hospital.open_room(edit self, ticket: Ticket, place: Place) {
 
 // The earliest arrival who can be moved out of a stood-down room, if a porter is spare to do it.
 fn Hospital.next_move_out(self) -> Move? {
+  claim if result is some(move) { escalation.is_move_out(move, @board, @move_timing()) }
+  claim every other: Move {
+    if @could_move_out(other) {
+      result is some(move) and @ticket(move.patient) <= @ticket(other.patient)
+    }
+  }
+
   tickets = escalation.left_behind(@board).map(patient => @ticket(patient))
   if tickets.is_empty() or not @porters.has_someone_spare(@now) { return none }
-  escalation.first_move_out(@board, Vacancies.new(@board), tickets, @move_timing())
+  (_, move) = try escalation.first_move_out(@board, Vacancies.new(@board), tickets, @move_timing())
+  move
 }
 
 fn Hospital.move_out(edit self, move: Move) {
+  proved require escalation.is_move_out(move, @board, @move_timing())
+
+  // It takes no bed that someone is waiting for, and no porter who could make a transfer.
+  proved require @has_no_bed_to_offer()
+    and @has_no_move_to_make()
+    and @has_no_room_to_open(until: @now + 1)
+
+  claim @board.patients[move.patient].place == move.to
+  claim @board.has_a_bed_for_all_in(old @board)
+
   @leave_bed(move.patient)
 
   // allow(slow-guard): It looks at one patient's wards, and is what keeps them off any other.
@@ -841,11 +981,11 @@ fn Hospital.move_out(edit self, move: Move) {
 }
 
 fn Hospital.send_cleaners(edit self) {
-  proved require @has_no_bed_to_offer() and @has_no_move_to_make()
-  claim @has_no_bed_to_offer() and @has_no_move_to_make()
+  proved require @is_settled()
+  claim @is_settled()
 
   while @cleaners.has_someone_spare(@now) {
-    invariant @has_no_bed_to_offer() and @has_no_move_to_make()
+    invariant @is_settled()
 
     at = @cleaning_jobs.find_min_by(job => @urgency(job)) else return
     job = @cleaning_jobs.swap_remove(at)
