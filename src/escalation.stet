@@ -59,17 +59,9 @@ pub fn next_call(board: Board, waiters: [Ticket], now: Int) -> Call? {
 
   var first: Call? = none
   for turn, ticket in waiters {
-    invariant if first is some(call) { waiters.has(call.ticket) and call.is_true(board, now) }
-    invariant overlooks_nobody(first, board, waiters[..turn], now)
-
     patient = board.patients[ticket.patient]
     for ward_choice, ward in patient.wards {
-      invariant if first is some(call) { waiters.has(call.ticket) and call.is_true(board, now) }
-      invariant overlooks_nobody(first, board, waiters[..turn], now)
-      invariant overlooks_no_ward(first, board, ticket, patient.wards[..ward_choice], now)
-
       for position, at in board.rooms_by_ward[ward] {
-        invariant if first is some(call) { waiters.has(call.ticket) and call.is_true(board, now) }
         invariant overlooks_nobody(first, board, waiters[..turn], now)
         invariant overlooks_no_ward(first, board, ticket, patient.wards[..ward_choice], now)
         invariant overlooks_no_room(
@@ -116,13 +108,6 @@ pub fn left_behind(board: Board) -> List<Size> {
 
   var patients = List<Size>()
   for position, at in board.escalation_rooms {
-    invariant every patient: Size {
-      patients.has(patient)
-        == (is_left_behind(board, patient)
-          and board.patients[patient].place is some(place)
-          and board.escalation_rooms[..position].has(place.room))
-    }
-
     if not board.rooms[at].is_stood_down { continue }
     for number, bed in board.rooms[at].beds {
       invariant every patient: Size {

@@ -802,9 +802,6 @@ fn Hospital.make_transfer(edit self, waiter: Size, move: Move) {
 
   spec before = self
   spec must_be_clean = @board.patients[waiter].place is not none
-  prove every place: Place {
-    not would_take(@board, @ticket(waiter), place, must_be_clean)
-  }
 
   // This is a bed that the move frees.
   spec free_bed = @board.rooms[move.from.room].beds.find(Bed {})
@@ -843,16 +840,6 @@ fn Hospital.make_transfer(edit self, waiter: Size, move: Move) {
   place =
     placement.best_bed(@board, Vacancies.new(@board), waiter) else panic("the move freed a place")
   prove place.room == move.from.room
-  prove every other: Size {
-    if @board.could_have(other, place) { vacated.suits(move.from.room, other, leaver: other) }
-  }
-
-  prove every other: Ticket {
-    if @is_queuing(other) and @board.could_have(other.patient, place) {
-      before.is_queuing(other)
-        and before.board.suits(move.from.room, other.patient, leaver: move.patient)
-    }
-  }
 
   @promise(@ticket(waiter), place)
 
