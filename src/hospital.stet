@@ -442,7 +442,8 @@ fn Hospital.do_this_minute(edit self) {
   }
 
   // Porters admit patients before they move any. A move may free beds for several, and whoever gets
-  // a dirty bed by an exchange may find a clean one elsewhere.
+  // a dirty bed by an exchange may find a clean one elsewhere. An opening frees beds too, and a
+  // move out may let its room open for someone else.
   loop {
     @promise_beds()
     if exchange.find(@board, @promised) is some((earlier, later)) {
