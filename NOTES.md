@@ -1,7 +1,7 @@
 # Notes
 
 ## Open questions about the spec
-- Should "last resort" also rank transfers? The ticket only gives an order for choosing a bed, so it decides where the moved patient goes, but not which move is made. A move that frees a place in an open escalation room, or fills one, can therefore be chosen over one that uses only ordinary rooms.
+- Should a starting bed ever be allowed to break rule 3? The ticket's list of refusals leaves out a start on a ward that the patient doesn't list, in a room kept for another group, or beside someone whom their group or isolation rules out. A real bed board may have those. The rule outranks the ticket, so they're refused too. To run such a board, add the ward to the patient's list, or make the room mixed.
 
 ## Rules that must always hold
 1. A bed is never promised to two people, and nobody holds two beds.
@@ -15,6 +15,7 @@
 9. Neither an exchange nor a move leaves anyone who had a promise without one.
 10. An escalation room opens only for someone who has waited its trigger, and no minute passes while one could be opened.
 11. Nobody is promised a bed in a room while it's stood down.
+12. A patient who starts in a bed has no wait, and getting there uses no porter and none of their moves.
 
 ## Other rules
 **Beds**
@@ -26,6 +27,13 @@
 - A promise counts toward a room's restrictions as soon as it's made.
 - Someone who was promised a dirty bed takes a suitable free one if that turns up first. They get one that's promised to someone else only by an exchange.
 - Within a minute, vacant beds are handed out, then promises are exchanged, then porters are sent to admit, then transfers are made, then escalation rooms are opened, then patients are moved out of them, and then cleaners are sent. After each exchange, transfer, opening or move out, that order starts again. A porter who has set off isn't called back.
+
+**Starting beds**
+- An arrival may name the bed that they start in, by its ward, room and bed, numbered as in the report.
+- They're in it at minute 0, before anything else happens, wherever they come in the plan, and even if a closure covers that minute. They're admitted at 0, and the first census counts them as occupied and not as waiting.
+- From then on they're like anyone who has just reached a bed. Their care counts from minute 0, they leave by the habit of that bed's ward, and they can be moved from minute 1.
+- The plan is refused if their minute isn't 0, if the bed doesn't exist or is in an escalation room, if someone before them in the plan names the same bed, or if starting there would break rule 3. Of two who can't share a room, it's the later in the plan who is refused.
+- The error names the first such arrival, and says what's wrong. A number that's out of range anywhere else in the plan is reported ahead of it.
 
 **Exchanges**
 - Two waiting patients exchange promises if they're in the same group, both or neither need isolation, their beds are on the same ward, and only the later arrival's bed is clean. It doesn't matter how the later one came by it, so long as no porter has come for them.
@@ -40,6 +48,7 @@
 - A transfer is made only by a porter who has nobody to admit. The freed place is promised to the waiter at once.
 - The moved patient goes to a clean bed in another room, on any of their own wards. Their old bed has to be cleaned.
 - The best move frees a clean bed. After that, it's on the waiter's earliest ward, and then it moves whoever has been moved least. A tie goes to the first bed in the plan.
+- An escalation room's being a "last resort" decides where the moved patient goes, but doesn't rank transfers. The owner has settled that.
 - Nobody is moved in the minute that they reach a bed, or if they'd go home by the end of the trip.
 
 **Staff**
