@@ -4,8 +4,8 @@ import ./src/hospital
 import ./src/plan { OutOfRange, Plan }
 import ./src/report { Report }
 
-// Runs the plan, from a hospital whose beds are all clean and empty. The same plan always gives the
-// same report.
+// Runs the plan, from a hospital whose beds are clean and empty, apart from those that patients
+// start in. The same plan always gives the same report.
 export fn simulate(plan: Plan) -> Report fails OutOfRange {
   claim succeeds == plan.is_valid()
   claim if succeeds { result.accounts_for(plan) }

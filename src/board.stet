@@ -15,7 +15,8 @@ pub data Patient {
   wards: List<Int>,
   // The bed that they're in, or have been promised.
   place: Place? = none,
-  // How often a porter has set off with them. Each trip but the first is a move.
+  // How often they've set off for a bed, counting one that they started in. Each trip but the first
+  // is a move.
   trips: Size = 0,
 }
 

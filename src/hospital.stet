@@ -13,6 +13,7 @@ import ./reasons { Demand }
 import ./report { BedHistory, Hour, Journey, MoveOut, Opening, Report, Staffing, Transfer }
 import ./room { Bed, Room }
 import ./staff { Team }
+import ./starts
 import ./timeline { Timeline }
 import ./transfer { Move, Stay, Timing }
 import ./vacancies { Vacancies }
@@ -279,7 +280,7 @@ pub fn run(plan: Plan) -> Report {
 fn Hospital.new(plan: Plan) -> Hospital {
   claim identical(result.plan, plan) and result.now == 0
 
-  bed_board = Board.new(plan)
+  bed_board = starts.board_at_start(plan)
   var hospital = Hospital {
     plan,
     timelines: List.filled(bed_board.rooms.sum(room => room.beds.size), Timeline.new()),
@@ -295,7 +296,15 @@ fn Hospital.new(plan: Plan) -> Hospital {
     journeys: List.filled(plan.arrivals.size, Journey {}),
   }
 
-  for patient, arrival in plan.arrivals { hospital.schedule(arrival.minute, :arrival(patient)) }
+  for patient, arrival in plan.arrivals {
+    if arrival.starting_bed is none {
+      hospital.schedule(arrival.minute, :arrival(patient))
+    } else {
+      hospital.begin_stay(patient)
+      hospital.schedule(1, :settled_in)
+    }
+  }
+
   hospital.schedule_closures()
   hospital
 }
@@ -483,6 +492,7 @@ fn Hospital.handle(edit self, event: Event) {
       if edit @stays[patient] is some(stay) {
         stay.in_bed_since = @now
       } else {
+        @waiting -= 1
         @begin_stay(patient)
       }
 
@@ -523,7 +533,6 @@ fn Hospital.ticket(self, patient: Size) -> Ticket {
 
 fn Hospital.begin_stay(edit self, patient: Size) {
   @journeys[patient].admitted = @now
-  @waiting -= 1
 
   ward = @board.rooms[@board.place_of(patient).room].ward
   fit_at = @now + @plan.arrivals[patient].care_minutes

@@ -71,11 +71,16 @@ pub data Need {
   is_isolated: Bool = false,
 }
 
+// A bed, by its positions in the plan, which are those that the report gives it.
+pub data StartingBed { ward: Int, room: Int, bed: Int }
+
 pub data Arrival {
   minute: Int,
   need: Need,
   // The minutes from reaching a bed to being fit to leave.
   care_minutes: Int,
+  // The bed that they're already in at minute 0. This is none for someone who has to wait for one.
+  starting_bed: StartingBed? = none,
 }
 
 // A shift that's worked every day. It may run past midnight.

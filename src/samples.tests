@@ -1,7 +1,7 @@
 // Small plans for tests to start from, and ways to read what came of them.
 
 import ./hospital
-import ./plan { Arrival, Escalation, Need, Plan, RoomPlan, Shift, Ward }
+import ./plan { Arrival, Escalation, Need, Plan, RoomPlan, Shift, StartingBed, Ward }
 import ./timeline { Use }
 import ./waits { Cause }
 
@@ -28,6 +28,11 @@ pub fn patient(
   is_isolated: Bool = false,
 ) -> Arrival {
   Arrival { minute, need: Need { wards: copy wards, group, is_isolated }, care_minutes }
+}
+
+// The same patient, who is already in this bed when the run starts.
+pub fn in_bed(take arrival: Arrival, ward: Int, room: Int, bed: Int) -> Arrival {
+  Arrival { ..arrival, starting_bed: StartingBed { ward, room, bed } }
 }
 
 // A day with one cleaner and one porter.

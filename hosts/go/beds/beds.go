@@ -40,8 +40,9 @@ func (e *RangeError) Error() string {
 	return fmt.Sprintf("beds: %s is %d, but must be from %d to %d", e.Field, e.Value, e.Low, e.High)
 }
 
-// Simulate runs the plan, from a hospital whose beds are all clean and empty. The same plan always
-// gives the same report. A bad plan gives a *RangeError. Any number of goroutines may call at once.
+// Simulate runs the plan, from a hospital whose beds are clean and empty, apart from those that
+// patients start in. The same plan always gives the same report. A bad plan gives a *RangeError.
+// Any number of goroutines may call at once.
 func Simulate(plan Plan) (*Report, error) {
 	// The reason that a call stopped is kept by its thread.
 	runtime.LockOSThread()
@@ -130,7 +131,7 @@ func (p Period) toC(*runtime.Pinner) C.beds_Period {
 }
 
 func (a Arrival) toC(pins *runtime.Pinner) C.beds_Arrival {
-	return C.beds_Arrival{
+	arrival := C.beds_Arrival{
 		minute: C.int64_t(a.Minute),
 		need: C.beds_Need{
 			wards:       lendInts(pins, a.Wards),
@@ -139,6 +140,11 @@ func (a Arrival) toC(pins *runtime.Pinner) C.beds_Arrival {
 		},
 		care_minutes: C.int64_t(a.CareMinutes),
 	}
+	if b := a.StartingBed; b != nil {
+		arrival.starting_bed.is_some = true
+		arrival.starting_bed.value = C.beds_StartingBed{ward: C.int64_t(b.Ward), room: C.int64_t(b.Room), bed: C.int64_t(b.Bed)}
+	}
+	return arrival
 }
 
 func (s Shift) toC(*runtime.Pinner) C.beds_Shift {

@@ -249,6 +249,23 @@ func TestAPatientIsMovedThroughTheirWardsUpToTheLimit(t *testing.T) {
 	})
 }
 
+// inBed is a woman who starts in this bed, and stays beyond the run.
+func inBed(ward, room, bed int) Arrival {
+	return Arrival{Wards: []int{ward}, Group: women, CareMinutes: 9999, StartingBed: &StartingBed{ward, room, bed}}
+}
+
+func TestAPatientStartsInTheBedThatTheReportNumbersAlike(t *testing.T) {
+	plan := oneDay([]Room{{Beds: 1}}, inBed(1, 2, 3), inBed(0, 0, 0))
+	plan.Wards = append(plan.Wards, Ward{Rooms: []Room{{Beds: 1}, {Beds: 1}, {Beds: 4}}})
+	plan.Porters = nil
+	report := run(t, plan)
+	zero := 0
+	expect(t, report.Beds[6], Bed{Ward: 1, Room: 2, Bed: 3, Spells: []Spell{{0, day, Occupied, &zero}}})
+	expect(t, report.Journeys, []Journey{{Admitted: &zero}, {Admitted: &zero}})
+	expect(t, report.Hours[0].Census, Census{Occupied: 2, Free: 5})
+	expect(t, report.Hours[0].Waiting, 0)
+}
+
 func TestABadPlanNamesItsField(t *testing.T) {
 	_, err := Simulate(oneDay(nil, patient(-3, women, 1)))
 	var refusal *RangeError

@@ -66,7 +66,12 @@ type Arrival struct {
 	Group       int   // Any number, such as one for women and one for men.
 	Isolated    bool  // They share a room with nobody.
 	CareMinutes int   // From reaching a bed to being fit to leave.
+
+	StartingBed *StartingBed // Nil for someone who has to wait for a bed.
 }
+
+// StartingBed is the bed that a patient is already in at minute 0, numbered as a report's Bed is.
+type StartingBed struct{ Ward, Room, Bed int }
 
 // Shift is worked every day, from the minute of the day Start. It may run past midnight.
 type Shift struct{ Start, Minutes, People int }

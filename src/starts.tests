@@ -1,0 +1,81 @@
+import ./board { Census }
+import ./hospital
+import ./plan { Habit, Period, RoomPlan, Ward }
+import ./report { Journey, Transfer }
+import ./samples {
+  admissions, all_day, in_bed, men, one_day, patient, uses, wait_of, ward_of, women,
+}
+
+test "a patient who starts in a bed has no wait, and needs no porter" {
+  plan = Plan { ..one_day([ward_of([2])], [in_bed(patient(0), 0, 0, 1)]), porters: [] }
+  report = hospital.run(plan)
+  expect report.journeys == [Journey { admitted: 0 }]
+  expect uses(plan, 0) == [(0, :no_demand)] and uses(plan, 1) == [(0, :occupied)]
+  expect report.hours[0].census == Census { occupied: 1, free: 1 }
+  expect report.hours.all(hour => hour.waiting == 0)
+}
+
+test "the porter is spare for someone who arrives at minute 0" {
+  plan = one_day([ward_of([2])], [in_bed(patient(0), 0, 0, 1), patient(0)])
+  expect admissions(plan) == [0, 10]
+  expect uses(plan, 0) == [(0, :patient_on_the_way), (10, :occupied)]
+  expect hospital.run(plan).hours[0].waiting == 1
+}
+
+test "a starting bed is taken before anyone is served, and is cleaned afterward" {
+  (is_isolated, cleaning, admitted) = each((false, 30, 140), (true, 90, 200))
+  starter = in_bed(patient(0, care_minutes: 100, is_isolated: is_isolated), 0, 0, 0)
+  plan = one_day([ward_of([1])], [patient(0), starter])
+  expect hospital.run(plan).journeys[1].left == 100
+  expect admissions(plan) == [admitted, 0]
+  expect wait_of(plan, 0) == [(:no_bed, 100), (:cleaning, cleaning), (:trip, 10)]
+}
+
+test "a patient leaves by the habit of the ward that they start on" {
+  second = Ward { ..ward_of([2]), habit: Habit { rounds: [600], delays: [120] } }
+  starter = in_bed(patient(0, care_minutes: 60, wards: [0, 1]), 1, 0, 0)
+  plan = one_day([ward_of([2]), second], [starter])
+  expect hospital.run(plan).journeys == [Journey { admitted: 0, left: 720 }]
+  expect uses(plan, 2) == [(0, :occupied), (720, :being_cleaned), (750, :no_demand)]
+}
+
+test "a patient who starts in a bed draws the delay that they would have drawn anyway" {
+  ward = Ward { ..ward_of([40]), habit: Habit { delays: [0, 60, 240] } }
+  arriving = List.filled(40, patient(0, care_minutes: 100))
+  starting = List.filled_by(40, id => in_bed(arriving[id], 0, 0, 39 - id))
+  left = hospital.run(one_day([ward], starting)).journeys.filter_map(journey => journey.left)
+  usual = hospital.run(Plan { ..one_day([ward], arriving), porters: all_day(40) })
+  expect Set.of(left) == Set.of([100, 160, 340])
+  expect usual.journeys.filter_map(journey => journey.left) == left.map(minute => minute + 10)
+}
+
+// A woman starts in the bay that a man needs, and there's a single that's kept for women.
+fn bay_to_free() -> Plan {
+  ward = Ward { rooms: [RoomPlan { beds: 2 }, RoomPlan { beds: 1, restriction: :only(women) }] }
+  one_day([ward], [in_bed(patient(0), 0, 0, 0), patient(0, men)])
+}
+
+test "a patient who starts in a bed can be moved from minute 1, and has all their moves" {
+  plan = bay_to_free()
+  report = hospital.run(plan)
+  expect report.transfers
+    == [Transfer { minute: 1, patient: 0, from_bed: 0, to_bed: 2, for_patient: 1 }]
+  expect report.journeys[0] == Journey { admitted: 0, moves: 1 }
+  expect report.journeys[1].admitted == 21 and uses(plan, 1).last() == (21, :occupied)
+  expect wait_of(plan, 1) == [(:room_restriction, 1), (:porter, 10), (:trip, 10)]
+}
+
+test "starting in a bed gives nobody an extra move" {
+  plan = Plan { ..bay_to_free(), move_limit: 0 }
+  expect uses(plan, 0) == [(0, :occupied)]
+  expect wait_of(plan, 1) == [(:room_restriction, 1440)]
+}
+
+test "a closure at minute 0 doesn't keep a patient out of their starting bed" {
+  var plan = one_day([ward_of([2])], [in_bed(patient(0), 0, 0, 0), patient(0)])
+  plan.wards[0].rooms[0].closures = [Period { from: 0, until: 300 }]
+  expect uses(plan, 0) == [(0, :occupied)]
+  expect uses(plan, 1) == [(0, :closed), (300, :patient_on_the_way), (310, :occupied)]
+  expect wait_of(plan, 1) == [(:trip, 10), (:room_closed, 300)]
+  expect admissions(plan) == [0, 310]
+}
