@@ -3,10 +3,11 @@
 import ./src/hospital
 import ./src/plan { OutOfRange, Plan }
 import ./src/report { Report }
+import ./src/starts { BadStart }
 
 // Runs the plan, from a hospital whose beds are clean and empty, apart from those that patients
 // start in. The same plan always gives the same report.
-export fn simulate(plan: Plan) -> Report fails OutOfRange {
+export fn simulate(plan: Plan) -> Report fails OutOfRange | BadStart {
   claim succeeds == plan.is_valid()
   claim if succeeds { result.accounts_for(plan) }
 
@@ -14,5 +15,6 @@ export fn simulate(plan: Plan) -> Report fails OutOfRange {
   claim if fails OutOfRange { value, low, high, .. } { low <= high and not low <= value <= high }
 
   plan.validate()
+  starts.validate(plan)
   hospital.run(plan)
 }

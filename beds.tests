@@ -1,11 +1,19 @@
 import ./src/plan { Period, Ward }
-import ./src/samples { escalation_room, one_day, patient, ward_of }
+import ./src/samples { escalation_room, in_bed, one_day, patient, ward_of }
 
 test "a bad plan is refused before it's run" {
   expect simulate(one_day([ward_of([0])], [])) fails OutOfRange {
     field: "wards[0].rooms[0].beds",
     ..,
   }
+}
+
+test "a bad start is refused before it's run, but after a number that's out of range" {
+  var plan = one_day([ward_of([2])], [in_bed(patient(0), 0, 0, 2), patient(5)])
+  expect simulate(plan) fails BadStart { arrival: 0, .. }
+
+  plan.arrivals[1].care_minutes = 0
+  expect simulate(plan) fails OutOfRange { field: "arrivals[1].care_minutes", .. }
 }
 
 test "a hospital with no beds or staff admits nobody" {

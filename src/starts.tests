@@ -3,7 +3,8 @@ import ./hospital
 import ./plan { Habit, Period, RoomPlan, Ward }
 import ./report { Journey, Transfer }
 import ./samples {
-  admissions, all_day, in_bed, men, one_day, patient, uses, wait_of, ward_of, women,
+  admissions, all_day, escalation_room, in_bed, men, one_day, patient, uses, wait_of, ward_of,
+  women,
 }
 
 test "a patient who starts in a bed has no wait, and needs no porter" {
@@ -78,4 +79,87 @@ test "a closure at minute 0 doesn't keep a patient out of their starting bed" {
   expect uses(plan, 1) == [(0, :closed), (300, :patient_on_the_way), (310, :occupied)]
   expect wait_of(plan, 1) == [(:trip, 10), (:room_closed, 300)]
   expect admissions(plan) == [0, 310]
+}
+
+// What's wrong with the last of these arrivals, on a ward with a bay of two, a mixed bay of three,
+// a single for men and an escalation single. The refusal has to name that arrival and their bed.
+fn refusal(arrivals: [Arrival]) -> Text {
+  rooms = [
+    RoomPlan { beds: 2 },
+    RoomPlan { beds: 3, restriction: :mixed },
+    RoomPlan { beds: 1, restriction: :only(men) },
+    escalation_room(1),
+  ]
+
+  validate(one_day([Ward { rooms: copy rooms }], arrivals)) catch e {
+    start = arrivals[e.arrival].starting_bed else panic("they named a bed")
+    bed = "bed {start.bed} of wards[{start.ward}].rooms[{start.room}]"
+    expect e.arrival == arrivals.size - 1
+    return e.reason.strip_prefix("arrivals[{e.arrival}] can't start in {bed}: ")
+      else panic("{e.reason}")
+  }
+
+  "nothing"
+}
+
+test "a start in a bed that doesn't exist is refused" {
+  far = each(-1, 4, Int.min_value(), Int.max_value())
+  expect refusal([patient(0), in_bed(patient(0), 0, 0, each(2, far))]) == "there's no such bed"
+  expect refusal([in_bed(patient(0), 0, far, 0)]) == "there's no such room"
+  expect refusal([in_bed(patient(0), each(1, far), 0, 0)]) == "there's no such ward"
+}
+
+test "a start on a ward with no rooms is refused" {
+  expect validate(one_day([ward_of([])], [in_bed(patient(0), 0, 0, 0)])) fails BadStart {
+    arrival: 0,
+    reason: "arrivals[0] can't start in bed 0 of wards[0].rooms[0]: there's no such room",
+  }
+}
+
+test "a start after minute 0 is refused, even if that's after the run" {
+  minute = each(1, 5, 9_999)
+  expect refusal([in_bed(patient(minute), 0, 0, 0)]) == "their minute is {minute}, and has to be 0"
+}
+
+test "a start in an escalation room is refused" {
+  expect refusal([in_bed(patient(0), 0, 3, 0)]) == "it's in an escalation room"
+}
+
+test "of two who name the same bed, the second is refused" {
+  first = in_bed(patient(0), 0, 0, 0)
+  expect refusal([first, first]) == "arrivals[0] starts in the same bed"
+  expect refusal([in_bed(patient(0), 0, 0, 1), first, in_bed(patient(0, men), 0, 0, 0)])
+    == "arrivals[1] starts in the same bed"
+}
+
+test "a start on a ward that can't care for the patient is refused" {
+  plan = one_day([ward_of([1]), ward_of([1])], [in_bed(patient(0), 1, 0, 0)])
+  expect validate(plan) fails BadStart {
+    arrival: 0,
+    reason: "arrivals[0] can't start in bed 0 of wards[1].rooms[0]: that isn't one of their wards",
+  }
+}
+
+test "a start that would break a room's restriction is refused" {
+  woman = patient(0, women)
+  man = patient(0, men)
+  expect refusal([in_bed(woman, 0, 2, 0)]) == "the room is kept for group 1, and they're in group 0"
+  expect refusal([in_bed(woman, 0, 0, 1), in_bed(man, 0, 0, 0)])
+    == "arrivals[0] starts in the same room, which takes one group at a time"
+  expect refusal([in_bed(woman, 0, 1, 1), in_bed(man, 0, 1, 0), in_bed(man, 0, 2, 0)]) == "nothing"
+}
+
+test "nobody starts in a room with an isolated patient, even a mixed one" {
+  room = each(0, 1)
+  (first, second) = each((true, false), (false, true), (true, true))
+  expect refusal([
+    in_bed(patient(0, is_isolated: first), 0, room, 0),
+    in_bed(patient(0, is_isolated: second), 0, room, 1),
+  ]) == "arrivals[0] starts in the same room, and one of them needs isolation"
+}
+
+test "rooms with the same number on different wards have nothing to do with each other" {
+  isolated = patient(0, wards: [0, 1], is_isolated: true)
+  arrivals = [in_bed(isolated, 0, 0, 0), in_bed(isolated, 1, 0, 0)]
+  validate(one_day([ward_of([2]), ward_of([2])], arrivals))
 }

@@ -40,9 +40,17 @@ func (e *RangeError) Error() string {
 	return fmt.Sprintf("beds: %s is %d, but must be from %d to %d", e.Field, e.Value, e.Low, e.High)
 }
 
+// StartError is an arrival who can't start in their StartingBed.
+type StartError struct {
+	Arrival int    // An index in the plan's Arrivals.
+	Reason  string // It names the arrival and the bed, and says what's wrong.
+}
+
+func (e *StartError) Error() string { return "beds: " + e.Reason }
+
 // Simulate runs the plan, from a hospital whose beds are clean and empty, apart from those that
-// patients start in. The same plan always gives the same report. A bad plan gives a *RangeError.
-// Any number of goroutines may call at once.
+// patients start in. The same plan always gives the same report. A bad plan gives a *RangeError,
+// or a *StartError if the fault is in a start. Any number of goroutines may call at once.
 func Simulate(plan Plan) (*Report, error) {
 	// The reason that a call stopped is kept by its thread.
 	runtime.LockOSThread()
@@ -58,7 +66,7 @@ func Simulate(plan Plan) (*Report, error) {
 	defer pins.Unpin()
 	input := plan.toC(&pins)
 
-	var result C.beds_ReportOrOutOfRange
+	var result C.beds_ReportOrBadStartOrOutOfRange
 	switch C.beds_try_simulate(heap, &input, &result) {
 	case C.beds_RETURNED:
 	case C.beds_OUT_OF_MEMORY:
@@ -67,18 +75,29 @@ func Simulate(plan Plan) (*Report, error) {
 		return nil, fmt.Errorf("beds: the run stopped: %s", C.GoString(C.beds_stopped()))
 	}
 	payload := unsafe.Pointer(&result.anon0)
-	if result.kind == C.beds_ReportOrOutOfRange_failed {
-		refusal := (*C.beds_OutOfRange)(payload)
-		return nil, &RangeError{
-			Field:  C.GoStringN(refusal.field.data, C.int(refusal.field.size)),
-			Value:  int(refusal.value),
-			Low:    int(refusal.low),
-			High:   int(refusal.high),
-			Reason: C.GoStringN(refusal.reason.data, C.int(refusal.reason.size)),
-		}
+	if result.kind == C.beds_ReportOrBadStartOrOutOfRange_failed {
+		return nil, refusalFromC((*C.beds_BadStartOrOutOfRange)(payload))
 	}
 	return reportFromC((*C.beds_Report)(payload)), nil
 }
+
+func refusalFromC(refusal *C.beds_BadStartOrOutOfRange) error {
+	payload := unsafe.Pointer(&refusal.anon0)
+	if refusal.kind == C.beds_BadStartOrOutOfRange_BadStart {
+		start := (*C.beds_BadStart)(payload)
+		return &StartError{Arrival: int(start.arrival), Reason: textFromC(start.reason)}
+	}
+	number := (*C.beds_OutOfRange)(payload)
+	return &RangeError{
+		Field:  textFromC(number.field),
+		Value:  int(number.value),
+		Low:    int(number.low),
+		High:   int(number.high),
+		Reason: textFromC(number.reason),
+	}
+}
+
+func textFromC(text C.beds_Text) string { return C.GoStringN(text.data, C.int(text.size)) }
 
 func (p Plan) toC(pins *runtime.Pinner) C.beds_Plan {
 	plan := C.beds_Plan{

@@ -266,6 +266,29 @@ func TestAPatientStartsInTheBedThatTheReportNumbersAlike(t *testing.T) {
 	expect(t, report.Hours[0].Waiting, 0)
 }
 
+func TestABadStartNamesItsArrival(t *testing.T) {
+	late := inBed(0, 0, 1)
+	late.Minute = 5
+	for want, arrival := range map[string]Arrival{
+		"bed 2 of wards[0].rooms[0]: there's no such bed":                inBed(0, 0, 2),
+		"bed 0 of wards[0].rooms[-1]: there's no such room":              inBed(0, -1, 0),
+		"bed 0 of wards[1].rooms[0]: there's no such ward":               inBed(1, 0, 0),
+		"bed 1 of wards[0].rooms[0]: their minute is 5, and has to be 0": late,
+		"bed 0 of wards[0].rooms[1]: it's in an escalation room":         inBed(0, 1, 0),
+		"bed 0 of wards[0].rooms[0]: arrivals[0] starts in the same bed": inBed(0, 0, 0),
+	} {
+		arrival.Wards = []int{0}
+		rooms := []Room{{Beds: 2}, {Beds: 1, Escalation: &Escalation{Trigger: 240, Length: 720}}}
+		_, err := Simulate(oneDay(rooms, inBed(0, 0, 0), arrival))
+		var refusal *StartError
+		if !errors.As(err, &refusal) {
+			t.Fatalf("got %v", err)
+		}
+		expect(t, refusal.Arrival, 1)
+		expect(t, err.Error(), "beds: arrivals[1] can't start in "+want)
+	}
+}
+
 func TestABadPlanNamesItsField(t *testing.T) {
 	_, err := Simulate(oneDay(nil, patient(-3, women, 1)))
 	var refusal *RangeError

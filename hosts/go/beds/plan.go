@@ -71,6 +71,8 @@ type Arrival struct {
 }
 
 // StartingBed is the bed that a patient is already in at minute 0, numbered as a report's Bed is.
+// Their Minute has to be 0. The bed has to be in an ordinary room, on one of their Wards, and suit
+// them and their roommates. The room may be in a closure.
 type StartingBed struct{ Ward, Room, Bed int }
 
 // Shift is worked every day, from the minute of the day Start. It may run past midnight.
