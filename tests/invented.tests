@@ -3,7 +3,7 @@
 import random { Rng }
 
 import /src/plan {
-  Arrival, Escalation, Habit, Need, Period, Plan, Restriction, RoomPlan, Shift, Ward,
+  Arrival, Escalation, Habit, Need, Period, Plan, Restriction, RoomPlan, Shift, StartingBed, Ward,
 }
 
 const hours = 5
@@ -179,15 +179,17 @@ pub fn plan_with_dirty_beds(seed: Int) -> Plan {
   plan
 }
 
-// One of the short plans above, with escalation rooms.
-pub fn plan_with_escalation(seed: Int) -> Plan {
-  with_escalation(match seed.floor_mod(4) {
+// One of the short plans above.
+fn short_plan(seed: Int) -> Plan {
+  match seed.floor_mod(4) {
     0 => plan_from(seed)
     1 => plan_with_many_moves(seed)
     2 => plan_in_a_rush(seed)
     else => plan_with_dirty_beds(seed)
-  })
+  }
 }
+
+pub fn plan_with_escalation(seed: Int) -> Plan { with_escalation(short_plan(seed)) }
 
 // Makes some of the rooms escalation rooms. Their times are in proportion to the run, and some are
 // as short as they can be.
@@ -201,6 +203,58 @@ pub fn with_escalation(take plan: Plan) -> Plan {
       room.escalation = Escalation {
         trigger: rng.below(3) * rng.below(6 * hours_run),
         length: 1 + rng.below(4) * rng.below(8 * hours_run),
+      }
+    }
+  }
+
+  plan
+}
+
+// One of the short plans above, with or without escalation rooms, whose beds aren't all empty.
+pub fn plan_with_starts(seed: Int) -> Plan {
+  plan = if seed.floor_mod(8) < 4 { short_plan(seed) } else { plan_with_escalation(seed) }
+  with_starts(plan)
+}
+
+// Starts patients in some or all of the ordinary rooms' beds, and lists them among the arrivals at
+// random. Some of those rooms are closed at minute 0, and some of those arrivals come then.
+pub fn with_starts(take plan: Plan) -> Plan {
+  var rng = random.stream(plan.seed, 3)
+  for edit patient in plan.arrivals {
+    if rng.chance(0.15) { patient.minute = 0 }
+  }
+
+  share = 0.25 * F64(rng.between(1, 4))
+  var starters = List<Arrival>()
+  for w, ward in plan.wards {
+    for r, room in ward.rooms {
+      if room.escalation is not none { continue }
+
+      usual_group = if room.restriction is :only(group) { group } else { rng.below(2) }
+      beds = List.filled_by(room.beds, bed => bed).filter(_ => rng.chance(share))
+      for bed in beds {
+        var patient = arrival(edit rng, plan.wards.size)
+        patient.need.wards.insert(rng.below(patient.need.wards.size + 1), w)
+        if room.restriction is not :mixed { patient.need.group = usual_group }
+        if beds.size > 1 { patient.need.is_isolated = false }
+        starters.push(Arrival {
+          minute: 0,
+          need: patient.need,
+          care_minutes: 1 + rng.below(4) * rng.below(20 * plan.hours),
+          starting_bed: StartingBed { ward: w, room: r, bed },
+        })
+      }
+    }
+  }
+
+  for starter in starters {
+    plan.arrivals.insert(rng.below(plan.arrivals.size + 1), starter)
+  }
+
+  for edit ward in plan.wards {
+    for edit room in ward.rooms {
+      if rng.chance(0.1) {
+        room.closures.push(Period { from: 0, until: rng.between(1, 60) })
       }
     }
   }

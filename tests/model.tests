@@ -178,6 +178,16 @@ fn Model.admit(edit self, patient: Size, ward: Size) {
   @patients[patient].admitted = @now
 }
 
+fn Model.fill_starting_beds(edit self) {
+  for patient, arrival in @plan.arrivals {
+    start = arrival.starting_bed else continue
+    bed = @beds.filter(bed => bed.ward == start.ward and bed.room == start.room)[start.bed]
+    @beds[bed.number].holder = patient
+    @begin(bed.number, :occupied)
+    @admit(patient, bed.ward)
+  }
+}
+
 fn Model.do_what_is_due(edit self, bed: Bed) {
   if bed.stage is :being_cleaned and @now == bed.since + bed.clean_minutes {
     @begin(bed.number, :clean)
@@ -362,6 +372,7 @@ fn Model.may_move(self, patient: Size, from: Bed) -> Bool {
 
 fn Model.do_minute(edit self, now: Int) {
   @now = now
+  if now == 0 { @fill_starting_beds() }
   for bed in copy @beds { @do_what_is_due(bed) }
   while @promise_a_bed()
     or @make_an_exchange()
@@ -447,4 +458,14 @@ test "the simulation does what the model does, with escalation rooms over nine d
   for seed in 0..30 {
     compare(invented.with_escalation(invented.plan_over_days(seed)))
   }
+}
+
+test "the simulation does what the model does, when patients start in beds" {
+  set_time_limit(120s)
+  for seed in 0..2000 { compare(invented.plan_with_starts(seed)) }
+}
+
+test "the simulation does what the model does, for nine days after patients start in beds" {
+  set_time_limit(120s)
+  for seed in 0..30 { compare(invented.with_starts(invented.plan_over_days(seed))) }
 }
