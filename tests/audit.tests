@@ -412,18 +412,45 @@ fn trips_of(report: Report, patient: Size) -> List<(Size, Spell)> {
   trips.sorted_by(((_, spell)) => spell.from)
 }
 
+// The number of the bed that the plan starts the patient in.
+fn starting_bed_of(plan: Plan, report: Report, patient: Size) -> Size? {
+  start = try plan.arrivals[patient].starting_bed
+  report.beds.find_where(
+    bed => (bed.ward, bed.room, bed.bed) == (start.ward, start.room, start.bed)
+  ) else panic("it's in the report")
+}
+
+// The numbers of the beds that a patient started in or set off for, in order.
+fn beds_of(plan: Plan, report: Report, patient: Size) -> List<Size> {
+  var numbers = trips_of(report, patient).map(((number, _)) => number)
+  if starting_bed_of(plan, report, patient) is some(first) { numbers.insert(0, first) }
+  numbers
+}
+
+fn check_start(plan: Plan, report: Report, patient: Size) {
+  journey = report.journeys[patient]
+  if starting_bed_of(plan, report, patient) is some(number) {
+    first = report.beds[number].spells[0]
+    expect first.use is :occupied and first.patient == patient
+    expect journey.admitted == 0 and journey.wait.minutes.sum() == 0
+  } else {
+    expect journey.admitted != 0
+  }
+}
+
 fn check_moves(plan: Plan, report: Report, patient: Size) {
   trips = trips_of(report, patient)
+  route = beds_of(plan, report, patient)
   moves = moves_of(report, patient)
-  expect moves.size == max(trips.size - 1, 0) and moves.size == report.journeys[patient].moves
+  expect moves.size == max(route.size - 1, 0) and moves.size == report.journeys[patient].moves
   expect moves.size <= plan.move_limit
   for (_, trip) in trips {
     expect trip.until == min(trip.from + plan.trip_minutes, plan.hours * 60)
   }
 
   for at, move in moves {
-    expect (move.from_bed, move.to_bed) == (trips[at].0, trips[at + 1].0)
-    expect move.minute == trips[at + 1].1.from
+    expect (move.from_bed, move.to_bed) == (route[at], route[at + 1])
+    expect move.minute == trips.last_items(moves.size)[at].1.from
   }
 
   for move in report.transfers.filter(move => move.patient == patient) {
@@ -455,7 +482,7 @@ fn Minute.check_move_out(self, move: MoveOut) {
 
 fn check_discharge(plan: Plan, report: Report, patient: Size) {
   admitted = report.journeys[patient].admitted else return
-  habit = plan.wards[report.beds[trips_of(report, patient)[0].0].ward].habit
+  habit = plan.wards[report.beds[beds_of(plan, report, patient)[0]].ward].habit
   var decided = admitted + plan.arrivals[patient].care_minutes
   while not habit.rounds.is_empty() and not habit.rounds.has(decided % (7 * 1440)) { decided += 1 }
 
@@ -474,6 +501,7 @@ fn audit(plan: Plan) -> Report {
   check_staffing(plan.cleaners, jobs(report, :being_cleaned))
   check_staffing(plan.porters, jobs(report, :patient_on_the_way))
   for patient in 0..plan.arrivals.size {
+    check_start(plan, report, patient)
     check_moves(plan, report, patient)
     check_discharge(plan, report, patient)
   }
@@ -543,5 +571,27 @@ test "every rule holds with escalation rooms over nine days" {
   set_time_limit(120s)
   for seed in 0..30 {
     _ = audit(invented.with_escalation(invented.plan_over_days(seed)))
+  }
+}
+
+test "every rule holds when patients start in beds" {
+  set_time_limit(120s)
+  reports = List.filled_by(2000, seed => audit(invented.plan_with_starts(seed)))
+
+  // Between them, a hospital starts full, someone is moved as soon as they may be, and someone who
+  // started in a bed is later moved out of an escalation room.
+  expect reports.any(
+    report => report.beds.size > 9 and report.hours[0].census.occupied == report.beds.size
+  )
+  expect reports.any(report => report.transfers.any(move => move.minute == 1))
+  expect reports.any(
+    report => report.moves_out.any(out => report.journeys[out.patient].admitted == 0)
+  )
+}
+
+test "every rule holds for nine days after patients start in beds" {
+  set_time_limit(120s)
+  for seed in 0..30 {
+    _ = audit(invented.with_starts(invented.plan_over_days(seed)))
   }
 }
