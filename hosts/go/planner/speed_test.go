@@ -140,3 +140,30 @@ func TestTimeKeepsInStepWhateverTheTriggerAndLength(t *testing.T) {
 		expectCostWithin(t, 24, planOf(20), planOf(8*20))
 	}
 }
+
+// fillBeds starts a patient in every bed, with women and men in alternate rooms.
+func fillBeds(plan *beds.Plan) {
+	for w, ward := range plan.Wards {
+		for r, room := range ward.Rooms {
+			for b := range room.Beds {
+				plan.Arrivals = append(plan.Arrivals, beds.Arrival{
+					Wards:       []int{w},
+					Group:       r % 2,
+					CareMinutes: 1 + len(plan.Arrivals)*37%(5*day),
+					StartingBed: &beds.StartingBed{Ward: w, Room: r, Bed: b},
+				})
+			}
+		}
+	}
+}
+
+// If each start were checked against all the others, eight times the beds would take 64 times as long.
+func TestTimeKeepsInStepWithTheBedsThatStartFull(t *testing.T) {
+	planOf := func(wards int) beds.Plan {
+		plan := invent(wards, 0, 0, 1)
+		plan.Hours = 1
+		fillBeds(&plan)
+		return plan
+	}
+	expectCostWithin(t, 24, planOf(1000), planOf(8*1000))
+}
