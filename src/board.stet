@@ -54,6 +54,11 @@ pub type Board {
     every r in listed { r < @rooms.size and @rooms[r].ward == ward }
   }
 
+  // It lists each of them once.
+  claim every listed in @rooms_by_ward {
+    every at, r in listed { r == listed[0] + at }
+  }
+
   claim every r, room in @rooms {
     if room.escalation is not none { @escalation_rooms.has(r) }
   }
@@ -215,19 +220,28 @@ pub spec fn Board.follows(self, plan: Plan) -> Bool {
     and every w, ward in plan.wards { are_as_planned(@rooms, @rooms_by_ward[w], ward.rooms) }
 }
 
+// Whether the patients are the plan's arrivals, each with their true need.
+pub spec fn Board.has_patients_of(self, plan: Plan) -> Bool {
+  @patients.size == plan.arrivals.size and every id, patient in @patients {
+    need = plan.arrivals[id].need
+    patient.wards == need.wards
+      and patient.guest.group == need.group
+      and patient.guest.is_isolated == need.is_isolated
+  }
+}
+
 // Every bed starts clean and empty.
 pub fn Board.new(plan: Plan) -> Board {
   claim bed_count(result.rooms) == plan.bed_count()
   claim every room in result.rooms { is_in_plan(room, plan) }
   claim result.follows(plan)
   claim every room in result.rooms { room.is_stood_down == (room.escalation is not none) }
-  claim result.patients.size == plan.arrivals.size
-  claim every id, patient in result.patients {
-    need = plan.arrivals[id].need
-    patient.wards == need.wards
-      and patient.guest.group == need.group
-      and patient.guest.is_isolated == need.is_isolated
+  claim every room in result.rooms {
+    not room.is_closed and every bed in room.beds { bed == Bed {} }
   }
+
+  claim result.has_patients_of(plan)
+  claim every patient in result.patients { patient.place is none and patient.trips == 0 }
 
   var rooms = List<Room>(), rooms_by_ward = List.filled(plan.wards.size, List<Size>())
   for at, ward in plan.wards {

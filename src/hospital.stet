@@ -245,6 +245,7 @@ spec fn Hospital.has_no_exchange_to_make(self) -> Bool {
 // The plan has to be valid.
 pub fn run(plan: Plan) -> Report {
   require plan.hours > 0
+  proved require starts.are_valid(plan, plan.arrivals.size)
   claim result.accounts_for(plan)
 
   var hospital = Hospital.new(plan)
@@ -278,6 +279,7 @@ pub fn run(plan: Plan) -> Report {
 }
 
 fn Hospital.new(plan: Plan) -> Hospital {
+  proved require starts.are_valid(plan, plan.arrivals.size)
   claim identical(result.plan, plan) and result.now == 0
 
   bed_board = starts.board_at_start(plan)
