@@ -11,6 +11,7 @@ export fn simulate(plan: Plan) -> Report fails OutOfRange | BadStart {
   claim succeeds == (plan.is_valid() and starts.are_valid(plan, plan.arrivals.size))
   claim (fails OutOfRange) == not plan.is_valid()
   claim if succeeds { result.accounts_for(plan) }
+  claim if succeeds { report.has_no_wait_for_starters(result.journeys, plan) }
 
   // A refusal gives a range that could be met, and a number that's outside it.
   claim if fails OutOfRange { value, low, high, .. } { low <= high and not low <= value <= high }

@@ -17,7 +17,7 @@ import ./starts
 import ./timeline { Timeline }
 import ./transfer { Move, Stay, Timing }
 import ./vacancies { Vacancies }
-import ./waits { Cause }
+import ./waits { Cause, Wait }
 
 // Those that are due in the same minute may happen in any order.
 type Event =
@@ -96,8 +96,25 @@ type Hospital {
     }
   }
 
+  claim @stays.size == @plan.arrivals.size and @journeys.size == @plan.arrivals.size
+
+  // A patient who starts in a bed never arrives, or waits for one.
+  claim every id, journey in @journeys {
+    if @plan.starts_in_bed(id) { journey.wait == Wait {} }
+  }
+
+  claim every due in @diary.items() { due.event.is_possible_in(@plan) }
+  claim every ticket: Ticket {
+    if @queue.need_of(ticket) is not none { not @plan.starts_in_bed(ticket.patient) }
+  }
+
+  claim every ticket in @promised { not @plan.starts_in_bed(ticket.patient) }
+
   claim every method { identical(@plan, old @plan) }
   claim every method except [wait_until] { @now == old @now }
+
+  // Nobody is admitted twice.
+  claim every method { @keeps_admissions_of(old self) }
 
   // Only `open_room` opens a room, so what that requires holds of every opening.
   claim every method except [open_room, do_this_minute] {
@@ -113,8 +130,29 @@ type Hospital {
     }
   }
 
+spec fn Event.is_possible_in(self, plan: Plan) -> Bool {
+  if self is :arrival(patient) { not plan.starts_in_bed(patient) }
+}
+
 spec fn is_true_turn(ticket: Ticket, plan: Plan) -> Bool {
   ticket.patient < plan.arrivals.size and ticket.arrived == plan.arrivals[ticket.patient].minute
+}
+
+// This is none until the patient's stay has begun.
+spec fn Hospital.admitted_at(self, patient: Int) -> Int? {
+  if @stays.get(patient) is some(some(_)) { @journeys.get(patient)?.admitted } else { none }
+}
+
+spec fn Hospital.keeps_admissions_of(self, before: Hospital) -> Bool {
+  every id: Size {
+    if before.admitted_at(id) is some(minute) { @admitted_at(id) == minute }
+  }
+}
+
+spec fn Hospital.has_admitted_starters(self) -> Bool {
+  every id: Size {
+    if @plan.starts_in_bed(id) { @admitted_at(id) == 0 }
+  }
 }
 
 // Whether the patient is listed as waiting, or a porter has come for them.
@@ -247,16 +285,20 @@ pub fn run(plan: Plan) -> Report {
   require plan.hours > 0
   proved require starts.are_valid(plan, plan.arrivals.size)
   claim result.accounts_for(plan)
+  claim report.has_no_wait_for_starters(result.journeys, plan)
 
   var hospital = Hospital.new(plan)
   var hours = List<Hour>()
   for hour in 0..plan.hours {
     invariant every done in hours { done.census.total() == plan.bed_count() }
+    invariant hospital.has_admitted_starters()
 
     end = (hour + 1) * minutes_per_hour
     hospital.do_this_minute()
     hours.push(Hour { census: hospital.board.census(), waiting: hospital.waiting })
     while hospital.next_change() is some(minute) and minute < end {
+      invariant hospital.has_admitted_starters()
+
       hospital.wait_until(minute)
       hospital.do_this_minute()
     }
@@ -281,6 +323,11 @@ pub fn run(plan: Plan) -> Report {
 fn Hospital.new(plan: Plan) -> Hospital {
   proved require starts.are_valid(plan, plan.arrivals.size)
   claim identical(result.plan, plan) and result.now == 0
+
+  // Each patient who names a bed is in it, and that has taken no porter and none of their moves.
+  claim starts.are_in_beds(result.board, plan, plan.arrivals.size)
+    and result.has_admitted_starters()
+  claim result.porters == Team.new(plan.porters) and result.waiting == 0
 
   bed_board = starts.board_at_start(plan)
   var hospital = Hospital {
@@ -324,6 +371,8 @@ fn Hospital.schedule_closures(edit self) {
 }
 
 fn Hospital.schedule(edit self, minute: Int, event: Event) {
+  proved require event.is_possible_in(@plan)
+
   @diary.push(Due { minute, event }, is_sooner)
 }
 
@@ -416,7 +465,7 @@ fn Hospital.empty_queue(edit self) {
 
 fn Hospital.join_queue(edit self, ticket: Ticket) {
   require @board.patients[ticket.patient].place is none
-  proved require is_true_turn(ticket, @plan)
+  proved require is_true_turn(ticket, @plan) and not @plan.starts_in_bed(ticket.patient)
 
   @queue.join(@need(ticket.patient), ticket)
 }
@@ -447,6 +496,8 @@ fn Hospital.do_this_minute(edit self) {
   claim @is_settled()
 
   while @diary.peek() is some(due) and due.minute == @now {
+    invariant @keeps_admissions_of(old self)
+
     event = due.event
     @diary.pop(is_sooner)
     @handle(event)
@@ -456,6 +507,8 @@ fn Hospital.do_this_minute(edit self) {
   // a dirty bed by an exchange may find a clean one elsewhere. An opening frees beds too, and a
   // move out may let its room open for someone else.
   loop {
+    invariant @keeps_admissions_of(old self)
+
     @promise_beds()
     if exchange.find(@board, @promised) is some((earlier, later)) {
       @exchange_promises(earlier, later)
@@ -477,6 +530,7 @@ fn Hospital.do_this_minute(edit self) {
 }
 
 fn Hospital.handle(edit self, event: Event) {
+  proved require event.is_possible_in(@plan)
   claim if event is :arrival(patient) { @is_in_hand(@ticket(patient)) }
 
   match event {
@@ -534,6 +588,8 @@ fn Hospital.ticket(self, patient: Size) -> Ticket {
 }
 
 fn Hospital.begin_stay(edit self, patient: Size) {
+  proved require @admitted_at(patient) is none
+
   @journeys[patient].admitted = @now
 
   ward = @board.rooms[@board.place_of(patient).room].ward

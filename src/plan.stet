@@ -108,6 +108,10 @@ pub spec fn Ward.bed_count(self) -> Int { @rooms.sum(room => room.beds) }
 
 pub spec fn Plan.bed_count(self) -> Int { @wards.sum(ward => ward.bed_count()) }
 
+pub spec fn Plan.starts_in_bed(self, patient: Int) -> Bool {
+  @arrivals.get(patient)?.starting_bed is not none
+}
+
 // Whether every number is in the range that NOTES.md gives. These don't use `largest` or the other
 // constants, so that a slip in one of those is caught.
 pub spec fn Plan.is_valid(self) -> Bool {

@@ -85,6 +85,13 @@ pub spec fn Report.accounts_for(self, plan: Plan) -> Bool {
     and every bed in @beds { timeline.covers(bed.spells, plan.hours * 60) }
 }
 
+// Whether each patient who starts in a bed was admitted at minute 0, and waited for no cause.
+pub spec fn has_no_wait_for_starters(journeys: [Journey], plan: Plan) -> Bool {
+  journeys.size == plan.arrivals.size and every id, journey in journeys {
+    if plan.starts_in_bed(id) { journey.admitted == 0 and journey.wait == Wait {} }
+  }
+}
+
 // Fills in each hour's `bed_minutes`.
 pub fn add_to_hours(edit hours: [Hour], beds: [BedHistory]) {
   claim every i in 0..hours.size { hours[i].census == (old hours)[i].census }
