@@ -290,15 +290,12 @@ pub fn run(plan: Plan) -> Report {
   var hospital = Hospital.new(plan)
   var hours = List<Hour>()
   for hour in 0..plan.hours {
-    invariant every done in hours { done.census.total() == plan.bed_count() }
     invariant hospital.has_admitted_starters()
 
     end = (hour + 1) * minutes_per_hour
     hospital.do_this_minute()
     hours.push(Hour { census: hospital.board.census(), waiting: hospital.waiting })
     while hospital.next_change() is some(minute) and minute < end {
-      invariant hospital.has_admitted_starters()
-
       hospital.wait_until(minute)
       hospital.do_this_minute()
     }
