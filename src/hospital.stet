@@ -468,6 +468,9 @@ fn Hospital.join_queue(edit self, ticket: Ticket) {
 }
 
 fn Hospital.leave_queue(edit self, ticket: Ticket) {
+  // Someone who started in a bed was never in the queue.
+  claim not @plan.starts_in_bed(ticket.patient)
+
   @queue.leave(ticket, edit @journeys[ticket.patient].wait)
 }
 
