@@ -16,6 +16,7 @@
 10. An escalation room opens only for someone who has waited its trigger, and no minute passes while one could be opened.
 11. Nobody is promised a bed in a room while it's stood down.
 12. A patient who starts in a bed has no wait, and getting there uses no porter and none of their moves.
+13. A plan that's saved and loaded gives the same report.
 
 ## Other rules
 **Beds**
@@ -88,6 +89,7 @@
 - An arrival after the end of the run is ignored, and its journey is empty.
 - Cleaning, trips, care and an escalation room's length take at least a minute. Times and counts can't be negative, or exceed 2,147,483,647, and nor can the run's length in minutes.
 - A run lasts at least an hour, a room has at least one bed, and a patient lists at least one of the plan's wards. A round is a minute of the week, and a closure can't end before it starts. A shift starts at a minute of the day, and lasts from a minute to a day.
+- A saved restriction is read exactly. `"Mixed"`, `{"only":3}`, `{"Only":3.0}` and a repeated key all fail to load.
 
 **The planner**
 - It takes at most 1,000 wards, 36,500 days and ten million patients.

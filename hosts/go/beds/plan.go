@@ -1,6 +1,6 @@
 package beds
 
-// Plan is a hospital, its staff and the patients who will arrive.
+// Plan is a hospital, its staff and the patients who will arrive. encoding/json can save and load it.
 type Plan struct {
 	Hours            int // How long the run lasts.
 	Wards            []Ward
