@@ -5,4 +5,11 @@ set -e
 stet build beds.stet --lib c -o hosts/go/beds/lib
 cd hosts/go
 go vet ./...
-go test -count=1 ./...
+
+# Each timed test needs its process to itself, so the longest run beside the rest in another.
+go test -count=1 -run '^TestAYear' ./planner &
+years=$!
+status=0
+go test -count=1 -skip '^TestAYear' ./... || status=1
+wait $years
+exit $status
