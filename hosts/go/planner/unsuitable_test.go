@@ -1,6 +1,8 @@
 package main
 
 import (
+	"fmt"
+	"math/rand"
 	"slices"
 	"testing"
 
@@ -94,4 +96,46 @@ func TestAYearWithManyIsolatedPatients(t *testing.T) {
 	plan := aYear(6)
 	isolateOneIn(&plan, 3)
 	expectMovesToCostLittle(t, plan)
+}
+
+// joinWards makes each run of this many wards into one.
+func joinWards(plan *beds.Plan, size int) {
+	joined := make([]beds.Ward, len(plan.Wards)/size)
+	for w, ward := range plan.Wards {
+		joined[w/size] = beds.Ward{Rooms: append(joined[w/size].Rooms, ward.Rooms...), Habit: ward.Habit}
+	}
+	plan.Wards = joined
+}
+
+// drawHospital is a month of 1,008 beds, with any mix of the reasons that a bed may not suit someone.
+func drawHospital(seed int64) beds.Plan {
+	random := rand.New(rand.NewSource(seed))
+	plan := invent(36, 30-warmUpDays, float64(4+random.Intn(4)), seed)
+	plan.MoveLimit = 1 + random.Intn(3)
+	makeMen(&plan, 5+random.Intn(4))
+	isolateOneIn(&plan, 2+random.Intn(12))
+	if random.Intn(3) == 0 {
+		addEscalationBays(&plan)
+	}
+	switch random.Intn(3) {
+	case 0:
+		keepRooms(&plan, alternately)
+	case 1:
+		keepRooms(&plan, func(ward, _ int) int { return ward / 18 })
+	}
+
+	// Nobody may list the last few wards.
+	joinWards(&plan, []int{1, 1, 4, 36}[random.Intn(4)])
+	wanted := len(plan.Wards) - random.Intn(1+len(plan.Wards)/4)
+	drawWards(&plan, wanted-random.Intn(1+wanted/2), wanted)
+	if random.Intn(2) == 0 {
+		addOutsider(&plan)
+	}
+	return plan
+}
+
+func TestMovesCostLittleWhateverMakesBedsUnsuitable(t *testing.T) {
+	for seed := range int64(20) {
+		t.Run(fmt.Sprint("seed ", seed), func(t *testing.T) { expectMovesToCostLittle(t, drawHospital(seed)) })
+	}
 }
