@@ -17,6 +17,7 @@
 11. Nobody is promised a bed in a room while it's stood down.
 12. A patient who starts in a bed has no wait, and getting there uses no porter and none of their moves.
 13. A plan that's saved and loaded gives the same report.
+14. A year of 1,008 beds takes seconds, even while people wait beside beds that don't suit them.
 
 ## Other rules
 **Beds**

@@ -1,6 +1,8 @@
 // The bed board: every room in the hospital, and who holds which bed. It decides nothing, but each
 // decision is carried out here, and one that would break a rule panics.
 
+import bitset { BitSet }
+
 import ./plan { Plan, RoomPlan }
 import ./room { Bed, Guest, Room }
 
@@ -41,9 +43,14 @@ pub type Board {
   // The positions of the escalation rooms, in order.
   pub readonly escalation_rooms: List<Size>,
   pub readonly patients: List<Patient>,
+  // Each patient's wards again, in a form that's quick to compare.
+  pub readonly ward_sets: List<BitSet>,
   pub readonly move_limit: Size,
 }
   claim every id, patient in @patients { patient.guest.patient == id }
+  claim @ward_sets.size == @patients.size and every id, patient in @patients {
+    every ward in patient.wards { @ward_sets[id].has(ward) }
+  }
 
   // Each ward lists all of its rooms, and no others.
   claim every r, room in @rooms {
@@ -82,6 +89,11 @@ pub type Board {
         and place.bed < @rooms[place.room].beds.size
         and @rooms[place.room].beds[place.bed].holder == patient.guest
     }
+  }
+
+  // Nobody gets into a bed without a trip.
+  claim every id, patient in @patients {
+    if @is_in_use_by(id) { patient.trips > 0 }
   }
 
   // Nobody is moved more often than the limit.
@@ -271,7 +283,8 @@ pub fn Board.new(plan: Plan) -> Board {
     if room.escalation is not none { escalation_rooms.push(at) }
   }
 
-  Board { rooms, rooms_by_ward, escalation_rooms, patients, move_limit: plan.move_limit }
+  ward_sets = patients.map(patient => BitSet.of(patient.wards.map(ward => Size(ward))))
+  Board { rooms, rooms_by_ward, escalation_rooms, patients, ward_sets, move_limit: plan.move_limit }
 }
 
 pub fn Board.bed(self, place: Place) -> Bed { @rooms[place.room].beds[place.bed] }

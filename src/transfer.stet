@@ -4,6 +4,7 @@
 part proofs/transfer
 
 import ./board { Board, Place }
+import ./clean_beds { CleanBeds }
 import ./placement
 import ./vacancies { Vacancies }
 
@@ -95,7 +96,9 @@ pub fn find(board: Board, vacancies: Vacancies, waiters: [Size], timing: Timing)
     }
   }
 
-  if not vacancies.is_any_clean { return none }
+  if board.move_limit == 0 or not vacancies.is_any_clean { return none }
+
+  clean_beds = CleanBeds.new(board, vacancies)
 
   // The moves out of a ward are the same for every waiter, so they're worked out once.
   var moves_by_ward = List<List<Move>?>.filled(board.rooms_by_ward.size, none)
@@ -108,7 +111,7 @@ pub fn find(board: Board, vacancies: Vacancies, waiters: [Size], timing: Timing)
       invariant is_best_so_far(best, board, waiter, ward_choice, timing)
 
       if moves_by_ward[ward] is none {
-        moves_by_ward[ward] = moves_from(board, vacancies, ward, timing)
+        moves_by_ward[ward] = moves_from(board, clean_beds, ward, timing)
       }
 
       moves = moves_by_ward[ward] else panic("they were just worked out")
@@ -131,15 +134,19 @@ pub fn find(board: Board, vacancies: Vacancies, waiters: [Size], timing: Timing)
       }
     }
 
-    if best is some((_, move)) { return (waiter, move) }
+    // Where the patient goes doesn't rank a move, so the best bed is sought only for this one.
+    (_, move) = best else continue
+    to = placement.best_bed(board, vacancies, move.patient, outside: move.from.room)
+      else panic("a clean bed suits them")
+    return (waiter, Move { ..move, to })
   }
 
   none
 }
 
-// The best move for each of a ward's patients who could go to a clean bed in another room.
-fn moves_from(board: Board, vacancies: Vacancies, ward: Size, timing: Timing) -> List<Move> {
-  proved require vacancies.are_of(board)
+// A move for each of a ward's patients who could go to a clean bed in another room.
+fn moves_from(board: Board, clean_beds: CleanBeds, ward: Size, timing: Timing) -> List<Move> {
+  proved require clean_beds.are_of(board)
   claim are_all_allowed(result, board, ward, timing)
     and leaves_none_out(result, board, ward, timing)
 
@@ -156,8 +163,8 @@ fn moves_from(board: Board, vacancies: Vacancies, ward: Size, timing: Timing) ->
 
       patient = bed.holder?.patient else continue
       if bed.stage is not :occupied or not board.has_trips_left(patient) { continue }
-      to = placement.best_bed(board, vacancies, patient, outside: room) else continue
-      if board.bed(to).stage is :clean and timing.has_time_to_move(patient) {
+      to = clean_beds.any_for(board, patient, outside: room) else continue
+      if timing.has_time_to_move(patient) {
         moves.push(Move { patient, from: Place { room, bed: at }, to })
       }
     }
