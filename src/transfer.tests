@@ -1,6 +1,8 @@
 import ./hospital
-import ./plan { Plan, Shift }
-import ./samples { admissions, men, one_day, one_person, patient, wait_of, ward_of, women }
+import ./plan { Period, Plan, RoomPlan, Shift }
+import ./samples {
+  admissions, all_day, in_bed, men, one_day, one_person, patient, wait_of, ward_of, women,
+}
 
 // Each transfer's minute, who was moved, to which bed, and for whom.
 fn transfers(plan: Plan) -> List<(Int, Int, Int, Int)> {
@@ -193,4 +195,83 @@ test "the dirty bed that's given up goes to the next in the queue at once" {
   var plan = stranded_man()
   plan.arrivals.push(patient(100, men, is_isolated: true))
   expect wait_of(plan, 3) == [(:cleaning, 1370), (:trip, 10)]
+}
+
+// A woman starts in a bay that closes. A man who comes at 60 could have it, if she moved to the
+// single that's kept for women.
+fn closing_bay(beds: Int, from: Int, until: Int = 1440) -> Plan {
+  var plan = one_day([ward_of([beds, 1])], [in_bed(patient(0), 0, 0, 0), patient(60, men)])
+  plan.wards[0].rooms[0].closures = [Period { from, until }]
+  plan.wards[0].rooms[1].restriction = :only(women)
+  plan
+}
+
+test "nobody is moved to free a clean bed in a room that closes by the end of the trip" {
+  plan = closing_bay(2, from: each(65, 70))
+  expect transfers(plan) == [] and wait_of(plan, 1) == [(:room_restriction, 1380)]
+}
+
+test "a move is made if the closure comes after the trip, or covers no minute" {
+  plan = each(closing_bay(2, from: 71), closing_bay(2, from: 65, until: 65))
+  expect transfers(plan) == [(60, 0, 2, 1)] and admissions(plan)[1] == 80
+}
+
+test "a move is made just before a closure if a second porter is spare, on any shift" {
+  var plan = closing_bay(2, from: each(61, 65))
+  plan.porters = each(all_day(2), all_day(1) + [one_person(60, 1)])
+  expect transfers(plan) == [(60, 0, 2, 1)] and admissions(plan)[1] == 70
+}
+
+test "a porter who is busy or off duty isn't a second porter" {
+  var plan = closing_bay(2, from: 65)
+  plan.porters.push(one_person(0, 60))
+  expect transfers(plan) == []
+
+  plan.porters = all_day(2)
+  plan.wards.push(ward_of([1]))
+  plan.arrivals.push(patient(55, wards: [1]))
+  expect transfers(plan) == []
+}
+
+test "a barred move is made as soon as the closure ends" {
+  plan = closing_bay(2, from: 65, until: 100)
+  expect transfers(plan) == [(100, 0, 2, 1)] and admissions(plan)[1] == 120
+  expect wait_of(plan, 1) == [(:room_restriction, 40), (:porter, 10), (:trip, 10)]
+}
+
+test "a barred move is made as soon as a second porter is spare" {
+  var plan = closing_bay(2, from: 65)
+  plan.porters.push(one_person(63, 60))
+  expect transfers(plan) == [(63, 0, 2, 1)] and admissions(plan)[1] == 73
+}
+
+test "nobody is moved to free a dirty bed in a room that closes by the end of its cleaning" {
+  porters = all_day(each(1, 2))
+  barred = Plan { ..closing_bay(1, from: 90), porters }
+  expect transfers(barred) == [] and wait_of(barred, 1) == [(:room_restriction, 1380)]
+
+  allowed = Plan { ..closing_bay(1, from: 91), porters }
+  expect transfers(allowed) == [(60, 0, 1, 1)] and admissions(allowed)[1] == 100
+  expect wait_of(allowed, 1) == [(:cleaning, 30), (:trip, 10)]
+}
+
+test "a move that frees a dirty bed looks to the end of the trip, if cleaning is quicker" {
+  porters = all_day(each(1, 2))
+  expect transfers(Plan { ..closing_bay(1, from: 70), clean_minutes: 5, porters }) == []
+  expect transfers(Plan { ..closing_bay(1, from: 71), clean_minutes: 5, porters }).size == 1
+}
+
+test "a move looks ahead by an ordinary cleaning, even if its patient leaves a deep one" {
+  var plan = closing_bay(1, from: 91)
+  plan.arrivals[0].need.is_isolated = true
+  expect transfers(plan) == [(60, 0, 1, 1)] and admissions(plan)[1] is none
+}
+
+test "if the best move is barred, the best of the others is made" {
+  var plan = closing_bay(2, from: 65)
+  plan.wards[0].rooms.push(RoomPlan { beds: 1 })
+  plan.arrivals.push(in_bed(patient(0), 0, 2, 0))
+  expect transfers(plan) == [(60, 2, 2, 1)] and admissions(plan)[1] == 100
+  expect hospital.run(plan).beds[3].spells.last()?.patient == 1
+  expect wait_of(plan, 1) == [(:cleaning, 30), (:trip, 10)]
 }
