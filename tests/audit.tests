@@ -4,7 +4,7 @@
 import /beds
 import /src/board { Census }
 import /src/plan { Need, Period, Plan, RoomPlan, Shift }
-import /src/report { BedHistory, MoveOut, Opening, Report }
+import /src/report { BedHistory, MoveOut, Opening, Report, Transfer }
 import /src/timeline { Spell, Use }
 import /src/waits { Cause }
 import ./invented
@@ -241,14 +241,30 @@ fn Minute.could_move_someone_out(self) -> Bool {
   })
 }
 
+fn is_closed_within(room: RoomPlan, first: Int, last: Int) -> Bool {
+  room.closures.any(closure => max(closure.from, first) <= min(closure.until - 1, last))
+}
+
+// A report doesn't show whose shift a trip is on, so this counts only porters who must be spare.
+fn Minute.may_close_too_soon(self, from: Cell, frees_clean_bed: Bool) -> Bool {
+  has_second_porter = on_duty(@plan.porters, @now) - @count(:patient_on_the_way) >= 2
+  porter_at = @now + @plan.trip_minutes
+  if frees_clean_bed {
+    is_closed_within(@room(from), @now, if has_second_porter { @now } else { porter_at })
+  } else {
+    is_closed_within(@room(from), @now, max(porter_at, @now + @plan.clean_minutes))
+  }
+}
+
 fn Minute.would_a_move_help(self, waiter: Size) -> Bool {
   @cells.any(from => {
     mover = from.patient else return false
+    frees_clean_bed = @cells.any(bed => bed.is_free() and bed.is_in_room(from.ward, from.room))
     @may_move(mover, from)
       and not @is_shut(from)
       and @allows(from, waiter, moved: mover)
-      and (@bed_of(waiter) is none
-        or @cells.any(bed => bed.is_free() and (bed.ward, bed.room) == (from.ward, from.room)))
+      and (@bed_of(waiter) is none or frees_clean_bed)
+      and not @may_close_too_soon(from, frees_clean_bed)
       and @cells.any(
         to => to.is_free() and (to.ward, to.room) != (from.ward, from.room) and @allows(to, mover)
       )
@@ -551,6 +567,48 @@ test "every rule holds when much happens in the same minute" {
 test "every rule holds when many wait for dirty beds" {
   set_time_limit(120s)
   for seed in 0..1000 { _ = audit(invented.plan_with_dirty_beds(seed)) }
+}
+
+test "every rule holds when rooms that a move could free often close" {
+  set_time_limit(120s)
+  for seed in 0..1000 { _ = audit(invented.plan_with_closing_rooms(seed)) }
+}
+
+// The first minute after the move began in which its waiter set off for a bed, or anyone did for
+// the room that it freed.
+fn first_use(report: Report, move: Transfer) -> Int? {
+  freed = report.beds[move.from_bed]
+  minutes = report.beds.flat_map(bed => {
+    is_freed = (bed.ward, bed.room) == (freed.ward, freed.room)
+    trips =
+      bed.spells.filter(spell => spell.use is :patient_on_the_way and spell.from >= move.minute)
+    trips.filter(trip => is_freed or trip.patient == move.for_patient).map(trip => trip.from)
+  })
+
+  minutes.min()
+}
+
+// This is the harm that looking ahead is there to stop, and it doesn't use the rule.
+test "with staff to spare and no deep cleans, no closure wastes a transfer" {
+  set_time_limit(120s)
+  var count = 0
+  for seed in 0..1000 {
+    var plan = invented.plan_with_closing_rooms(seed)
+    if plan.wards.any(ward => ward.rooms.any(room => room.escalation is not none)) { continue }
+
+    plan.porters = [Shift { start: 0, minutes: 1440, people: 99 }]
+    plan.cleaners = plan.porters
+    plan.deep_clean_minutes = plan.clean_minutes
+    report = beds.simulate(plan)
+    count += report.transfers.size
+    for move in report.transfers {
+      freed = report.beds[move.from_bed]
+      used = first_use(report, move) else plan.hours * 60 - 1
+      expect not is_closed_within(plan.wards[freed.ward].rooms[freed.room], move.minute, used)
+    }
+  }
+
+  expect count > 1000
 }
 
 test "every rule holds with escalation rooms" {

@@ -179,6 +179,32 @@ pub fn plan_with_dirty_beds(seed: Int) -> Plan {
   plan
 }
 
+// A choice of moves, from rooms that often close. The number of spare porters keeps changing, and
+// some hospitals have escalation rooms.
+pub fn plan_with_closing_rooms(seed: Int) -> Plan {
+  var rng = random.stream(seed, 4)
+  var plan = plan_with_many_moves(seed)
+  for edit ward in plan.wards {
+    for edit room in ward.rooms {
+      room.closures = List.filled_by(rng.below(9), _ => {
+        from = rng.below(200)
+        Period { from, until: from + rng.below(8) }
+      })
+    }
+  }
+
+  plan.porters[0].people = rng.between(1, 2)
+  for _ in 0..rng.below(6) {
+    plan.porters.push(Shift {
+      start: rng.below(180),
+      minutes: rng.between(1, 60),
+      people: rng.below(3),
+    })
+  }
+
+  if rng.chance(0.25) { with_escalation(plan) } else { plan }
+}
+
 // One of the short plans above.
 fn short_plan(seed: Int) -> Plan {
   match seed.floor_mod(4) {

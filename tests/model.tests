@@ -43,6 +43,17 @@ fn Team.spare_shift(self, now: Int) -> Size? {
   none
 }
 
+fn Team.spare_count(self, now: Int) -> Int {
+  var count = 0
+  for at, shift in @shifts {
+    if is_on(shift, now) {
+      count += shift.people - @job_ends[at].count(end => end > now)
+    }
+  }
+
+  count
+}
+
 data Model {
   plan: read Plan,
   now: Int = 0,
@@ -80,8 +91,8 @@ fn Model.need(self, patient: Size) -> read Need { @plan.arrivals[patient].need }
 
 fn Model.room(self, bed: Bed) -> read RoomPlan { @plan.wards[bed.ward].rooms[bed.room] }
 
-fn Model.is_closed(self, bed: Bed) -> Bool {
-  @room(bed).closures.any(closure => closure.from <= @now < closure.until)
+fn Model.is_closed(self, bed: Bed, minutes_ahead: Int = 0) -> Bool {
+  @room(bed).closures.any(closure => closure.from <= @now + minutes_ahead < closure.until)
 }
 
 fn Model.is_ordinary(self, bed: Bed) -> Bool { @room(bed).escalation is none }
@@ -340,6 +351,7 @@ fn Model.best_move(self, waiter: Size) -> Transfer? {
     patient = try from.holder
     if not @may_move(patient, from) or not @suits(from, waiter, leaver: patient) { return none }
     if held is not none and not @has_clean_bed_beside(from) { return none }
+    if @closes_too_soon(from) { return none }
 
     elsewhere = @suitable_beds(patient).filter(bed => not bed.shares_room_with(from))
     to = try @best_of(patient, elsewhere.filter(bed => bed.stage is :clean))
@@ -356,6 +368,22 @@ fn Model.best_move(self, waiter: Size) -> Transfer? {
     from = @beds[move.from_bed]
     (not @has_clean_bed_beside(from), @ward_choice(waiter, from), @patients[move.patient].moves)
   })
+}
+
+fn Model.closes_too_soon(self, from: Bed) -> Bool {
+  last = if not @has_clean_bed_beside(from) {
+    max(@plan.trip_minutes, @plan.clean_minutes)
+  } else if @porters.spare_count(@now) >= 2 {
+    0
+  } else {
+    @plan.trip_minutes
+  }
+
+  for minutes_ahead in 0..=last {
+    if @is_closed(from, minutes_ahead) { return true }
+  }
+
+  false
 }
 
 fn Model.has_clean_bed_beside(self, from: Bed) -> Bool {
@@ -446,6 +474,11 @@ test "the simulation does what the model does, when much happens in the same min
 test "the simulation does what the model does, when many wait for dirty beds" {
   set_time_limit(120s)
   for seed in 0..1000 { compare(invented.plan_with_dirty_beds(seed)) }
+}
+
+test "the simulation does what the model does, when rooms that a move could free often close" {
+  set_time_limit(120s)
+  for seed in 0..1000 { compare(invented.plan_with_closing_rooms(seed)) }
 }
 
 test "the simulation does what the model does, with escalation rooms" {
