@@ -124,6 +124,7 @@ pub type Board {
       room.ward == (old @rooms)[r].ward
         and room.restriction == (old @rooms)[r].restriction
         and room.escalation == (old @rooms)[r].escalation
+        and room.closed_periods == (old @rooms)[r].closed_periods
     }
   }
 
@@ -221,6 +222,7 @@ spec fn are_as_planned(rooms: [Room], listed: [Size], planned: [RoomPlan]) -> Bo
     r < rooms.size
       and rooms[r].restriction == planned[at].restriction
       and rooms[r].escalation == planned[at].escalation
+      and planned[at].is_closed_in(rooms[r].closed_periods)
       and rooms[r].beds.size == planned[at].beds
   }
 }
@@ -268,7 +270,7 @@ pub fn Board.new(plan: Plan) -> Board {
             + ward.rooms[..position].sum(done => done.beds)
 
       rooms_by_ward[at].push(rooms.size)
-      rooms.push(Room.new(at, room.restriction, room.beds, room.escalation))
+      rooms.push(Room.new(at, room.restriction, room.beds, room.escalation, room.closed_periods()))
     }
   }
 

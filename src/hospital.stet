@@ -203,12 +203,22 @@ spec fn Hospital.awaits_move(self, ticket: Ticket) -> Bool {
   @is_queuing(ticket) or @is_stranded(ticket)
 }
 
+// The timing of a move that starts now.
+spec fn Hospital.timing(self) -> Timing {
+  Timing {
+    start: @now,
+    trip_minutes: @plan.trip_minutes,
+    clean_minutes: @plan.clean_minutes,
+    has_second_porter: @porters.could_start_two_jobs(@now),
+    stays: @stays,
+  }
+}
+
 // Whether the move would free a place for this patient, and a porter could make it now.
 spec fn Hospital.could_move_for(self, ticket: Ticket, move: Move) -> Bool {
   @awaits_move(ticket)
     and @porters.could_start_job(@now)
-    and Int.of(@now + @plan.trip_minutes) is some(end)
-    and move.helps(@board, Timing { start: @now, end, stays: @stays }, ticket.patient)
+    and move.helps(@board, @timing(), ticket.patient)
 }
 
 // Nobody waits for a bed while one that suits them is free.
@@ -243,9 +253,7 @@ spec fn Hospital.has_no_room_to_open(self, until: Int) -> Bool {
 
 // Whether the move is out of a stood-down room, and a porter could make it now.
 spec fn Hospital.could_move_out(self, move: Move) -> Bool {
-  @porters.could_start_job(@now)
-    and Int.of(@now + @plan.trip_minutes) is some(end)
-    and escalation.is_move_out(move, @board, Timing { start: @now, end, stays: @stays })
+  @porters.could_start_job(@now) and escalation.is_move_out(move, @board, @timing())
 }
 
 spec fn Hospital.has_nobody_to_move_out(self) -> Bool {
@@ -356,13 +364,10 @@ fn Hospital.new(plan: Plan) -> Hospital {
 }
 
 fn Hospital.schedule_closures(edit self) {
-  for ward, ward_plan in @plan.wards {
-    for at, room_plan in ward_plan.rooms {
-      room = @board.rooms_by_ward[ward][at]
-      for period in room_plan.closed_periods() {
-        @schedule(period.from, :closure(room, true))
-        @schedule(period.until, :closure(room, false))
-      }
+  for room in 0..@board.rooms.size {
+    for period in copy @board.rooms[room].closed_periods {
+      @schedule(period.from, :closure(room, true))
+      @schedule(period.until, :closure(room, false))
     }
   }
 }
@@ -768,7 +773,7 @@ fn Hospital.start_trip(edit self, patient: Size) {
 // The longest waiter for whom one move would free a place, if a porter is spare to make it.
 fn Hospital.next_transfer(self) -> (Size, Move)? {
   claim if result is some((waiter, move)) {
-    move.helps(@board, @move_timing(), waiter) and @awaits_move(@ticket(waiter))
+    move.helps(@board, @timing(), waiter) and @awaits_move(@ticket(waiter))
   }
 
   // If a porter is spare, nobody whom a move would help is passed over for a later arrival.
@@ -786,7 +791,7 @@ fn Hospital.next_transfer(self) -> (Size, Move)? {
   // A move that helps someone in a line helps the patient at its front.
   prove every other: Ticket {
     every move: Move {
-      if @is_queuing(other) and move.helps(@board, @move_timing(), other.patient) {
+      if @is_queuing(other) and move.helps(@board, @timing(), other.patient) {
         @line_for(other, move.from.room) is some(want)
           and @queue.is_in_line(want, other)
           and any front in turns { front <= other and @queue.is_in_line(want, front) }
@@ -796,9 +801,9 @@ fn Hospital.next_transfer(self) -> (Size, Move)? {
 
   prove every other: Ticket {
     every move: Move {
-      if @awaits_move(other) and move.helps(@board, @move_timing(), other.patient) {
+      if @awaits_move(other) and move.helps(@board, @timing(), other.patient) {
         any i in 0..turns.size {
-          turns[i] <= other and move.helps(@board, @move_timing(), waiters[i])
+          turns[i] <= other and move.helps(@board, @timing(), waiters[i])
         }
       }
     }
@@ -843,17 +848,25 @@ fn Hospital.stranded(self) -> List<Ticket> {
 }
 
 fn Hospital.move_timing(self) -> Timing {
-  Timing { start: @now, end: @now + @plan.trip_minutes, stays: @stays }
+  claim identical(result, @timing())
+
+  Timing {
+    start: @now,
+    trip_minutes: @plan.trip_minutes,
+    clean_minutes: @plan.clean_minutes,
+    has_second_porter: @porters.has_two_spare(@now),
+    stays: @stays,
+  }
 }
 
 // The freed place is promised at once, so that nobody else can take it and waste the move.
 fn Hospital.make_transfer(edit self, waiter: Size, move: Move) {
-  proved require move.helps(@board, @move_timing(), waiter)
+  proved require move.helps(@board, @timing(), waiter)
   proved require @awaits_move(@ticket(waiter)) and @has_no_bed_to_offer()
 
   // The move would help nobody who awaits one and came earlier.
   proved require every other: Ticket {
-    if @awaits_move(other) and move.helps(@board, @move_timing(), other.patient) {
+    if @awaits_move(other) and move.helps(@board, @timing(), other.patient) {
       @ticket(waiter) <= other
     }
   }
@@ -901,7 +914,9 @@ fn Hospital.make_transfer(edit self, waiter: Size, move: Move) {
     }
   }
 
+  prove @board.has_a_bed_for_all_in(before.board)
   @start_trip(move.patient)
+  prove @board.has_a_bed_for_all_in(before.board)
 
   // So the search below always finds a bed.
   prove would_take(@board, @ticket(waiter), freed, must_be_clean)
@@ -996,7 +1011,7 @@ fn Hospital.open_room(edit self, ticket: Ticket, place: Place) {
 
 // The earliest arrival who can be moved out of a stood-down room, if a porter is spare to do it.
 fn Hospital.next_move_out(self) -> Move? {
-  claim if result is some(move) { escalation.is_move_out(move, @board, @move_timing()) }
+  claim if result is some(move) { escalation.is_move_out(move, @board, @timing()) }
   claim every other: Move {
     if @could_move_out(other) {
       result is some(move) and @ticket(move.patient) <= @ticket(other.patient)
@@ -1010,7 +1025,7 @@ fn Hospital.next_move_out(self) -> Move? {
 }
 
 fn Hospital.move_out(edit self, move: Move) {
-  proved require escalation.is_move_out(move, @board, @move_timing())
+  proved require escalation.is_move_out(move, @board, @timing())
 
   // It takes no bed that someone is waiting for, and no porter who could make a transfer.
   proved require @has_no_bed_to_offer()

@@ -20,6 +20,17 @@ pub type Restriction =
 // The minutes from `from` up to, but not including, `until`.
 pub data Period { from: Int, until: Int }
 
+pub spec fn covers(periods: [Period], minute: Int) -> Bool {
+  any period in periods { period.from <= minute < period.until }
+}
+
+// Whether they're in order, none is empty, and no two touch.
+pub spec fn are_apart(periods: [Period]) -> Bool {
+  every at, period in periods {
+    period.from < period.until and every earlier in 0..at { periods[earlier].until < period.from }
+  }
+}
+
 // What makes a room a spare one, which is stood down until someone has waited too long.
 pub data Escalation {
   // How long someone has to have waited for it to be opened.
@@ -37,10 +48,25 @@ pub data RoomPlan {
   escalation: Escalation? = none,
 }
 
-// When the room is closed, in order. None of these is empty, and no two touch.
+// Whether the periods cover just the minutes that the room's closures do.
+pub spec fn RoomPlan.is_closed_in(self, periods: [Period]) -> Bool {
+  every minute: Int { covers(periods, minute) == covers(@closures, minute) }
+}
+
+// When the room is closed.
 pub fn RoomPlan.closed_periods(self) -> List<Period> {
+  claim @is_closed_in(result) and are_apart(result)
+
+  closures = @closures.sorted_by(closure => closure.from)
   var periods = List<Period>()
-  for closure in @closures.sorted_by(closure => closure.from) {
+  for at, closure in closures {
+    invariant are_apart(periods)
+    invariant every period in periods {
+      every later in closures[at..] { period.from <= later.from }
+    }
+
+    invariant every minute: Int { covers(periods, minute) == covers(closures[..at], minute) }
+
     if edit periods.last() is some(last) and closure.from <= last.until {
       last.until = max(last.until, closure.until)
     } else if closure.from < closure.until {

@@ -1,6 +1,6 @@
 // One room and its beds. Nothing outside this module can change a bed.
 
-import ./plan { Escalation, Restriction }
+import ./plan { Escalation, Period, Restriction }
 
 // What a room has to know about a patient.
 pub data Guest { patient: Size, group: Int, is_isolated: Bool }
@@ -18,11 +18,13 @@ pub type Room {
   pub readonly restriction: Restriction,
   pub readonly escalation: Escalation?,
   pub readonly beds: List<Bed>,
-  // Whether it's in one of its closures.
+  pub readonly closed_periods: List<Period>,
+  // Whether it's in one of those.
   pub readonly is_closed: Bool = false,
   pub readonly is_stood_down: Bool,
 }
   claim if @is_stood_down { @escalation is not none }
+  claim plan.are_apart(@closed_periods)
 
   // A bed that's in use is somebody's.
   claim every bed in @beds {
@@ -47,6 +49,7 @@ pub type Room {
     @ward == old @ward
       and @restriction == old @restriction
       and @escalation == old @escalation
+      and @closed_periods == old @closed_periods
       and @beds.size == old @beds.size
   }
 
@@ -79,18 +82,27 @@ pub fn Room.new(
   restriction: Restriction,
   beds: Size,
   escalation: Escalation? = none,
+  take closed_periods: List<Period> = [],
 ) -> Room {
+  proved require plan.are_apart(closed_periods)
+
   Room {
     ward,
     restriction,
     escalation,
     beds: List.filled(beds, Bed {}),
+    closed_periods,
     is_stood_down: escalation is not none,
   }
 }
 
 // Whether the room takes nobody new.
 pub fn Room.is_shut(self) -> Bool { @is_closed or @is_stood_down }
+
+// Whether a closure covers any minute from `first` up to and including `last`.
+pub spec fn Room.has_closure_within(self, first: Int, last: Int) -> Bool {
+  any period in @closed_periods { max(period.from, first) <= min(period.until - 1, last) }
+}
 
 pub fn Bed.is_held_by(self, patient: Size) -> Bool {
   @holder is some(guest) and guest.patient == patient

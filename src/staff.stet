@@ -12,6 +12,23 @@ pub spec fn Team.could_start_job(self, now: Int) -> Bool {
   }
 }
 
+// Whether someone else would still be spare, once one person had started a job.
+pub spec fn Team.could_start_two_jobs(self, now: Int) -> Bool {
+  any i in 0..@shifts.size {
+    any j in 0..@shifts.size { @are_both_spare(i, j, now) }
+  }
+}
+
+// Whether each shift has someone spare, or two people if they're the same shift.
+spec fn Team.are_both_spare(self, i: Int, j: Int, now: Int) -> Bool {
+  @spare_on(i, now) > 0 and @spare_on(j, now) > if i == j { 1 } else { 0 }
+}
+
+spec fn Team.spare_on(self, at: Int, now: Int) -> Int {
+  shift = @shifts.get(at) else return 0
+  if (now - shift.start).floor_mod(24 * 60) < shift.minutes { shift.people - @busy[at] } else { 0 }
+}
+
 // Whether some shift that has people is on duty, however busy they are.
 pub spec fn Team.is_staffed(self, now: Int) -> Bool {
   any shift in @shifts {
@@ -27,6 +44,24 @@ pub fn Team.has_someone_spare(self, now: Int) -> Bool {
   claim result == @could_start_job(now)
 
   @spare_shift(now) is not none
+}
+
+pub fn Team.has_two_spare(self, now: Int) -> Bool {
+  claim result == @could_start_two_jobs(now)
+
+  var has_one = false
+  for at, shift in @shifts {
+    invariant has_one == any i in 0..at { @spare_on(i, now) > 0 }
+    invariant every i in 0..at {
+      every j in 0..at { not @are_both_spare(i, j, now) }
+    }
+
+    if not is_on_duty(shift, now) or @busy[at] >= shift.people { continue }
+    if has_one or @busy[at] + 1 < shift.people { return true }
+    has_one = true
+  }
+
+  false
 }
 
 pub fn Team.has_someone_on_shift(self, now: Int) -> Bool {

@@ -44,3 +44,10 @@ test "someone who is busy is on shift, but only until it ends" {
   expect team.start_job(950) == 0
   expect [959, 960, 1320].map(now => team.has_someone_on_shift(now)) == [true, false, false]
 }
+
+test "two who are spare may be on one shift or on two" {
+  var team = Team.new([Shift { ..day_shift, start: 400 }, night_shift])
+  expect [0, 400, 480].map(now => team.has_two_spare(now)) == [true, true, false]
+  expect team.start_job(0) == 1
+  expect [0, 400, 480].map(now => team.has_two_spare(now)) == [false, true, false]
+}

@@ -12,14 +12,22 @@ pub data Move { patient: Size, from: Place, to: Place }
 
 pub data Stay { in_bed_since: Int, leaves_at: Int }
 
-// The minutes at which a move would start and end, and the stay of each patient who has been
-// admitted.
-pub data Timing { start: Int, end: Int, stays: [Stay?] }
+pub data Timing {
+  // The minute at which a move would start.
+  start: Int,
+  trip_minutes: Int,
+  // How long an ordinary cleaning takes.
+  clean_minutes: Int,
+  // Whether a porter is spare besides the one who would make the move.
+  has_second_porter: Bool,
+  // The stay of each patient who has been admitted.
+  stays: [Stay?],
+}
 
 // Someone who left a bed in the minute that they reached it wouldn't show in its timeline.
 pub fn Timing.has_time_to_move(self, patient: Size) -> Bool {
   stay = @stays[patient] else panic("a patient in a bed has been admitted")
-  stay.in_bed_since < @start and stay.leaves_at > @end
+  stay.in_bed_since < @start and stay.leaves_at > @start + @trip_minutes
 }
 
 // The fields are in order of importance, and less is better.
@@ -41,15 +49,31 @@ pub spec fn Move.is_allowed(self, board: Board, timing: Timing) -> Bool {
     and @patient < timing.stays.size
     and timing.stays[@patient] is some(stay)
     and stay.in_bed_since < timing.start
-    and timing.end < stay.leaves_at
+    and timing.start + timing.trip_minutes < stay.leaves_at
 }
 
-// Whether the move is allowed, and the room that it leaves would then suit the waiter. If they
-// have a promise already, that room has to have a clean bed for them.
+// Whether the move is allowed, and the room that it leaves would then suit the waiter, and not
+// close too soon. If they have a promise already, that room has to have a clean bed for them.
 pub spec fn Move.helps(self, board: Board, timing: Timing, waiter: Size) -> Bool {
   @is_allowed(board, timing)
     and board.suits(@from.room, waiter, leaver: @patient)
     and (board.patients[waiter].place is none or has_free_bed(board, @from.room))
+    and not closes_too_soon(board, @from.room, timing)
+}
+
+// Whether a closure covers any minute from the start of a move out of the room, up to and including
+// the one in which the waiter could expect to set off for it.
+spec fn closes_too_soon(board: Board, room: Size, timing: Timing) -> Bool {
+  minutes = if not has_free_bed(board, room) {
+    max(timing.trip_minutes, timing.clean_minutes)
+  } else if timing.has_second_porter {
+    0
+  } else {
+    timing.trip_minutes
+  }
+
+  room < board.rooms.size
+    and board.rooms[room].has_closure_within(timing.start, timing.start + minutes)
 }
 
 spec fn has_free_bed(board: Board, room: Size) -> Bool {
