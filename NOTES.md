@@ -18,6 +18,10 @@
 12. A patient who starts in a bed has no wait, and getting there uses no porter and none of their moves.
 13. A plan that's saved and loaded gives the same report.
 14. A year of 1,008 beds takes seconds, even while people wait beside beds that don't suit them.
+15. Nobody is transferred to free a room that closes too soon. That's if a closure of it covers any minute from the move's start up to and including:
+    - that same minute, if the move frees a clean bed and a second porter is spare;
+    - the end of its trip, if it frees a clean bed and no second porter is spare;
+    - the later of the end of its trip and one ordinary cleaning from its start, if it frees no clean bed.
 
 ## Other rules
 **Beds**
@@ -49,6 +53,8 @@
 - A patient is stranded while they're promised a dirty bed whose cleaning hasn't started, and no cleaner is on shift. A shift of no people doesn't count, nor does a cleaner who is finishing a job after hours. A move for them has to free a clean bed, and they give up the dirty one.
 - A transfer is made only by a porter who has nobody to admit. The freed place is promised to the waiter at once.
 - The moved patient goes to a clean bed in another room, on any of their own wards. Their old bed has to be cleaned.
+- A move that rule 15 bars is left out, and the best of the rest is made. It's made as soon as it's allowed, if it's still wanted.
+- For that rule, the second porter may be on any shift, and a closure counts even if it starts after the run ends. Standing down isn't a closure. Moves out and ordinary promises don't look ahead.
 - The best move frees a clean bed. After that, it's on the waiter's earliest ward, and then it moves whoever has been moved least. A tie goes to the first bed in the plan.
 - An escalation room's being a "last resort" decides where the moved patient goes, but doesn't rank transfers. The owner has settled that.
 - Nobody is moved in the minute that they reach a bed, or if they'd go home by the end of the trip.

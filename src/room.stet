@@ -104,6 +104,13 @@ pub spec fn Room.has_closure_within(self, first: Int, last: Int) -> Bool {
   any period in @closed_periods { max(period.from, first) <= min(period.until - 1, last) }
 }
 
+pub fn Room.closes_within(self, first: Int, last: Int) -> Bool {
+  claim result == @has_closure_within(first, last)
+
+  next = @closed_periods.partition_point(period => period.until <= first)
+  @closed_periods.get(next) is some(period) and max(period.from, first) <= last
+}
+
 pub fn Bed.is_held_by(self, patient: Size) -> Bool {
   @holder is some(guest) and guest.patient == patient
 }

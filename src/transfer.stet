@@ -30,6 +30,12 @@ pub fn Timing.has_time_to_move(self, patient: Size) -> Bool {
   stay.in_bed_since < @start and stay.leaves_at > @start + @trip_minutes
 }
 
+// The minute in which a waiter could expect to set off for the bed that a move frees.
+fn Timing.freed_bed_used_at(self, needs_cleaning: Bool) -> Int {
+  if needs_cleaning { return @start + max(@trip_minutes, @clean_minutes) }
+  if @has_second_porter { @start } else { @start + @trip_minutes }
+}
+
 // The fields are in order of importance, and less is better.
 data Rank { needs_cleaning: Bool, ward_choice: Size, trips: Size, from: Place }
 
@@ -150,6 +156,7 @@ pub fn find(board: Board, vacancies: Vacancies, waiters: [Size], timing: Timing)
 
         needs_cleaning = not room.beds.any(bed => room.state_of(bed) is :free)
         if needs_cleaning and board.patients[waiter].place is not none { continue }
+        if room.closes_within(timing.start, timing.freed_bed_used_at(needs_cleaning)) { continue }
 
         trips = board.patients[move.patient].trips
         rank = Rank { needs_cleaning, ward_choice, trips, from: move.from }
