@@ -56,6 +56,7 @@
 - A move that rule 15 bars is left out, and the best of the rest is made. It's made as soon as it's allowed, if it's still wanted.
 - For that rule, the second porter may be on any shift, and a closure counts even if it starts after the run ends. Standing down isn't a closure. Moves out and ordinary promises don't look ahead.
 - The best move frees a clean bed. After that, it's on the waiter's earliest ward, and then it moves whoever has been moved least. A tie goes to the first bed in the plan.
+- If better moves for the waiter were barred, their rooms come last within a ward for the patient who is moved instead. Otherwise, where a moved patient goes doesn't look ahead.
 - An escalation room's being a "last resort" decides where the moved patient goes, but doesn't rank transfers. The owner has settled that.
 - Nobody is moved in the minute that they reach a bed, or if they'd go home by the end of the trip.
 

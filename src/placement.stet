@@ -6,7 +6,14 @@ import ./room { Guest, Room }
 import ./vacancies { Vacancies }
 
 // A bed that a patient could have. The fields are in order of importance, and less is better.
-data Offer { is_dirty: Bool, is_last_resort: Bool, ward_choice: Size, waste: Int, place: Place }
+data Offer {
+  is_dirty: Bool,
+  is_last_resort: Bool,
+  ward_choice: Size,
+  is_avoided: Bool,
+  waste: Int,
+  place: Place,
+}
 
 Offer is Ordered
 
@@ -36,12 +43,14 @@ spec fn does_as_well(
 }
 
 // The best vacancy that suits the patient, which is dirty only if no clean one suits them.
-// A bed that they already hold doesn't count against them. The room `outside` is left out.
+// A bed that they already hold doesn't count against them. The room `outside` is left out, and the
+// rooms `avoided` come last within their wards.
 pub fn best_bed(
   board: Board,
   vacancies: Vacancies,
   patient: Size,
   outside: Size? = none,
+  avoided: [Size] = [],
 ) -> Place? {
   proved require vacancies.are_of(board)
   claim if result is some(chosen) { board.could_have(patient, chosen) and chosen.room != outside }
@@ -90,7 +99,16 @@ pub fn best_bed(
 
       is_dirty = room.beds[place.bed].stage is not :clean
       is_last_resort = room.escalation is not none
-      offer = Offer { is_dirty, is_last_resort, ward_choice, waste: waste(room, guest), place }
+      is_avoided = avoided.has(place.room)
+      offer = Offer {
+        is_dirty,
+        is_last_resort,
+        ward_choice,
+        is_avoided,
+        waste: waste(room, guest),
+        place,
+      }
+
       if best is some(earlier) and earlier < offer { continue }
       best = offer
     }

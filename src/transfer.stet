@@ -135,7 +135,7 @@ pub fn find(board: Board, vacancies: Vacancies, waiters: [Size], timing: Timing)
   for turn, waiter in waiters {
     invariant every earlier in waiters[..turn] { is_beyond_help(board, earlier, timing) }
 
-    var best: (Rank, Move)? = none
+    var best: (Rank, Move)? = none, barred = List<Rank>()
     for ward_choice, ward in board.patients[waiter].wards {
       invariant is_cache_right(moves_by_ward, board, timing)
       invariant is_best_so_far(best, board, waiter, ward_choice, timing)
@@ -156,19 +156,28 @@ pub fn find(board: Board, vacancies: Vacancies, waiters: [Size], timing: Timing)
 
         needs_cleaning = not room.beds.any(bed => room.state_of(bed) is :free)
         if needs_cleaning and board.patients[waiter].place is not none { continue }
-        if room.closes_within(timing.start, timing.freed_bed_used_at(needs_cleaning)) { continue }
 
         trips = board.patients[move.patient].trips
         rank = Rank { needs_cleaning, ward_choice, trips, from: move.from }
         if best is some((earlier, _)) and earlier < rank { continue }
-        best = (rank, move)
+        if room.closes_within(timing.start, timing.freed_bed_used_at(needs_cleaning)) {
+          barred.push(rank)
+        } else {
+          best = (rank, move)
+        }
       }
     }
 
     // Where the patient goes doesn't rank a move, so the best bed is sought only for this one.
-    (_, move) = best else continue
-    to = placement.best_bed(board, vacancies, move.patient, outside: move.from.room)
-      else panic("a clean bed suits them")
+    (rank, move) = best else continue
+    avoided = barred.filter(better => better < rank).map(better => better.from.room)
+    to = placement.best_bed(
+      board,
+      vacancies,
+      move.patient,
+      outside: move.from.room,
+      avoided: avoided,
+    ) else panic("a clean bed suits them")
     return (waiter, Move { ..move, to })
   }
 

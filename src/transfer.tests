@@ -1,5 +1,5 @@
 import ./hospital
-import ./plan { Period, Plan, RoomPlan, Shift }
+import ./plan { Period, Plan, RoomPlan, Shift, Ward }
 import ./samples {
   admissions, all_day, in_bed, men, one_day, one_person, patient, wait_of, ward_of, women,
 }
@@ -267,11 +267,31 @@ test "a move looks ahead by an ordinary cleaning, even if its patient leaves a d
   expect transfers(plan) == [(60, 0, 1, 1)] and admissions(plan)[1] is none
 }
 
-test "if the best move is barred, the best of the others is made" {
+// The man could also have a third room, if the second woman moved out of it.
+fn closing_bay_and_single() -> Plan {
   var plan = closing_bay(2, from: 65)
   plan.wards[0].rooms.push(RoomPlan { beds: 1 })
   plan.arrivals.push(in_bed(patient(0), 0, 2, 0))
+  plan
+}
+
+test "if the best move is barred, the best of the others is made" {
+  plan = closing_bay_and_single()
   expect transfers(plan) == [(60, 2, 2, 1)] and admissions(plan)[1] == 100
   expect hospital.run(plan).beds[3].spells.last()?.patient == 1
   expect wait_of(plan, 1) == [(:cleaning, 30), (:trip, 10)]
+}
+
+test "someone who is moved in place of a barred move takes its room if their ward has no other" {
+  var plan = closing_bay_and_single()
+  plan.wards.push(Ward { rooms: [plan.wards[0].rooms.remove(1)] })
+  plan.arrivals[0].need.wards = [0, 1]
+  plan.arrivals[2] = in_bed(patient(0, wards: [0, 1]), 0, 1, 0)
+  expect transfers(plan) == [(60, 2, 1, 1)]
+}
+
+test "if no move is barred, the moved patient may go to a bay that's about to close" {
+  var plan = closing_bay_and_single()
+  plan.wards[0].rooms[0].restriction = :only(women)
+  expect transfers(plan) == [(60, 2, 1, 1)]
 }

@@ -152,7 +152,7 @@ fn Model.suitable_beds(self, patient: Size) -> List<Bed> {
   @beds.filter(bed => bed.holder is none and @suits(bed, patient, leaver: patient))
 }
 
-fn Model.best_of(self, patient: Size, choices: [Bed]) -> Bed? {
+fn Model.best_of(self, patient: Size, choices: [Bed], avoided: [Bed] = []) -> Bed? {
   choices.min_by(bed => {
     in_room = if bed.stage is :being_cleaned { -1 - bed.number } else { bed.number }
     is_dirty = bed.stage is not :clean
@@ -160,6 +160,7 @@ fn Model.best_of(self, patient: Size, choices: [Bed]) -> Bed? {
       is_dirty,
       not @is_ordinary(bed),
       @ward_choice(patient, bed),
+      avoided.any(other => other.shares_room_with(bed)),
       @room_choice(patient, bed),
       bed.room,
       in_room,
@@ -347,27 +348,29 @@ fn Model.best_move(self, waiter: Size) -> Transfer? {
   if not @is_unplaced_or_stranded(waiter) { return none }
 
   held = @bed_of(waiter)
-  moves = @beds.filter_map(from => {
-    patient = try from.holder
-    if not @may_move(patient, from) or not @suits(from, waiter, leaver: patient) { return none }
-    if held is not none and not @has_clean_bed_beside(from) { return none }
-    if @closes_too_soon(from) { return none }
-
-    elsewhere = @suitable_beds(patient).filter(bed => not bed.shares_room_with(from))
-    to = try @best_of(patient, elsewhere.filter(bed => bed.stage is :clean))
-    Transfer {
-      minute: @now,
-      patient,
-      from_bed: from.number,
-      to_bed: to.number,
-      for_patient: waiter,
-    }
+  choices = @beds.filter(from => {
+    patient = from.holder else return false
+    @may_move(patient, from)
+      and @suits(from, waiter, leaver: patient)
+      and (held is none or @has_clean_bed_beside(from))
+      and not @clean_beds_elsewhere(patient, from).is_empty()
   })
 
-  moves.min_by(move => {
-    from = @beds[move.from_bed]
-    (not @has_clean_bed_beside(from), @ward_choice(waiter, from), @patients[move.patient].moves)
+  best_first = choices.sorted_by(from => {
+    moves = @patients[from.holder else panic("it's occupied")].moves
+    (not @has_clean_bed_beside(from), @ward_choice(waiter, from), moves)
   })
+
+  at = try best_first.find_where(from => not @closes_too_soon(from))
+  from = best_first[at]
+  patient = from.holder else panic("it's occupied")
+  to = @best_of(patient, @clean_beds_elsewhere(patient, from), avoided: best_first[..at])
+    else panic("there's one")
+  Transfer { minute: @now, patient, from_bed: from.number, to_bed: to.number, for_patient: waiter }
+}
+
+fn Model.clean_beds_elsewhere(self, patient: Size, from: Bed) -> List<Bed> {
+  @suitable_beds(patient).filter(bed => bed.stage is :clean and not bed.shares_room_with(from))
 }
 
 fn Model.closes_too_soon(self, from: Bed) -> Bool {
