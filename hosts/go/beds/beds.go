@@ -11,17 +11,18 @@ package beds
 import "C"
 
 import (
-	_ "embed"
+	"embed"
 	"errors"
 	"fmt"
 	"runtime"
 	"unsafe"
 )
 
-// Go's build cache ignores an archive in LDFLAGS. Embedding it makes a new build count as a change.
+// Go sees the files in lib only if they're embedded. Otherwise its build cache would miss a new build
+// of the library, and go mod vendor would leave them behind.
 //
-//go:embed lib/libbeds.a
-var _ string
+//go:embed lib
+var _ embed.FS
 
 // ErrOutOfMemory means that a run needed more than the plan's MemoryLimit, or than the system gave.
 var ErrOutOfMemory = errors.New("beds: the run ran out of memory")
