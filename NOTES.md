@@ -1,7 +1,7 @@
 # Notes
 
 ## Open questions about the spec
-- Should a starting bed ever be allowed to break rule 3? The ticket's list of refusals leaves out a start on a ward that the patient doesn't list, in a room kept for another group, or beside someone whom their group or isolation rules out. A real bed board may have those. The rule outranks the ticket, so they're refused too. To run such a board, add the ward to the patient's list, or make the room mixed.
+None.
 
 ## Rules that must always hold
 1. A bed is never promised to two people, and nobody holds two beds.
