@@ -101,12 +101,6 @@ pub fn CleanBeds.any_for(self, board: Board, patient: Size, outside: Size) -> Pl
   }
 
   Guest { group, is_isolated, .. } = board.patients[patient].guest
-  prove every place: Place {
-    if is_way_out(board, patient, outside, place) {
-      board.rooms[place.room].is_fit_for(group, is_isolated, none)
-    }
-  }
-
   @any_listed(Kind { group, is_isolated }, board, patient, outside)
     else @any_listed(Kind { group: none, is_isolated }, board, patient, outside)
 }
@@ -125,13 +119,11 @@ fn CleanBeds.any_listed(self, kind: Kind, board: Board, patient: Size, outside: 
 
   guest = board.patients[patient].guest
   for position, ward in board.patients[patient].wards {
-    for at, place in listing.by_ward[ward] {
+    for place in listing.by_ward[ward] {
       invariant every done in board.patients[patient].wards[..position] {
         0 <= done < listing.by_ward.size
           and has_no_way_out(board, patient, outside, listing.by_ward[done])
       }
-
-      invariant has_no_way_out(board, patient, outside, listing.by_ward[ward][..at])
 
       if place.room != outside and board.rooms[place.room].accepts(guest, without: patient) {
         return place

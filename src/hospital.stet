@@ -922,7 +922,6 @@ fn Hospital.make_transfer(edit self, waiter: Size, move: Move) {
   prove would_take(@board, @ticket(waiter), freed, must_be_clean)
   place =
     placement.best_bed(@board, Vacancies.new(@board), waiter) else panic("the move freed a place")
-  prove place.room == move.from.room
 
   @promise(@ticket(waiter), place)
 

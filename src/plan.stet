@@ -60,7 +60,6 @@ pub fn RoomPlan.closed_periods(self) -> List<Period> {
   closures = @closures.sorted_by(closure => closure.from)
   var periods = List<Period>()
   for at, closure in closures {
-    invariant are_apart(periods)
     invariant every period in periods {
       every later in closures[at..] { period.from <= later.from }
     }

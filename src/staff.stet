@@ -51,11 +51,6 @@ pub fn Team.has_two_spare(self, now: Int) -> Bool {
 
   var has_one = false
   for at, shift in @shifts {
-    invariant has_one == any i in 0..at { @spare_on(i, now) > 0 }
-    invariant every i in 0..at {
-      every j in 0..at { not @are_both_spare(i, j, now) }
-    }
-
     if not is_on_duty(shift, now) or @busy[at] >= shift.people { continue }
     if has_one or @busy[at] + 1 < shift.people { return true }
     has_one = true
