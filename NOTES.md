@@ -1,8 +1,5 @@
 # Notes
 
-## Open questions about the spec
-None.
-
 ## Rules that must always hold
 1. A bed is never promised to two people, and nobody holds two beds.
 2. Nobody is put in a bed that hasn't been cleaned since its last patient.
@@ -18,10 +15,12 @@ None.
 12. A patient who starts in a bed has no wait, and getting there uses no porter and none of their moves.
 13. A plan that's saved and loaded gives the same report.
 14. A year of 1,008 beds takes seconds, even while people wait beside beds that don't suit them.
-15. Nobody is transferred to free a room that closes too soon. That's if a closure of it covers any minute from the move's start up to and including:
-    - that same minute, if the move frees a clean bed and a second porter is spare;
+15. Nobody is transferred to free a room that closes too soon. Such a move is *barred*, which is when a closure of the room, even one after the run's end, covers any minute from the move's start up to and including:
+    - that same minute, if the move frees a clean bed and a second porter is spare, on any shift;
     - the end of its trip, if it frees a clean bed and no second porter is spare;
     - the later of the end of its trip and one ordinary cleaning from its start, if it frees no clean bed.
+
+    A barred move is made as soon as it's allowed, if it's still wanted. Meanwhile the best of the other moves is made, and for its patient the rooms of the better, barred moves come last within a ward. That keeps them out of a room that's about to close. No other choice of a bed or a move looks ahead, and standing down isn't a closure.
 
 ## Other rules
 **Beds**
@@ -35,11 +34,10 @@ None.
 - Within a minute, vacant beds are handed out, then promises are exchanged, then porters are sent to admit, then transfers are made, then escalation rooms are opened, then patients are moved out of them, and then cleaners are sent. After each exchange, transfer, opening or move out, that order starts again. A porter who has set off isn't called back.
 
 **Starting beds**
-- An arrival may name the bed that they start in, by its ward, room and bed, numbered as in the report.
-- They're in it at minute 0, before anything else happens, wherever they come in the plan, and even if a closure covers that minute. They're admitted at 0, and the first census counts them as occupied and not as waiting.
-- From then on they're like anyone who has just reached a bed. Their care counts from minute 0, they leave by the habit of that bed's ward, and they can be moved from minute 1.
+- A patient who names a starting bed is admitted to it at minute 0, before anything else happens, wherever they come in the plan, and even if a closure covers that minute. The first census counts them as occupied and not as waiting.
+- Their care counts from minute 0, they leave by the habit of that bed's ward, and they can be moved from minute 1.
 - The plan is refused if their minute isn't 0, if the bed doesn't exist or is in an escalation room, if someone before them in the plan names the same bed, or if starting there would break rule 3. Of two who can't share a room, it's the later in the plan who is refused.
-- The error names the first such arrival, and says what's wrong. A number that's out of range anywhere else in the plan is reported ahead of it.
+- The error is a `*StartError`, which names the first such arrival and says what's wrong. A number that's out of range anywhere else in the plan is reported ahead of it.
 
 **Exchanges**
 - Two waiting patients exchange promises if they're in the same group, both or neither need isolation, their beds are on the same ward, and only the later arrival's bed is clean. It doesn't matter how the later one came by it, so long as no porter has come for them.
@@ -53,11 +51,7 @@ None.
 - A patient is stranded while they're promised a dirty bed whose cleaning hasn't started, and no cleaner is on shift. A shift of no people doesn't count, nor does a cleaner who is finishing a job after hours. A move for them has to free a clean bed, and they give up the dirty one.
 - A transfer is made only by a porter who has nobody to admit. The freed place is promised to the waiter at once.
 - The moved patient goes to a clean bed in another room, on any of their own wards. Their old bed has to be cleaned.
-- A move that rule 15 bars is left out, and the best of the rest is made. It's made as soon as it's allowed, if it's still wanted.
-- For that rule, the second porter may be on any shift, and a closure counts even if it starts after the run ends. Standing down isn't a closure. Moves out and ordinary promises don't look ahead.
-- The best move frees a clean bed. After that, it's on the waiter's earliest ward, and then it moves whoever has been moved least. A tie goes to the first bed in the plan.
-- If better moves for the waiter were barred, their rooms come last within a ward for the patient who is moved instead. Otherwise, where a moved patient goes doesn't look ahead.
-- An escalation room's being a "last resort" decides where the moved patient goes, but doesn't rank transfers. The owner has settled that.
+- The best move frees a clean bed. After that, it's on the waiter's earliest ward, and then it moves whoever has been moved least. A tie goes to the first bed in the plan, whether or not either room is an escalation room.
 - Nobody is moved in the minute that they reach a bed, or if they'd go home by the end of the trip.
 
 **Staff**
@@ -76,12 +70,12 @@ None.
 **Escalation rooms**
 - Any room may be one, with a trigger and a length. It keeps its restriction and closures, and starts stood down.
 - While it's stood down, it takes nobody new, and its beds are cleaned as usual. An empty clean one counts as closed in the census. Its reason is "stood down", or "closed" during a closure.
-- It opens for someone who has been promised no bed or is stranded, once its trigger has passed since they arrived. It can't be in a closure, and has to have a clean bed that's nobody's and would suit them. Opening needs no porter.
+- It opens for someone who has been promised no bed or is stranded, once its trigger has passed since they arrived. It can't be in a closure, and has to have a clean bed that's nobody's and would suit them.
 - The earliest such arrival goes first. They get the room on their earliest ward, and then the first in the plan. They're promised its first such bed at once, and give up any dirty one. That promise can be exchanged like any other.
 - While it's open, anyone may use it, however short their wait, and so may a transfer.
 - It stands down exactly its length after opening, even if a closure came between. That acts as the start of a closure does. It may open again, even in that minute, which is reported as another opening.
 - A patient in bed in a stood-down room, in a closure or not, is moved out to their best clean bed in an ordinary room, once there is one and a porter is spare. The earliest arrival who can be moved goes first.
-- A move out counts toward the limit and the patient's moves, but isn't a transfer. The rules on a transfer's timing, cleaning and leaving time apply.
+- A move out is among the patient's moves, but isn't a transfer. The rules on a transfer's timing, cleaning and leaving time apply.
 - A room is staffed while it hasn't stood down, even in a closure, and while anyone is in it or on their way to it. Someone who is moved out leaves it when their trip starts.
 
 **Reasons and causes**
@@ -89,15 +83,14 @@ None.
 - If isolation and a group both keep a waiter out, the bed's reason is "blocked by isolation" or "not private".
 - Someone who has been promised no bed waits for "room closed" if a closed room has a bed that's nobody's, clean or dirty, and that would suit them if the room were open. That comes ahead of no bed, wrong ward and room restriction.
 - A stood-down room plays no part in the cause of anyone's wait, even "room closed".
-- A wait for a porter to make a move has no cause of its own. It keeps the cause that it would have if no move were possible.
-- "Room closed" is the last cause in Go, so that the other six have the numbers 0 to 5. Likewise, "stood down" is the last reason.
+- In Go, the causes and the reasons are numbered from 0, and end with "room closed" and "stood down".
 
 **The plan**
 - A plan with an arrival and no wards is refused, by an error that names the arrival and says that there are no wards. A plan with neither runs.
 - An arrival after the end of the run is ignored, and its journey is empty.
 - Cleaning, trips, care and an escalation room's length take at least a minute. Times and counts can't be negative, or exceed 2,147,483,647, and nor can the run's length in minutes.
 - A run lasts at least an hour, a room has at least one bed, and a patient lists at least one of the plan's wards. A round is a minute of the week, and a closure can't end before it starts. A shift starts at a minute of the day, and lasts from a minute to a day.
-- A saved restriction is read exactly. `"Mixed"`, `{"only":3}`, `{"Only":3.0}` and a repeated key all fail to load.
+- A restriction is saved as `"one group"`, `"mixed"`, or `{"Only":3}` with its group's number. One that's missing or `null` loads as one group at a time. Anything else fails to load, including `{}`, `"Mixed"`, `{"only":3}`, `{"Only":3.0}` and a repeated key.
 
 **The planner**
 - It takes at most 1,000 wards, 36,500 days and ten million patients.
