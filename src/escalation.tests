@@ -116,6 +116,17 @@ test "a transfer may take someone to an open escalation room" {
   expect hospital.run(plan).transfers.map(move => (move.minute, move.to_bed)) == [(300, 1)]
 }
 
+test "standing down doesn't bar a transfer" {
+  rooms = [
+    escalation_room(2, trigger: 0, length: 65),
+    RoomPlan { beds: 1, restriction: :only(women), closures: [Period { from: 0, until: 60 }] },
+  ]
+  plan = one_day([Ward { rooms }], [patient(0), patient(60, men)])
+  expect hospital.run(plan).transfers.map(move => (move.minute, move.patient, move.to_bed))
+    == [(60, 0, 2)]
+  expect openings(plan) == [(0, 0, 0, 0), (65, 0, 0, 1)] and admissions(plan)[1] == 80
+}
+
 // Each move out's minute, patient and beds.
 fn moves_out(plan: Plan) -> List<(Int, Int, Int, Int)> {
   hospital.run(plan).moves_out.map(move => (move.minute, move.patient, move.from_bed, move.to_bed))
@@ -145,6 +156,14 @@ test "a patient is moved out during a closure too" {
   var plan = single_free_after(590)
   plan.wards[0].rooms[1].closures = [Period { from: 900, until: 2000 }]
   expect moves_out(plan) == [(1020, 1, 1, 0)]
+}
+
+test "a move out doesn't look ahead for a closure" {
+  closures = [Period { from: 0, until: 30 }, Period { from: 61, until: 1440 }]
+  rooms = [escalation_room(1, trigger: 0, length: 60), RoomPlan { beds: 1, closures }]
+  plan = one_day([Ward { rooms }], [patient(0)])
+  expect uses(plan, 0)[..2] == [(0, :patient_on_the_way), (10, :occupied)]
+  expect moves_out(plan) == [(60, 0, 0, 1)]
 }
 
 test "nobody is moved out who would go home by the end of the trip" {

@@ -1,6 +1,8 @@
 import ./board { Census }
 import ./plan { Arrival, Habit, Period, Ward }
-import ./samples { admissions, all_day, men, one_day, one_person, patient, ward_of }
+import ./samples {
+  admissions, all_day, in_bed, men, one_day, one_person, patient, uses, wait_of, ward_of,
+}
 
 test "a bed is used, cleaned and used again" {
   report = run(one_day([ward_of([1])], [patient(0, care_minutes: 100), patient(5)]))
@@ -17,6 +19,14 @@ test "a bed is used, cleaned and used again" {
 test "an isolated patient's bed gets a deep clean" {
   arrivals = [patient(0, care_minutes: 100, is_isolated: true), patient(5)]
   expect admissions(one_day([ward_of([1])], arrivals)) == [10, 210]
+}
+
+test "a deep clean holds up only its bed" {
+  isolated = in_bed(patient(0, care_minutes: 100, is_isolated: true), 0, 0, 0)
+  plan = one_day([ward_of([2])], [isolated, patient(50)])
+  expect uses(plan, 0) == [(0, :occupied), (100, :being_cleaned), (190, :no_demand)]
+  expect uses(plan, 1).last() == (110, :occupied)
+  expect wait_of(plan, 1) == [(:room_restriction, 50), (:trip, 10)]
 }
 
 test "patients are served in order of arrival, and a tie goes to the first in the plan" {

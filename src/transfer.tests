@@ -1,5 +1,5 @@
 import ./hospital
-import ./plan { Period, Plan, RoomPlan, Shift, Ward }
+import ./plan { Habit, Period, Plan, RoomPlan, Shift, Ward }
 import ./samples {
   admissions, all_day, in_bed, men, one_day, one_person, patient, wait_of, ward_of, women,
 }
@@ -41,6 +41,32 @@ test "a side room is freed for an isolated patient, and cleaned first" {
 test "a patient is moved to another of their wards, for one who has no other" {
   plan = one_day([ward_of([1]), ward_of([1])], [patient(0, wards: [0, 1]), patient(100)])
   expect transfers(plan) == [(100, 0, 1, 1)]
+}
+
+test "a move to a ward with another habit doesn't change when someone leaves" {
+  wards = [
+    Ward { ..ward_of([1]), habit: Habit { rounds: [600], delays: [120] } },
+    Ward { ..ward_of([1]), habit: Habit { rounds: [400], delays: [0] } },
+  ]
+
+  plan = one_day(wards, [patient(0, care_minutes: 300, wards: [0, 1]), patient(100)])
+  expect transfers(plan) == [(100, 0, 1, 1)] and admissions(plan)[1] == 140
+  expect hospital.run(plan).journeys[0].left == 720
+}
+
+test "a transfer may take the last clean bed, with no cleaner on shift" {
+  arrivals = [
+    in_bed(patient(0), 0, 0, 0),
+    in_bed(patient(0, men, care_minutes: 300), 0, 2, 0),
+    patient(60, men),
+    patient(70),
+  ]
+
+  var plan = Plan { ..one_day([ward_of([1, 1, 1])], arrivals), cleaners: [one_person(420, 600)] }
+  plan.wards[0].rooms[1].restriction = :only(women)
+  plan.wards[0].rooms[2].restriction = :only(men)
+  expect transfers(plan) == [(60, 0, 1, 2), (480, 2, 2, 3)] and admissions(plan) == [0, 0, 460, 520]
+  expect admissions(Plan { ..plan, move_limit: 0 }) == [0, 0, 460, 80]
 }
 
 test "nobody is moved more often than the limit" {
@@ -294,4 +320,32 @@ test "if no move is barred, the moved patient may go to a bay that's about to cl
   var plan = closing_bay_and_single()
   plan.wards[0].rooms[0].restriction = :only(women)
   expect transfers(plan) == [(60, 2, 1, 1)]
+}
+
+test "a closure after the run's end still bars a move" {
+  var barred = closing_bay(2, from: 1445, until: 1500)
+  barred.arrivals[1].minute = 1435
+  expect transfers(barred) == [] and wait_of(barred, 1) == [(:room_restriction, 5)]
+
+  var allowed = closing_bay(2, from: 1446, until: 1500)
+  allowed.arrivals[1].minute = 1435
+  expect transfers(allowed) == [(1435, 0, 2, 1)] and wait_of(allowed, 1) == [(:porter, 5)]
+}
+
+// A man who comes at 100 is promised the single that another has left, before the cleaner's shift.
+fn stranded_beside_closing_bay(from: Int) -> Plan {
+  var plan = Plan { ..closing_bay(2, from), cleaners: [one_person(420, 600)] }
+  plan.wards[0].rooms.push(RoomPlan { beds: 1 })
+  plan.arrivals[1].minute = 100
+  plan.arrivals.push(in_bed(patient(0, men, care_minutes: 50), 0, 2, 0))
+  plan
+}
+
+test "a closure bars a move for someone who is stranded too" {
+  barred = stranded_beside_closing_bay(from: 110)
+  expect transfers(barred) == [] and admissions(barred)[1] == 460
+  expect wait_of(barred, 1) == [(:cleaning, 350), (:trip, 10)]
+
+  allowed = stranded_beside_closing_bay(from: 111)
+  expect transfers(allowed) == [(100, 0, 2, 1)] and admissions(allowed)[1] == 120
 }

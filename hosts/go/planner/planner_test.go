@@ -116,21 +116,35 @@ func TestEscalationBaysCutLongWaits(t *testing.T) {
 	}
 }
 
-func TestTheTableOfAnEmptyHospital(t *testing.T) {
+// expectTable runs the planner, and looks for these rows in its table, whatever their spacing.
+func expectTable(t *testing.T, args []string, rows ...string) {
+	t.Helper()
 	var out strings.Builder
-	if err := run([]string{"-wards", "1", "-days", "1", "-arrivals", "0"}, &out); err != nil {
+	if err := run(args, &out); err != nil {
 		t.Fatal(err)
 	}
 	words := strings.Join(strings.Fields(out.String()), " ")
-	for _, want := range []string{
-		"Mean wait in minutes 0 0 0 0 0", "closed 96.0 96.0", "no demand 576.0 576.0",
-		"waited over 4 hours 0 0 0 0 0", "waited over 12 hours 0 0 0 0 0",
-		"stood down 0.0 0.0 0.0 0.0 96.0", "Staffed escalation hours a day 0.0 0.0 0.0 0.0 0.0",
-	} {
+	for _, want := range rows {
 		if !strings.Contains(words, want) {
 			t.Errorf("%q isn't in\n%s", want, out.String())
 		}
 	}
+}
+
+func TestTheTableWithNoOptions(t *testing.T) {
+	expectTable(t, nil,
+		"Patients 4380 4380 4380 4380 4380 still waiting",
+		"transfers 567 567 687 0 559 waited over 4 hours 1547 683 671 1826 668 waited",
+		"Mean wait in minutes 405 165 145 581 118 no bed",
+	)
+}
+
+func TestTheTableOfAnEmptyHospital(t *testing.T) {
+	expectTable(t, []string{"-wards", "1", "-days", "1", "-arrivals", "0"},
+		"Mean wait in minutes 0 0 0 0 0", "closed 96.0 96.0", "no demand 576.0 576.0",
+		"waited over 4 hours 0 0 0 0 0", "waited over 12 hours 0 0 0 0 0",
+		"stood down 0.0 0.0 0.0 0.0 96.0", "Staffed escalation hours a day 0.0 0.0 0.0 0.0 0.0",
+	)
 }
 
 func TestTheChartHasAPanelForEachScenario(t *testing.T) {
