@@ -1,15 +1,14 @@
 import ./plan { Arrival, Period, Plan }
-import ./samples { admissions, men, one_day, patient, wait_of, ward_of, with_spare_bay }
+import ./samples {
+  admissions, men, one_day, patient, wait_of, ward_of, with_closure, with_spare_bay,
+}
 
-// Two days on one ward, whose first room is closed until 600.
-fn closed_from(from: Int, rooms: [Int], arrivals: [Arrival]) -> Plan {
-  var plan = Plan { ..one_day([ward_of(rooms)], arrivals), hours: 48 }
-  plan.wards[0].rooms[0].closures = [Period { from, until: 600 }]
-  plan
+fn two_days(rooms: [Int], arrivals: [Arrival]) -> Plan {
+  Plan { ..one_day([ward_of(rooms)], arrivals), hours: 48 }
 }
 
 test "a closed room is the cause ahead of a restriction, but only if it would suit" {
-  var plan = closed_from(0, [2, 1], [patient(0)])
+  var plan = with_closure(two_days([2, 1], [patient(0)]), 0, 600)
   plan.wards[0].rooms[1].restriction = :only(men)
   expect admissions(plan) == [610] and wait_of(plan, 0) == [(:trip, 10), (:room_closed, 600)]
 
@@ -18,13 +17,13 @@ test "a closed room is the cause ahead of a restriction, but only if it would su
 }
 
 test "a closed room isn't the cause while its patient would keep the waiter out" {
-  plan = closed_from(30, [2], [patient(0, men, care_minutes: 290), patient(100)])
+  plan = with_closure(two_days([2], [patient(0, men, care_minutes: 290), patient(100)]), 30, 600)
   expect admissions(plan) == [10, 610]
   expect wait_of(plan, 1) == [(:no_bed, 200), (:trip, 10), (:room_closed, 300)]
 }
 
 test "a closed room is the cause ahead of the wrong ward, but only on the waiter's own wards" {
-  var plan = closed_from(0, [1], [patient(0), patient(0, wards: [2])])
+  var plan = with_closure(two_days([1], [patient(0), patient(0, wards: [2])]), 0, 600)
   plan.wards += [ward_of([1]), ward_of([])]
   expect wait_of(plan, 0) == [(:trip, 10), (:room_closed, 600)]
   expect wait_of(plan, 1) == [(:wrong_ward, 2880)]
@@ -32,13 +31,13 @@ test "a closed room is the cause ahead of the wrong ward, but only on the waiter
 
 test "a dirty bed in a closed room counts, and an occupied one doesn't" {
   arrivals = [patient(0, care_minutes: 290), patient(100)]
-  plan = Plan { ..closed_from(30, [1], arrivals), cleaners: [] }
+  plan = Plan { ..with_closure(two_days([1], arrivals), 30, 600), cleaners: [] }
   expect wait_of(plan, 1) == [(:no_bed, 200), (:cleaning, 2280), (:room_closed, 300)]
 }
 
 test "patients who list the same ward have their own causes" {
   waiters = [patient(100), patient(100, men), patient(100, is_isolated: true)]
-  plan = Plan { ..closed_from(30, [2], [patient(0)] + waiters), hours: 10 }
+  plan = Plan { ..with_closure(two_days([2], [patient(0)] + waiters), 30, 600), hours: 10 }
   expect wait_of(plan, 1) == [(:room_closed, 500)]
   expect wait_of(plan, each(2, 3)) == [(:no_bed, 500)]
 }

@@ -1,7 +1,8 @@
 import ./board { Census }
-import ./plan { Arrival, Habit, Period, Ward }
+import ./plan { Habit, Period, Ward }
 import ./samples {
   admissions, all_day, in_bed, men, one_day, one_person, patient, uses, wait_of, ward_of,
+  with_closure,
 }
 
 test "a bed is used, cleaned and used again" {
@@ -68,10 +69,8 @@ test "an arrival after the end of the run is left out" {
 
 test "work waits for a shift to start" {
   var plan = one_day([ward_of([1])], [patient(0, care_minutes: 100), patient(5)])
-  plan.porters[0].start = 25
-  plan.porters[0].minutes = 1000
-  plan.cleaners[0].start = 485
-  plan.cleaners[0].minutes = 1
+  plan.porters = [one_person(25, 1000)]
+  plan.cleaners = [one_person(485, 1)]
   expect admissions(plan) == [35, 525]
 }
 
@@ -102,8 +101,7 @@ test "a promised bed is cleaned before one that has been dirty for longer" {
     patient(50, wards: [1]),
   ]
   var plan = one_day([ward_of([1]), ward_of([1])], arrivals)
-  plan.cleaners[0].start = 100
-  plan.cleaners[0].minutes = 100
+  plan.cleaners = [one_person(100, 100)]
   expect admissions(plan) == [10, 20, 140]
 }
 
@@ -126,38 +124,31 @@ test "a patient's own promise doesn't make an empty bay count as one that's in u
   expect run(plan).beds.map(bed => bed.spells.last()?.patient) == [none, none, 2, 3]
 }
 
-fn one_bed_closed(closures: [Period], arrivals: [Arrival]) -> Plan {
-  var plan = one_day([ward_of([1])], arrivals)
-  plan.wards[0].rooms[0].closures = copy closures
-  plan
+test "of two beds that nobody is waiting for, the one that has been dirty longer is cleaned first" {
+  var plan = one_day([ward_of([2])], [patient(0, care_minutes: 50), patient(0, care_minutes: 1)])
+  plan.cleaners = [one_person(100, 100)]
+  expect run(plan).beds.map(bed => bed.spells.last()?.from) == [160, 130]
 }
 
 test "a room stays closed until the last of its overlapping closures ends" {
-  closures = [Period { from: 50, until: 200 }, Period { from: 0, until: 100 }]
-  report = run(one_bed_closed(closures, [patient(0)]))
+  plan = with_closure(one_day([ward_of([1])], [patient(0)]), 50, 200)
+  report = run(with_closure(plan, 0, 100))
   expect report.journeys[0].admitted == 210
   expect report.hours[0].census == Census { closed: 1 }
   expect report.beds[0].spells[0].use == :closed and report.beds[0].spells[0].until == 200
 }
 
 test "a closure of no length does nothing" {
-  expect admissions(one_bed_closed([Period { from: 5, until: 5 }], [patient(5)])) == [15]
+  expect admissions(with_closure(one_day([ward_of([1])], [patient(5)]), 5, 5)) == [15]
 }
 
 test "a closure turns nobody out, even if they're still on their way" {
-  report = run(one_bed_closed([Period { from: 5, until: 900 }], [patient(0, care_minutes: 50)]))
+  report = run(with_closure(one_day([ward_of([1])], [patient(0, care_minutes: 50)]), 5, 900))
   expect report.beds[0].spells.map(spell => spell.use)
     == [:patient_on_the_way, :occupied, :being_cleaned, :closed, :no_demand]
 }
 
 test "someone who loses a promised bed to a closure keeps their turn" {
-  arrivals = [patient(0, care_minutes: 50), patient(1), patient(2)]
-  expect admissions(one_bed_closed([Period { from: 70, until: 300 }], arrivals)) == [10, 310, none]
-}
-
-test "of two beds that nobody is waiting for, the one that has been dirty longer is cleaned first" {
-  var plan = one_day([ward_of([2])], [patient(0, care_minutes: 50), patient(0, care_minutes: 1)])
-  plan.cleaners[0].start = 100
-  plan.cleaners[0].minutes = 100
-  expect run(plan).beds.map(bed => bed.spells.last()?.from) == [160, 130]
+  plan = one_day([ward_of([1])], [patient(0, care_minutes: 50), patient(1), patient(2)])
+  expect admissions(with_closure(plan, 70, 300)) == [10, 310, none]
 }

@@ -1,14 +1,12 @@
 import ./board { Census }
 import ./hospital
 import ./plan { Period }
-import ./samples { men, one_day, patient, uses, ward_of, with_spare_bay, women }
+import ./samples { men, one_day, one_person, patient, uses, ward_of, with_spare_bay, women }
 
 test "a bed waits for a porter and for a cleaner" {
   var plan = one_day([ward_of([1])], [patient(5, care_minutes: 50)])
-  plan.porters[0].start = 20
-  plan.porters[0].minutes = 60
-  plan.cleaners[0].start = 200
-  plan.cleaners[0].minutes = 60
+  plan.porters = [one_person(20, 60)]
+  plan.cleaners = [one_person(200, 60)]
   expect uses(plan, 0) == [
     (0, :no_demand),
     (5, :awaiting_porter),

@@ -1,7 +1,7 @@
 // Small plans for tests to start from, and ways to read what came of them.
 
 import ./hospital
-import ./plan { Arrival, Escalation, Need, Plan, RoomPlan, Shift, StartingBed, Ward }
+import ./plan { Arrival, Escalation, Need, Period, Plan, RoomPlan, Shift, StartingBed, Ward }
 import ./timeline { Use }
 import ./waits { Cause }
 
@@ -14,6 +14,12 @@ pub fn one_person(start: Int, minutes: Int) -> Shift { Shift { start, minutes, p
 
 // A ward with a one-group room of each size.
 pub fn ward_of(sizes: [Int]) -> Ward { Ward { rooms: sizes.map(beds => RoomPlan { beds }) } }
+
+// A bay, and then a single that's kept for women. A woman who is alone in the bay keeps a man out
+// of the ward, unless she's moved.
+pub fn bay_and_womens_single(bay_beds: Int = 2) -> Ward {
+  Ward { rooms: [RoomPlan { beds: bay_beds }, RoomPlan { beds: 1, restriction: :only(women) }] }
+}
 
 pub fn escalation_room(beds: Int, trigger: Int = 240, length: Int = 720) -> RoomPlan {
   RoomPlan { beds, escalation: Escalation { trigger, length } }
@@ -54,6 +60,12 @@ pub fn one_day(wards: [Ward], arrivals: [Arrival]) -> Plan {
 pub fn with_spare_bay(arrivals: [Arrival]) -> Plan {
   ward = Ward { rooms: [RoomPlan { beds: 1 }, escalation_room(2)] }
   Plan { ..one_day([ward], arrivals), hours: 48 }
+}
+
+// The same plan, with one more closure of its first room.
+pub fn with_closure(take plan: Plan, from: Int, until: Int) -> Plan {
+  plan.wards[0].rooms[0].closures.push(Period { from, until })
+  plan
 }
 
 // When each patient reached their first bed.

@@ -3,8 +3,8 @@ import ./hospital
 import ./plan { Habit, Period, RoomPlan, Ward }
 import ./report { Journey, Transfer }
 import ./samples {
-  admissions, all_day, escalation_room, in_bed, men, one_day, patient, uses, wait_of, ward_of,
-  women,
+  admissions, all_day, bay_and_womens_single, escalation_room, in_bed, men, one_day, patient, uses,
+  wait_of, ward_of, women,
 }
 
 test "a patient who starts in a bed has no wait, and needs no porter" {
@@ -50,14 +50,8 @@ test "a patient who starts in a bed draws the delay that they would have drawn a
   expect usual.journeys.filter_map(journey => journey.left) == left.map(minute => minute + 10)
 }
 
-// A woman starts in the bay that a man needs, and there's a single that's kept for women.
-fn bay_to_free() -> Plan {
-  ward = Ward { rooms: [RoomPlan { beds: 2 }, RoomPlan { beds: 1, restriction: :only(women) }] }
-  one_day([ward], [in_bed(patient(0), 0, 0, 0), patient(0, men)])
-}
-
 test "a patient who starts in a bed can be moved from minute 1, and has all their moves" {
-  plan = bay_to_free()
+  plan = one_day([bay_and_womens_single()], [in_bed(patient(0), 0, 0, 0), patient(0, men)])
   report = hospital.run(plan)
   expect report.transfers
     == [Transfer { minute: 1, patient: 0, from_bed: 0, to_bed: 2, for_patient: 1 }]
@@ -67,7 +61,8 @@ test "a patient who starts in a bed can be moved from minute 1, and has all thei
 }
 
 test "starting in a bed gives nobody an extra move" {
-  plan = Plan { ..bay_to_free(), move_limit: 0 }
+  arrivals = [in_bed(patient(0), 0, 0, 0), patient(0, men)]
+  plan = Plan { ..one_day([bay_and_womens_single()], arrivals), move_limit: 0 }
   expect uses(plan, 0) == [(0, :occupied)]
   expect wait_of(plan, 1) == [(:room_restriction, 1440)]
 }

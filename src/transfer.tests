@@ -1,7 +1,8 @@
 import ./hospital
-import ./plan { Habit, Period, Plan, RoomPlan, Shift, Ward }
+import ./plan { Habit, Plan, RoomPlan, Shift, Ward }
 import ./samples {
-  admissions, all_day, in_bed, men, one_day, one_person, patient, wait_of, ward_of, women,
+  admissions, all_day, bay_and_womens_single, in_bed, men, one_day, one_person, patient, wait_of,
+  ward_of, with_closure, women,
 }
 
 // Each transfer's minute, who was moved, to which bed, and for whom.
@@ -12,9 +13,7 @@ fn transfers(plan: Plan) -> List<(Int, Int, Int, Int)> {
 
 // A woman is alone in the only bay that a man could use, and there's a free bed for women.
 fn blocked_bay() -> Plan {
-  var plan = one_day([ward_of([2, 1])], [patient(0), patient(100, men)])
-  plan.wards[0].rooms[1].restriction = :only(women)
-  plan
+  one_day([bay_and_womens_single()], [patient(0), patient(100, men)])
 }
 
 test "emptying a bay gives its clean bed to the patient who was waiting" {
@@ -98,10 +97,7 @@ test "nobody is moved in the minute that they reach their bed" {
 
 test "a transfer waits for a porter" {
   var plan = blocked_bay()
-  plan.porters = [plan.porters[0], plan.porters[0]]
-  plan.porters[0].minutes = 1
-  plan.porters[1].start = 300
-  plan.porters[1].minutes = 60
+  plan.porters = [one_person(0, 1), one_person(300, 60)]
   expect transfers(plan) == [(300, 0, 2, 1)]
 }
 
@@ -226,10 +222,8 @@ test "the dirty bed that's given up goes to the next in the queue at once" {
 // A woman starts in a bay that closes. A man who comes at 60 could have it, if she moved to the
 // single that's kept for women.
 fn closing_bay(beds: Int, from: Int, until: Int = 1440) -> Plan {
-  var plan = one_day([ward_of([beds, 1])], [in_bed(patient(0), 0, 0, 0), patient(60, men)])
-  plan.wards[0].rooms[0].closures = [Period { from, until }]
-  plan.wards[0].rooms[1].restriction = :only(women)
-  plan
+  arrivals = [in_bed(patient(0), 0, 0, 0), patient(60, men)]
+  with_closure(one_day([bay_and_womens_single(beds)], arrivals), from, until)
 }
 
 test "nobody is moved to free a clean bed in a room that closes by the end of the trip" {

@@ -1,14 +1,11 @@
 import ./plan { Plan }
-import ./samples { men, one_day, one_person, patient, wait_of, ward_of, women }
+import ./samples { bay_and_womens_single, men, one_day, one_person, patient, wait_of, ward_of }
 
 fn last_wait(plan: Plan) -> List<(Cause, Int)> { wait_of(plan, plan.arrivals.size - 1) }
 
 test "a wait is split among a full hospital, cleaning, a porter and the trip" {
   var plan = one_day([ward_of([1])], [patient(0, care_minutes: 90), patient(5)])
-  plan.porters = [plan.porters[0], plan.porters[0]]
-  plan.porters[0].minutes = 1
-  plan.porters[1].start = 137
-  plan.porters[1].minutes = 1
+  plan.porters = [one_person(0, 1), one_person(137, 1)]
   expect last_wait(plan) == [(:no_bed, 95), (:cleaning, 30), (:porter, 7), (:trip, 10)]
 }
 
@@ -38,8 +35,7 @@ test "a minute in which two of a patient's wards have a vacancy counts once" {
 }
 
 test "a wait for a porter to make a move counts as one for the room" {
-  var plan = one_day([ward_of([2, 1])], [patient(0), patient(100, men)])
-  plan.wards[0].rooms[1].restriction = :only(women)
+  var plan = one_day([bay_and_womens_single()], [patient(0), patient(100, men)])
   plan.porters = [one_person(0, 60)]
   expect last_wait(plan) == [(:room_restriction, 1340)]
 }
