@@ -7,7 +7,7 @@ import /src/plan { Need, Period, Plan, RoomPlan, Shift }
 import /src/report { BedHistory, MoveOut, Opening, Report, Transfer }
 import /src/timeline { Spell, Use }
 import /src/waits { Cause }
-import ./invented
+import ./invented { Kind }
 
 // One bed in one minute.
 data Cell { number: Size, ward: Size, room: Size, use: Use, patient: Size? }
@@ -510,7 +510,7 @@ fn check_discharge(plan: Plan, report: Report, patient: Size) {
   }
 }
 
-fn audit(plan: Plan) -> Report {
+fn audit(plan: Plan) {
   report = beds.simulate(plan)
   check_each_minute(plan, report)
   for bed in report.beds { check_cleaning(plan, bed) }
@@ -527,16 +527,24 @@ fn audit(plan: Plan) -> Report {
   }
 
   for move in report.moves_out { minute_of(plan, report, move.minute).check_move_out(move) }
-
-  report
 }
 
-test "every rule holds in an invented hospital" (seed: Int) { _ = audit(invented.plan_from(seed)) }
+test "every rule holds in an invented hospital" (seed: Int) { audit(Kind.busy_hours.plan(seed)) }
 
-test "every rule holds in hospitals that between them show every reason and cause" {
+test "every rule holds in many hospitals of every kind" {
   set_time_limit(120s)
-  reports = List.filled_by(2000, seed => audit(invented.plan_from(seed)))
-    + List.filled_by(20, seed => audit(invented.plan_with_escalation(seed)))
+  kind = each(Kind.all)
+  for seed in 0..kind.audited { audit(kind.plan(seed)) }
+}
+
+// The next tests look in these for rare events, to show that the audit has met them.
+fn audited_reports(kind: Kind) -> List<Report> {
+  List.filled_by(kind.audited, seed => beds.simulate(kind.plan(seed)))
+}
+
+test "the audit meets every reason and cause" {
+  set_time_limit(120s)
+  reports = audited_reports(:busy_hours) + audited_reports(:escalation).first_items(20)
   hours = reports.flat_map(report => report.hours)
   journeys = reports.flat_map(report => report.journeys)
   for use in Use.all { expect hours.any(hour => hour.bed_minutes[Int(use)] > 0) }
@@ -547,31 +555,36 @@ test "every rule holds in hospitals that between them show every reason and caus
   expect journeys.any(journey => journey.moves == 2)
 }
 
-test "every rule holds when there are many moves" {
+test "the audit meets a third move, and a discharge in the second week" {
   set_time_limit(120s)
-  reports = List.filled_by(1000, seed => audit(invented.plan_with_many_moves(seed)))
-  expect reports.any(report => report.journeys.any(journey => journey.moves == 3))
+  expect audited_reports(:many_moves)
+    .any(report => report.journeys.any(journey => journey.moves == 3))
+  expect audited_reports(:days)
+    .any(report => report.journeys.any(journey => (journey.left else 0) > 7 * 1440))
 }
 
-test "every rule holds over nine days" {
+test "the audit meets someone who is moved both ways, and a move out that lets its room open" {
   set_time_limit(120s)
-  reports = List.filled_by(30, seed => audit(invented.plan_over_days(seed)))
-  expect reports.any(report => report.journeys.any(journey => (journey.left else 0) > 7 * 1440))
+  reports = audited_reports(:escalation)
+  expect reports.any(
+    report => report.moves_out.any(out => report.transfers.any(move => move.patient == out.patient))
+  )
+  expect reports.any(report => report.moves_out.any(out => report.openings.any(opening => {
+    bed = report.beds[out.from_bed]
+    (opening.minute, opening.ward, opening.room) == (out.minute, bed.ward, bed.room)
+  })))
 }
 
-test "every rule holds when much happens in the same minute" {
+test "the audit meets a full start, a move at minute 1, and a starter who is later moved out" {
   set_time_limit(120s)
-  for seed in 0..1000 { _ = audit(invented.plan_in_a_rush(seed)) }
-}
-
-test "every rule holds when many wait for dirty beds" {
-  set_time_limit(120s)
-  for seed in 0..1000 { _ = audit(invented.plan_with_dirty_beds(seed)) }
-}
-
-test "every rule holds when rooms that a move could free often close" {
-  set_time_limit(120s)
-  for seed in 0..1000 { _ = audit(invented.plan_with_closing_rooms(seed)) }
+  reports = audited_reports(:starts)
+  expect reports.any(
+    report => report.beds.size > 9 and report.hours[0].census.occupied == report.beds.size
+  )
+  expect reports.any(report => report.transfers.any(move => move.minute == 1))
+  expect reports.any(
+    report => report.moves_out.any(out => report.journeys[out.patient].admitted == 0)
+  )
 }
 
 // The first minute after the move began in which its waiter set off for a bed, or anyone did for
@@ -593,7 +606,7 @@ test "with staff to spare and no deep cleans, no closure wastes a transfer" {
   set_time_limit(120s)
   var count = 0
   for seed in 0..1000 {
-    var plan = invented.plan_with_closing_rooms(seed)
+    var plan = Kind.closing_rooms.plan(seed)
     if plan.wards.any(ward => ward.rooms.any(room => room.escalation is not none)) { continue }
 
     plan.porters = [Shift { start: 0, minutes: 1440, people: 99 }]
@@ -609,47 +622,4 @@ test "with staff to spare and no deep cleans, no closure wastes a transfer" {
   }
 
   expect count > 1000
-}
-
-test "every rule holds with escalation rooms" {
-  set_time_limit(120s)
-  reports = List.filled_by(2000, seed => audit(invented.plan_with_escalation(seed)))
-
-  // Between them, someone is moved both ways, and a move out lets its room open again at once.
-  expect reports.any(
-    report => report.moves_out.any(out => report.transfers.any(move => move.patient == out.patient))
-  )
-  expect reports.any(report => report.moves_out.any(out => report.openings.any(opening => {
-    bed = report.beds[out.from_bed]
-    (opening.minute, opening.ward, opening.room) == (out.minute, bed.ward, bed.room)
-  })))
-}
-
-test "every rule holds with escalation rooms over nine days" {
-  set_time_limit(120s)
-  for seed in 0..30 {
-    _ = audit(invented.with_escalation(invented.plan_over_days(seed)))
-  }
-}
-
-test "every rule holds when patients start in beds" {
-  set_time_limit(120s)
-  reports = List.filled_by(2000, seed => audit(invented.plan_with_starts(seed)))
-
-  // Between them, a hospital starts full, someone is moved as soon as they may be, and someone who
-  // started in a bed is later moved out of an escalation room.
-  expect reports.any(
-    report => report.beds.size > 9 and report.hours[0].census.occupied == report.beds.size
-  )
-  expect reports.any(report => report.transfers.any(move => move.minute == 1))
-  expect reports.any(
-    report => report.moves_out.any(out => report.journeys[out.patient].admitted == 0)
-  )
-}
-
-test "every rule holds for nine days after patients start in beds" {
-  set_time_limit(120s)
-  for seed in 0..30 {
-    _ = audit(invented.with_starts(invented.plan_over_days(seed)))
-  }
 }

@@ -6,11 +6,47 @@ import /src/plan {
   Arrival, Escalation, Habit, Need, Period, Plan, Restriction, RoomPlan, Shift, StartingBed, Ward,
 }
 
+// The audit and the model each try every kind, with this many seeds, counting from 0.
+pub table Kind         | audited: Int | modeled: Int {
+  busy_hours           | 2000         | 2000
+  many_moves           | 1000         | 1000
+  rush                 | 1000         | 1000
+  dirty_beds           | 1000         | 1000
+  closing_rooms        | 1000         | 1000
+  escalation           | 2000         | 2000
+  starts               | 2000         | 2000
+  days                 | 30           | 100
+  days_with_escalation | 30           | 30
+  days_with_starts     | 30           | 30
+}
+
+pub fn Kind.plan(self, seed: Int) -> Plan {
+  match self {
+    :busy_hours => plan_of_busy_hours(seed)
+    :many_moves => plan_with_many_moves(seed)
+    :rush => plan_in_a_rush(seed)
+    :dirty_beds => plan_with_dirty_beds(seed)
+    :closing_rooms => plan_with_closing_rooms(seed)
+    :escalation => plan_with_escalation(seed)
+    :starts => plan_with_starts(seed)
+    :days => plan_over_days(seed)
+    :days_with_escalation => with_escalation(plan_over_days(seed))
+    :days_with_starts => with_starts(plan_over_days(seed))
+  }
+}
+
+// A function that reshapes another's plan draws from its own stream of the seed. Otherwise it would
+// get the very numbers that made the plan, and its choices would be tied to those.
+const dirty_beds_stream = 1
+const escalation_stream = 2
+const starts_stream = 3
+const closing_rooms_stream = 4
+
 const hours = 5
 const minutes = hours * 60
 
 // A few busy hours, with many ties and shortages.
-pub fn plan_from(seed: Int) -> Plan {
+fn plan_of_busy_hours(seed: Int) -> Plan {
   var rng = random.new(seed)
   wards = List.filled_by(rng.between(1, 3), _ => ward(edit rng))
   Plan {
@@ -29,7 +65,7 @@ pub fn plan_from(seed: Int) -> Plan {
 
 // Small rooms, spare porters and patients who could be on any ward, until others come who can't.
 // There's often a choice of moves.
-pub fn plan_with_many_moves(seed: Int) -> Plan {
+fn plan_with_many_moves(seed: Int) -> Plan {
   var rng = random.new(seed)
   wards = List.filled_by(4, _ => Ward { rooms: List.filled_by(3, _ => room(edit rng)) })
   arrivals = List.filled_by(40, _ => {
@@ -40,11 +76,18 @@ pub fn plan_with_many_moves(seed: Int) -> Plan {
   })
 
   porters = [Shift { start: 0, minutes: 1440, people: 3 }]
-  Plan { ..plan_from(seed), wards, arrivals, porters, hours: 3, move_limit: rng.between(1, 3) }
+  Plan {
+    ..plan_of_busy_hours(seed),
+    wards,
+    arrivals,
+    porters,
+    hours: 3,
+    move_limit: rng.between(1, 3),
+  }
 }
 
 // One hour in which every job, stay and closure is short, so that many begin and end together.
-pub fn plan_in_a_rush(seed: Int) -> Plan {
+fn plan_in_a_rush(seed: Int) -> Plan {
   var rng = random.new(seed)
   wards = List.filled_by(rng.between(1, 5), _ => Ward {
     rooms: List.filled_by(rng.below(4), _ => room_that_often_closes(edit rng)),
@@ -87,10 +130,10 @@ fn short_shifts(edit rng: Rng) -> List<Shift> {
 }
 
 // Nine quiet days, so that shifts come round again, and patients wait for next week's rounds.
-pub fn plan_over_days(seed: Int) -> Plan {
+fn plan_over_days(seed: Int) -> Plan {
   pace = 43
 
-  var plan = plan_from(seed)
+  var plan = plan_of_busy_hours(seed)
   plan.hours *= pace
   for edit ward in plan.wards {
     ward.habit.rounds = ward.habit.rounds.map(round => round * pace % (7 * 1440))
@@ -162,8 +205,8 @@ fn shifts(edit rng: Rng) -> List<Shift> {
 fn time(edit rng: Rng) -> Int { 5 * rng.below(minutes / 5 + 3) }
 
 // Few cleaners, who come and go, so that many are stranded or exchange promises.
-pub fn plan_with_dirty_beds(seed: Int) -> Plan {
-  var rng = random.stream(seed, 1)
+fn plan_with_dirty_beds(seed: Int) -> Plan {
+  var rng = random.stream(seed, dirty_beds_stream)
   var plan = plan_with_many_moves(seed)
   plan.cleaners = List.filled_by(rng.between(1, 6), _ => Shift {
     start: rng.below(180),
@@ -181,8 +224,8 @@ pub fn plan_with_dirty_beds(seed: Int) -> Plan {
 
 // A choice of moves, from rooms that often close. The number of spare porters keeps changing, and
 // some hospitals have escalation rooms.
-pub fn plan_with_closing_rooms(seed: Int) -> Plan {
-  var rng = random.stream(seed, 4)
+fn plan_with_closing_rooms(seed: Int) -> Plan {
+  var rng = random.stream(seed, closing_rooms_stream)
   var plan = plan_with_many_moves(seed)
   for edit ward in plan.wards {
     for edit room in ward.rooms {
@@ -208,19 +251,19 @@ pub fn plan_with_closing_rooms(seed: Int) -> Plan {
 // One of the short plans above.
 fn short_plan(seed: Int) -> Plan {
   match seed.floor_mod(4) {
-    0 => plan_from(seed)
+    0 => plan_of_busy_hours(seed)
     1 => plan_with_many_moves(seed)
     2 => plan_in_a_rush(seed)
     else => plan_with_dirty_beds(seed)
   }
 }
 
-pub fn plan_with_escalation(seed: Int) -> Plan { with_escalation(short_plan(seed)) }
+fn plan_with_escalation(seed: Int) -> Plan { with_escalation(short_plan(seed)) }
 
 // Makes some of the rooms escalation rooms. Their times are in proportion to the run, and some are
 // as short as they can be.
-pub fn with_escalation(take plan: Plan) -> Plan {
-  var rng = random.stream(plan.seed, 2)
+fn with_escalation(take plan: Plan) -> Plan {
+  var rng = random.stream(plan.seed, escalation_stream)
   share = 0.2 * F64(rng.between(1, 3))
   hours_run = plan.hours
   for edit ward in plan.wards {
@@ -237,15 +280,15 @@ pub fn with_escalation(take plan: Plan) -> Plan {
 }
 
 // One of the short plans above, with or without escalation rooms, whose beds aren't all empty.
-pub fn plan_with_starts(seed: Int) -> Plan {
+fn plan_with_starts(seed: Int) -> Plan {
   plan = if seed.floor_mod(8) < 4 { short_plan(seed) } else { plan_with_escalation(seed) }
   with_starts(plan)
 }
 
 // Starts patients in some or all of the ordinary rooms' beds, and lists them among the arrivals at
 // random. Some of those rooms are closed at minute 0, and some of those arrivals come then.
-pub fn with_starts(take plan: Plan) -> Plan {
-  var rng = random.stream(plan.seed, 3)
+fn with_starts(take plan: Plan) -> Plan {
+  var rng = random.stream(plan.seed, starts_stream)
   for edit patient in plan.arrivals {
     if rng.chance(0.15) { patient.minute = 0 }
   }

@@ -8,7 +8,7 @@ import /beds
 import /src/plan { Need, Plan, RoomPlan, Shift }
 import /src/report { MoveOut, Opening, Report, Transfer }
 import /src/timeline { Use }
-import ./invented
+import ./invented { Kind }
 
 type Stage = clean | on_the_way | occupied | dirty | being_cleaned
 
@@ -451,57 +451,11 @@ fn compare(plan: Plan) {
 }
 
 test "the simulation does what the model does, in an invented hospital" (seed: Int) {
-  compare(invented.plan_from(seed))
+  compare(Kind.busy_hours.plan(seed))
 }
 
-test "the simulation does what the model does, in many hospitals" {
+test "the simulation does what the model does, in many hospitals of every kind" {
   set_time_limit(120s)
-  for seed in 0..2000 { compare(invented.plan_from(seed)) }
-}
-
-test "the simulation does what the model does, when there's a choice of moves" {
-  set_time_limit(120s)
-  for seed in 0..1000 { compare(invented.plan_with_many_moves(seed)) }
-}
-
-test "the simulation does what the model does, over nine days" {
-  set_time_limit(120s)
-  for seed in 0..100 { compare(invented.plan_over_days(seed)) }
-}
-
-test "the simulation does what the model does, when much happens in the same minute" {
-  set_time_limit(120s)
-  for seed in 0..1000 { compare(invented.plan_in_a_rush(seed)) }
-}
-
-test "the simulation does what the model does, when many wait for dirty beds" {
-  set_time_limit(120s)
-  for seed in 0..1000 { compare(invented.plan_with_dirty_beds(seed)) }
-}
-
-test "the simulation does what the model does, when rooms that a move could free often close" {
-  set_time_limit(120s)
-  for seed in 0..1000 { compare(invented.plan_with_closing_rooms(seed)) }
-}
-
-test "the simulation does what the model does, with escalation rooms" {
-  set_time_limit(120s)
-  for seed in 0..2000 { compare(invented.plan_with_escalation(seed)) }
-}
-
-test "the simulation does what the model does, with escalation rooms over nine days" {
-  set_time_limit(120s)
-  for seed in 0..30 {
-    compare(invented.with_escalation(invented.plan_over_days(seed)))
-  }
-}
-
-test "the simulation does what the model does, when patients start in beds" {
-  set_time_limit(120s)
-  for seed in 0..2000 { compare(invented.plan_with_starts(seed)) }
-}
-
-test "the simulation does what the model does, for nine days after patients start in beds" {
-  set_time_limit(120s)
-  for seed in 0..30 { compare(invented.with_starts(invented.plan_over_days(seed))) }
+  kind = each(Kind.all)
+  for seed in 0..kind.modeled { compare(kind.plan(seed)) }
 }
