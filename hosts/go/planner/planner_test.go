@@ -52,7 +52,10 @@ func TestASummaryLeavesOutTheWarmUp(t *testing.T) {
 			{Wait: beds.Wait{beds.WaitCleaning: 30}, Admitted: &admitted, Moves: 2},
 			{Wait: beds.Wait{beds.WaitNoBed: day}},
 		},
-		Hours: make([]beds.Hour, plan.Hours),
+
+		// A transfer counts by when the moved patient arrived, whoever it was for.
+		Transfers: []beds.Transfer{{Patient: 0, ForPatient: 2}, {Patient: 1}, {Patient: 1}},
+		Hours:     make([]beds.Hour, plan.Hours),
 	}
 
 	// These are at 09:00 on the last day of the warm-up, and on each day after it.
@@ -75,8 +78,9 @@ func TestASummaryCountsLongWaitsAndStaffingAfterTheWarmUp(t *testing.T) {
 	const start = warmUpDays * day
 	plan := beds.Plan{Hours: (warmUpDays + 2) * 24, Arrivals: []beds.Arrival{{Minute: start - 1}}}
 	report := &beds.Report{
-		Journeys: []beds.Journey{{Wait: beds.Wait{beds.WaitNoBed: day}, Moves: 1}},
-		MovesOut: []beds.MoveOut{{Patient: 0}, {Patient: 1}},
+		Journeys:  []beds.Journey{{Wait: beds.Wait{beds.WaitNoBed: day}, Moves: 1}},
+		MovesOut:  []beds.MoveOut{{Patient: 0}, {Patient: 1}},
+		Transfers: []beds.Transfer{{Patient: 2}, {Patient: 3}, {Patient: 4}},
 		Staffing: []beds.Staffing{
 			{Periods: []beds.Period{{From: 0, Until: day}, {From: start - day, Until: start + hour}}},
 			{Periods: []beds.Period{{From: start + day, Until: start + day + 2*hour}}},

@@ -26,7 +26,6 @@ func summarize(name string, plan beds.Plan, report *beds.Report) summary {
 			continue
 		}
 		s.patients++
-		s.transfers += journey.Moves
 		if journey.Admitted == nil {
 			s.unadmitted++
 		}
@@ -40,11 +39,9 @@ func summarize(name string, plan beds.Plan, report *beds.Report) summary {
 			s.overTwelveHours++
 		}
 	}
-
-	// A journey's moves include these, which aren't transfers.
-	for _, move := range report.MovesOut {
-		if plan.Arrivals[move.Patient].Minute >= warmUpDays*day {
-			s.transfers--
+	for _, transfer := range report.Transfers {
+		if plan.Arrivals[transfer.Patient].Minute >= warmUpDays*day {
+			s.transfers++
 		}
 	}
 	for _, room := range report.Staffing {
