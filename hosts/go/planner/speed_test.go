@@ -1,7 +1,6 @@
 package main
 
 import (
-	"math/rand"
 	"syscall"
 	"testing"
 	"time"
@@ -36,24 +35,6 @@ func expectCostWithin(t *testing.T, factor time.Duration, base, other beds.Plan)
 		t.Logf("the run went from %v to %v", baseCost, otherCost)
 	}
 	t.Errorf("that's more than %d times as long", factor)
-}
-
-// drawWards gives each patient their own list of wards, out of the plan's first few.
-func drawWards(plan *beds.Plan, listed, outOf int) {
-	random := rand.New(rand.NewSource(plan.Seed))
-	for i := range plan.Arrivals {
-		plan.Arrivals[i].Wards = random.Perm(outOf)[:listed]
-	}
-}
-
-// closeOften shuts one side room on each ward for a third of every period, each at its own time.
-func closeOften(plan *beds.Plan, period int) {
-	for i, ward := range plan.Wards {
-		room := &ward.Rooms[len(ward.Rooms)-1]
-		for from := i; from < plan.Hours*hour; from += period {
-			room.Closures = append(room.Closures, beds.Period{From: from, Until: from + period/3})
-		}
-	}
 }
 
 func TestPatientsWhoListDifferentWardsCostLittleMore(t *testing.T) {
@@ -138,22 +119,6 @@ func TestTimeKeepsInStepWhateverTheTriggerAndLength(t *testing.T) {
 			return plan
 		}
 		expectCostWithin(t, 24, planOf(20), planOf(8*20))
-	}
-}
-
-// fillBeds starts a patient in every bed, with women and men in alternate rooms.
-func fillBeds(plan *beds.Plan) {
-	for w, ward := range plan.Wards {
-		for r, room := range ward.Rooms {
-			for b := range room.Beds {
-				plan.Arrivals = append(plan.Arrivals, beds.Arrival{
-					Wards:       []int{w},
-					Group:       r % 2,
-					CareMinutes: 1 + len(plan.Arrivals)*37%(5*day),
-					StartingBed: &beds.StartingBed{Ward: w, Room: r, Bed: b},
-				})
-			}
-		}
 	}
 }
 

@@ -18,51 +18,6 @@ func expectMovesToCostLittle(t *testing.T, plan beds.Plan) {
 	expectCostWithin(t, 4, withoutMoves, plan)
 }
 
-// wardsFrom is the plan's first few wards, from one of them onward and then round from ward 0.
-func wardsFrom(first, count int) (wards []int) {
-	for i := range count {
-		wards = append(wards, (first+i)%count)
-	}
-	return wards
-}
-
-func listWards(plan *beds.Plan, count int) {
-	for i, arrival := range plan.Arrivals {
-		plan.Arrivals[i].Wards = wardsFrom(arrival.Wards[0], count)
-	}
-}
-
-func keepRooms(plan *beds.Plan, groupOf func(ward, room int) int) {
-	for w, ward := range plan.Wards {
-		for r := range ward.Rooms {
-			ward.Rooms[r].Restriction = beds.Only(groupOf(w, r))
-		}
-	}
-}
-
-func alternately(ward, room int) int { return (ward + room) % 2 }
-
-// addOutsider adds a patient who is neither of the groups that rooms are kept for.
-func addOutsider(plan *beds.Plan) {
-	outsider := beds.Arrival{Wards: wardsFrom(0, len(plan.Wards)), Group: 2, CareMinutes: 60}
-	plan.Arrivals = append(plan.Arrivals, outsider)
-}
-
-func makeMen(plan *beds.Plan, inTen int) {
-	for i := range plan.Arrivals {
-		plan.Arrivals[i].Group = women
-		if i%10 < inTen {
-			plan.Arrivals[i].Group = men
-		}
-	}
-}
-
-func isolateOneIn(plan *beds.Plan, count int) {
-	for i := range plan.Arrivals {
-		plan.Arrivals[i].Isolated = i%count == 0
-	}
-}
-
 // aYear is a year of 1,008 beds, whose patients list every ward.
 func aYear(arrivalsPerWardDay float64) beds.Plan {
 	plan := invent(36, 365-warmUpDays, arrivalsPerWardDay, 1)
@@ -96,15 +51,6 @@ func TestAYearWithManyIsolatedPatients(t *testing.T) {
 	plan := aYear(6)
 	isolateOneIn(&plan, 3)
 	expectMovesToCostLittle(t, plan)
-}
-
-// joinWards makes each run of this many wards into one.
-func joinWards(plan *beds.Plan, size int) {
-	joined := make([]beds.Ward, len(plan.Wards)/size)
-	for w, ward := range plan.Wards {
-		joined[w/size] = beds.Ward{Rooms: append(joined[w/size].Rooms, ward.Rooms...), Habit: ward.Habit}
-	}
-	plan.Wards = joined
 }
 
 // drawHospital is a month of 1,008 beds, with any mix of the reasons that a bed may not suit someone.
