@@ -9,7 +9,10 @@ import (
 	"testing"
 )
 
+// Neither is 0 or 1, so that a group which was dropped or read as a flag on its way to the library
+// would change the answers.
 const women, men = 7, 8
+
 const day = 1440
 
 func patient(minute, group, careMinutes int) Arrival {

@@ -26,7 +26,9 @@ func load[T any](t *testing.T, text string) (value T) {
 }
 
 func TestASavedRoomIsStillKeptForItsGroup(t *testing.T) {
-	plan := oneDay([]Room{{Beds: 1, Restriction: Only(0)}}, patient(0, 1, 9999))
+	// This is the group most easily lost in saving, since it looks like no group at all.
+	const groupZero = 0
+	plan := oneDay([]Room{{Beds: 1, Restriction: Only(groupZero)}}, patient(0, men, 9999))
 	expect(t, save(t, plan.Wards[0].Rooms[0].Restriction), `{"Only":0}`)
 	for _, plan := range []Plan{plan, load[Plan](t, save(t, plan))} {
 		expect(t, run(t, plan).Journeys[0], Journey{Wait: Wait{WaitRoomRestriction: day}})
@@ -34,7 +36,7 @@ func TestASavedRoomIsStillKeptForItsGroup(t *testing.T) {
 }
 
 func TestASavedRoomIsStillMixed(t *testing.T) {
-	plan := oneDay([]Room{{Beds: 2, Restriction: Mixed()}}, patient(0, 0, 9999), patient(0, 1, 9999))
+	plan := oneDay([]Room{{Beds: 2, Restriction: Mixed()}}, patient(0, women, 9999), patient(0, men, 9999))
 	expect(t, save(t, plan.Wards[0].Rooms[0].Restriction), `"mixed"`)
 	for _, plan := range []Plan{plan, load[Plan](t, save(t, plan))} {
 		first, second := 10, 20
