@@ -217,7 +217,7 @@ spec fn is_in_plan(room: Room, plan: Plan) -> Bool {
 }
 
 // Whether the rooms at the positions `listed` are the planned ones, in order.
-spec fn are_as_planned(rooms: [Room], listed: [Size], planned: [RoomPlan]) -> Bool {
+spec fn rooms_match(rooms: [Room], listed: [Size], planned: [RoomPlan]) -> Bool {
   listed.size == planned.size and every at, r in listed {
     r < rooms.size
       and rooms[r].restriction == planned[at].restriction
@@ -228,10 +228,10 @@ spec fn are_as_planned(rooms: [Room], listed: [Size], planned: [RoomPlan]) -> Bo
 }
 
 // Whether the rooms and the limit that the board holds each step to are the plan's.
-pub spec fn Board.follows(self, plan: Plan) -> Bool {
+pub spec fn Board.has_rooms_and_limit_of(self, plan: Plan) -> Bool {
   @move_limit == plan.move_limit
     and @rooms_by_ward.size == plan.wards.size
-    and every w, ward in plan.wards { are_as_planned(@rooms, @rooms_by_ward[w], ward.rooms) }
+    and every w, ward in plan.wards { rooms_match(@rooms, @rooms_by_ward[w], ward.rooms) }
 }
 
 // Whether the patients are the plan's arrivals, each with their true need.
@@ -248,7 +248,7 @@ pub spec fn Board.has_patients_of(self, plan: Plan) -> Bool {
 pub fn Board.new(plan: Plan) -> Board {
   claim bed_count(result.rooms) == plan.bed_count()
   claim every room in result.rooms { is_in_plan(room, plan) }
-  claim result.follows(plan)
+  claim result.has_rooms_and_limit_of(plan)
   claim every room in result.rooms { room.is_stood_down == (room.escalation is not none) }
   claim every room in result.rooms {
     not room.is_closed and every bed in room.beds { bed == Bed {} }
@@ -264,7 +264,7 @@ pub fn Board.new(plan: Plan) -> Board {
 
     for position, room in ward.rooms {
       // And so do this ward's rooms so far, which are listed in the plan's order.
-      invariant are_as_planned(rooms, rooms_by_ward[at], ward.rooms[..position])
+      invariant rooms_match(rooms, rooms_by_ward[at], ward.rooms[..position])
         and bed_count(rooms)
           == plan.wards[..at].sum(done => done.bed_count())
             + ward.rooms[..position].sum(done => done.beds)

@@ -11,9 +11,9 @@ import ./vacancies { Vacancies }
 
 // A room that could be opened at `minute`, and the bed that the patient would get in it. The fields
 // are in order of importance, and less is better.
-pub data Call { minute: Int, ticket: Ticket, ward_choice: Size, place: Place }
+pub data DueOpening { minute: Int, ticket: Ticket, ward_choice: Size, place: Place }
 
-Call is Ordered
+DueOpening is Ordered
 
 // Whether the bed is clean and nobody's, and its room is stood down, out of any closure, and would
 // suit the patient.
@@ -33,22 +33,31 @@ pub spec fn triggered_at(board: Board, ticket: Ticket, room: Size) -> Int {
 }
 
 // Whether the room could be opened for the patient, and this is the first minute in which it may.
-pub spec fn Call.is_true(self, board: Board, now: Int) -> Bool {
+pub spec fn DueOpening.opens_as_soon_as_allowed(self, board: Board, now: Int) -> Bool {
   could_open(board, @ticket.patient, @place)
     and @minute == max(triggered_at(board, @ticket, @place.room), now)
 }
 
-// Whether the call comes before this room could be opened for this patient, or else in that minute
-// and for nobody who arrived later.
-pub spec fn is_no_later(first: Call?, board: Board, ticket: Ticket, room: Size, now: Int) -> Bool {
+// Whether the opening comes before this room could be opened for this patient, or else in that
+// minute and for nobody who arrived later.
+pub spec fn is_no_later(
+  first: DueOpening?,
+  board: Board,
+  ticket: Ticket,
+  room: Size,
+  now: Int,
+) -> Bool {
   minute = max(triggered_at(board, ticket, room), now)
-  first is some(call)
-    and (call.minute < minute or (call.minute == minute and call.ticket <= ticket))
+  first is some(opening)
+    and (opening.minute < minute or (opening.minute == minute and opening.ticket <= ticket))
 }
 
 // The first room that will open for any of these patients, from `now` on, if nothing else changes.
-pub fn next_call(board: Board, waiters: [Ticket], now: Int) -> Call? {
-  claim if result is some(call) { waiters.has(call.ticket) and call.is_true(board, now) }
+pub fn next_opening(board: Board, waiters: [Ticket], now: Int) -> DueOpening? {
+  claim if result is some(opening) {
+    waiters.has(opening.ticket) and opening.opens_as_soon_as_allowed(board, now)
+  }
+
   claim every ticket in waiters {
     every place: Place {
       if could_open(board, ticket.patient, place) {
@@ -57,7 +66,7 @@ pub fn next_call(board: Board, waiters: [Ticket], now: Int) -> Call? {
     }
   }
 
-  var first: Call? = none
+  var first: DueOpening? = none
   for turn, ticket in waiters {
     patient = board.patients[ticket.patient]
     for ward_choice, ward in patient.wards {
@@ -79,9 +88,9 @@ pub fn next_call(board: Board, waiters: [Ticket], now: Int) -> Call? {
 
         trigger = room.escalation?.trigger else panic("only an escalation room stands down")
         minute = max(ticket.arrived + trigger, now)
-        call = Call { minute, ticket, ward_choice, place: Place { room: at, bed } }
-        if first is some(earlier) and earlier < call { continue }
-        first = call
+        opening = DueOpening { minute, ticket, ward_choice, place: Place { room: at, bed } }
+        if first is some(earlier) and earlier < opening { continue }
+        first = opening
       }
     }
   }

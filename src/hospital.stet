@@ -3,7 +3,7 @@
 
 import ./board { Board, Place }
 import ./discharge
-import ./escalation { Call }
+import ./escalation { DueOpening }
 import ./exchange
 import ./lines { Want }
 import ./placement { would_take }
@@ -12,7 +12,7 @@ import ./queue { Queue, Ticket }
 import ./reasons { Demand }
 import ./report { BedHistory, Hour, Journey, MoveOut, Opening, Report, Staffing, Transfer }
 import ./room { Bed, Room }
-import ./staff { Team }
+import ./staff { ShiftPosition, Team }
 import ./starts
 import ./timeline { Timeline }
 import ./transfer { Move, Stay, Timing }
@@ -22,8 +22,8 @@ import ./waits { Cause, Wait }
 // Those that are due in the same minute may happen in any order.
 type Event =
   | arrival(Size)
-  | end_of_cleaning(Place, Shift)
-  | end_of_trip(Size, Shift)
+  | end_of_cleaning(Place, ShiftPosition)
+  | end_of_trip(Size, ShiftPosition)
   // Someone has been in their bed for a minute, and may now be moved.
   | settled_in
   | discharge(Size)
@@ -31,9 +31,6 @@ type Event =
   | closure(Size, Bool)
   // An escalation room has been open for its length.
   | standing_down(Size)
-
-// The position of the shift that's doing a job.
-type Shift = Size
 
 data Due { minute: Int, event: Event }
 
@@ -66,7 +63,7 @@ type Hospital {
 }
   claim board.bed_count(@board.rooms) == @plan.bed_count() and @timelines.size == @plan.bed_count()
   claim every timeline in @timelines { timeline.end == @now }
-  claim @board.follows(@plan)
+  claim @board.has_rooms_and_limit_of(@plan)
 
   // The board and the queue have each patient's true need, and tickets have their true turn.
   claim @board.patients.size == @plan.arrivals.size and every id, patient in @board.patients {
@@ -195,7 +192,7 @@ spec fn Hospital.is_stranded(self, ticket: Ticket) -> Bool {
     and @board.patients.get(ticket.patient)?.place is some(held)
     and @board.has_bed(held)
     and @board.rooms[held.room].beds[held.bed].stage is :awaiting_cleaner
-    and not @cleaners.is_staffed(@now)
+    and not @cleaners.covers_minute(@now)
 }
 
 // Whether a move may be made for the patient, or a room opened.
@@ -397,7 +394,7 @@ fn Hospital.next_change(self) -> Int? {
     @cleaners.next_start(@now),
     @cleaners.next_end(@now),
     @porters.next_start(@now),
-    @next_call()?.minute,
+    @next_opening()?.minute,
   ]
   minutes.filter_map(minute => minute).min()
 }
@@ -523,8 +520,8 @@ fn Hospital.do_this_minute(edit self) {
     @send_porters()
     if @next_transfer() is some((waiter, move)) {
       @make_transfer(waiter, move)
-    } else if @next_call() is some(call) and call.minute == @now {
-      @open_room(call.ticket, call.place)
+    } else if @next_opening() is some(opening) and opening.minute == @now {
+      @open_room(opening.ticket, opening.place)
     } else {
       move = @next_move_out() else break
       @move_out(move)
@@ -936,8 +933,11 @@ fn Hospital.make_transfer(edit self, waiter: Size, move: Move) {
 }
 
 // The next room to open, now or later, if nothing else changes first.
-fn Hospital.next_call(self) -> Call? {
-  claim if result is some(call) { @awaits_move(call.ticket) and call.is_true(@board, @now) }
+fn Hospital.next_opening(self) -> DueOpening? {
+  claim if result is some(opening) {
+    @awaits_move(opening.ticket) and opening.opens_as_soon_as_allowed(@board, @now)
+  }
+
   claim every other: Ticket {
     every place: Place {
       if @could_open_for(other, place) {
@@ -970,7 +970,7 @@ fn Hospital.next_call(self) -> Call? {
     }
   }
 
-  escalation.next_call(@board, turns, @now)
+  escalation.next_opening(@board, turns, @now)
 }
 
 fn Hospital.open_room(edit self, ticket: Ticket, place: Place) {

@@ -2,6 +2,9 @@
 
 import ./plan { Shift, minutes_per_day }
 
+// A shift's position among its team's shifts.
+pub type ShiftPosition = Size
+
 pub type Team { shifts: List<Shift>, busy: List<Size> }
   claim @busy.size == @shifts.size
 
@@ -30,7 +33,7 @@ spec fn Team.spare_on(self, at: Int, now: Int) -> Int {
 }
 
 // Whether some shift that has people is on duty, however busy they are.
-pub spec fn Team.is_staffed(self, now: Int) -> Bool {
+pub spec fn Team.covers_minute(self, now: Int) -> Bool {
   any shift in @shifts {
     (now - shift.start).floor_mod(24 * 60) < shift.minutes and shift.people > 0
   }
@@ -60,20 +63,20 @@ pub fn Team.has_two_spare(self, now: Int) -> Bool {
 }
 
 pub fn Team.has_someone_on_shift(self, now: Int) -> Bool {
-  claim result == @is_staffed(now)
+  claim result == @covers_minute(now)
 
   @shifts.any(shift => is_on_duty(shift, now) and shift.people > 0)
 }
 
 // Gives a job to someone who is spare, and returns their shift. They'll finish the job even if the
 // shift ends first.
-pub fn Team.start_job(edit self, now: Int) -> Size {
+pub fn Team.start_job(edit self, now: Int) -> ShiftPosition {
   shift = @spare_shift(now) else panic("someone is spare")
   @busy[shift] += 1
   shift
 }
 
-pub fn Team.finish_job(edit self, shift: Size) { @busy[shift] -= 1 }
+pub fn Team.finish_job(edit self, shift: ShiftPosition) { @busy[shift] -= 1 }
 
 // The first minute after `now` at which a shift starts.
 pub fn Team.next_start(self, now: Int) -> Int? {
@@ -87,7 +90,7 @@ pub fn Team.next_end(self, now: Int) -> Int? {
     .min()
 }
 
-fn Team.spare_shift(self, now: Int) -> Size? {
+fn Team.spare_shift(self, now: Int) -> ShiftPosition? {
   for at, shift in @shifts {
     if is_on_duty(shift, now) and @busy[at] < shift.people { return at }
   }

@@ -144,8 +144,8 @@ pub spec fn are_in_beds(bed_board: Board, plan: Plan, count: Int) -> Bool {
 }
 
 // Whether the board has the plan's rooms and patients, and no room has closed or opened yet.
-spec fn is_as_planned(bed_board: Board, plan: Plan) -> Bool {
-  bed_board.follows(plan)
+spec fn is_set_up_for(bed_board: Board, plan: Plan) -> Bool {
+  bed_board.has_rooms_and_limit_of(plan)
     and board.bed_count(bed_board.rooms) == plan.bed_count()
     and bed_board.has_patients_of(plan)
     and every room in bed_board.rooms {
@@ -156,11 +156,11 @@ spec fn is_as_planned(bed_board: Board, plan: Plan) -> Bool {
 // The board before anything happens, so a closure keeps nobody out.
 pub fn board_at_start(plan: Plan) -> Board {
   proved require are_valid(plan, plan.arrivals.size)
-  claim is_as_planned(result, plan) and are_in_beds(result, plan, plan.arrivals.size)
+  claim is_set_up_for(result, plan) and are_in_beds(result, plan, plan.arrivals.size)
 
   var bed_board = Board.new(plan)
   for patient, arrival in plan.arrivals {
-    invariant is_as_planned(bed_board, plan)
+    invariant is_set_up_for(bed_board, plan)
     invariant are_in_beds(bed_board, plan, patient)
 
     start = arrival.starting_bed else continue

@@ -3,7 +3,7 @@
 part of escalation
 
 spec fn overlooks_no_room(
-  first: Call?,
+  first: DueOpening?,
   board: Board,
   ticket: Ticket,
   rooms: [Size],
@@ -17,7 +17,7 @@ spec fn overlooks_no_room(
 }
 
 spec fn overlooks_no_ward(
-  first: Call?,
+  first: DueOpening?,
   board: Board,
   ticket: Ticket,
   wards: [Int],
@@ -30,7 +30,7 @@ spec fn overlooks_no_ward(
   }
 }
 
-spec fn overlooks_nobody(first: Call?, board: Board, waiters: [Ticket], now: Int) -> Bool {
+spec fn overlooks_nobody(first: DueOpening?, board: Board, waiters: [Ticket], now: Int) -> Bool {
   every ticket in waiters {
     every place: Place {
       if could_open(board, ticket.patient, place) {
