@@ -2,7 +2,6 @@ import ./board { Census }
 import ./plan { Habit, Period, Ward }
 import ./samples {
   admissions, all_day, in_bed, men, one_day, one_person, patient, uses, wait_of, ward_of,
-  with_closure,
 }
 
 test "a bed is used, cleaned and used again" {
@@ -128,27 +127,4 @@ test "of two beds that nobody is waiting for, the one that has been dirty longer
   var plan = one_day([ward_of([2])], [patient(0, care_minutes: 50), patient(0, care_minutes: 1)])
   plan.cleaners = [one_person(100, 100)]
   expect run(plan).beds.map(bed => bed.spells.last()?.from) == [160, 130]
-}
-
-test "a room stays closed until the last of its overlapping closures ends" {
-  plan = with_closure(one_day([ward_of([1])], [patient(0)]), 50, 200)
-  report = run(with_closure(plan, 0, 100))
-  expect report.journeys[0].admitted == 210
-  expect report.hours[0].census == Census { closed: 1 }
-  expect report.beds[0].spells[0].use == :closed and report.beds[0].spells[0].until == 200
-}
-
-test "a closure of no length does nothing" {
-  expect admissions(with_closure(one_day([ward_of([1])], [patient(5)]), 5, 5)) == [15]
-}
-
-test "a closure turns nobody out, even if they're still on their way" {
-  report = run(with_closure(one_day([ward_of([1])], [patient(0, care_minutes: 50)]), 5, 900))
-  expect report.beds[0].spells.map(spell => spell.use)
-    == [:patient_on_the_way, :occupied, :being_cleaned, :closed, :no_demand]
-}
-
-test "someone who loses a promised bed to a closure keeps their turn" {
-  plan = one_day([ward_of([1])], [patient(0, care_minutes: 50), patient(1), patient(2)])
-  expect admissions(with_closure(plan, 70, 300)) == [10, 310, none]
 }

@@ -2,7 +2,7 @@
 // and only the front of a line is looked at, so a long queue costs little more than a short one.
 
 import ./board { Board }
-import ./closures
+import ./room_closed
 import ./lines { Lines, Want }
 import ./plan { Need }
 import ./vacancies { Vacancies }
@@ -120,5 +120,5 @@ pub fn Queue.leave(edit self, ticket: Ticket, edit wait: Wait) {
 pub fn Queue.add_wait(edit self, minutes: Int, board: Board) {
   claim every ticket: Ticket { @need_of(ticket) == (old self).need_of(ticket) }
 
-  @ledger.pass_time(minutes, Vacancies.new(board), closures.shut_out(board, @wants()))
+  @ledger.pass_time(minutes, Vacancies.new(board), room_closed.shut_out(board, @wants()))
 }

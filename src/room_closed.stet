@@ -1,4 +1,4 @@
-// Says who is waiting because a room is closed. One that's also stood down doesn't count.
+// Says whose wait has the cause "room closed". A room that's also stood down doesn't count.
 
 import ./board { Board }
 import ./lines { Want }
