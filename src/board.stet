@@ -210,12 +210,6 @@ spec fn Board.is_in_use_by(self, patient: Int) -> Bool {
     and @rooms[place.room].beds[place.bed].is_in_use()
 }
 
-spec fn is_in_plan(room: Room, plan: Plan) -> Bool {
-  room.ward < plan.wards.size and any planned in plan.wards[room.ward].rooms {
-    planned.restriction == room.restriction and planned.beds == room.beds.size
-  }
-}
-
 // Whether the rooms at the positions `listed` are the planned ones, in order.
 spec fn rooms_match(rooms: [Room], listed: [Size], planned: [RoomPlan]) -> Bool {
   listed.size == planned.size and every at, r in listed {
@@ -247,7 +241,6 @@ pub spec fn Board.has_patients_of(self, plan: Plan) -> Bool {
 // Every bed starts clean and empty.
 pub fn Board.new(plan: Plan) -> Board {
   claim bed_count(result.rooms) == plan.bed_count()
-  claim every room in result.rooms { is_in_plan(room, plan) }
   claim result.has_rooms_and_limit_of(plan)
   claim every room in result.rooms { room.is_stood_down == (room.escalation is not none) }
   claim every room in result.rooms {

@@ -66,13 +66,7 @@ type Hospital {
   claim @board.has_rooms_and_limit_of(@plan)
 
   // The board and the queue have each patient's true need, and tickets have their true turn.
-  claim @board.patients.size == @plan.arrivals.size and every id, patient in @board.patients {
-    need = @plan.arrivals[id].need
-    patient.wards == need.wards
-      and patient.guest.group == need.group
-      and patient.guest.is_isolated == need.is_isolated
-  }
-
+  claim @board.has_patients_of(@plan)
   claim every ticket: Ticket {
     if @queue.need_of(ticket) is some(need) {
       is_true_turn(ticket, @plan) and @plan.arrivals[ticket.patient].need == need

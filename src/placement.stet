@@ -1,5 +1,7 @@
 // Chooses a bed for a patient.
 
+part proofs/placement
+
 import ./board { Board, Place }
 import ./queue { Ticket }
 import ./room { Guest, Room }
@@ -28,20 +30,6 @@ spec fn is_as_good(board: Board, patient: Size, chosen: Place, other: Place) -> 
   board.ward_choice(patient, chosen.room) <= board.ward_choice(patient, other.room)
 }
 
-spec fn does_as_well(
-  board: Board,
-  patient: Size,
-  outside: Size?,
-  choice: Place?,
-  places: [Place],
-) -> Bool {
-  every place in places {
-    if board.could_have(patient, place) and place.room != outside {
-      choice is some(chosen) and is_as_good(board, patient, chosen, place)
-    }
-  }
-}
-
 // The best vacancy that suits the patient, which is dirty only if no clean one suits them.
 // A bed that they already hold doesn't count against them. The room `outside` is left out, and the
 // rooms `avoided` come last within their wards.
@@ -65,33 +53,8 @@ pub fn best_bed(
   guest = board.patients[patient].guest
   var best: Offer? = none
   for ward_choice, ward in board.patients[patient].wards {
-    invariant if best is some(offer) {
-      board.could_have(patient, offer.place)
-        and offer.place.room != outside
-        and offer.is_dirty != board.is_clean(offer.place)
-        and offer.is_last_resort == board.is_escalation_room(offer.place.room)
-        and board.ward_choice(patient, offer.place.room) == offer.ward_choice
-    }
-
-    invariant every done in board.patients[patient].wards[..ward_choice] {
-      0 <= done < vacancies.by_ward.size
-        and does_as_well(board, patient, outside, best?.place, vacancies.by_ward[done])
-    }
-
     for at, place in vacancies.by_ward[ward] {
-      invariant if best is some(offer) {
-        board.could_have(patient, offer.place)
-          and offer.place.room != outside
-          and offer.is_dirty != board.is_clean(offer.place)
-          and offer.is_last_resort == board.is_escalation_room(offer.place.room)
-          and board.ward_choice(patient, offer.place.room) == offer.ward_choice
-      }
-
-      invariant every done in board.patients[patient].wards[..ward_choice] {
-        0 <= done < vacancies.by_ward.size
-          and does_as_well(board, patient, outside, best?.place, vacancies.by_ward[done])
-      }
-
+      invariant is_best_so_far(best, board, vacancies, patient, outside, ward_choice)
       invariant does_as_well(board, patient, outside, best?.place, vacancies.by_ward[ward][..at])
 
       room = board.rooms[place.room]
