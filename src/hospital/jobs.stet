@@ -71,7 +71,7 @@ fn Hospital.send_cleaners(edit self) {
   while @cleaners.has_someone_spare(@now) {
     invariant @is_settled()
 
-    at = @cleaning_jobs.find_min_by(job => @urgency(job)) else return
+    at = @first_promised_job() else @oldest_job() else return
     job = @cleaning_jobs.swap_remove(at)
     @board.start_cleaning(job.place)
     shift = @cleaners.start_job(@now)
@@ -79,9 +79,20 @@ fn Hospital.send_cleaners(edit self) {
   }
 }
 
-// Promised beds come first, in their patients' order, and then those that have been dirty longest.
-fn Hospital.urgency(self, job: CleaningJob) -> (Int, Int, Int, Int) {
-  guest =
-    @board.bed(job.place).holder else return (1, job.dirty_since, job.place.room, job.place.bed)
-  (0, @ticket(guest.patient).arrived, guest.patient, 0)
+// The job whose bed is promised to the earliest arrival, if any job's bed is promised.
+fn Hospital.first_promised_job(self) -> Size? {
+  var first: (Ticket, Size)? = none
+  for at, job in @cleaning_jobs {
+    guest = @board.bed(job.place).holder else continue
+    ticket = @ticket(guest.patient)
+    if first is some((earliest, _)) and earliest < ticket { continue }
+    first = (ticket, at)
+  }
+
+  first?.1
+}
+
+// The job whose bed has been dirty longest. A tie goes to the first bed in the plan.
+fn Hospital.oldest_job(self) -> Size? {
+  @cleaning_jobs.find_min_by(job => (job.dirty_since, job.place))
 }
