@@ -57,17 +57,6 @@ fn Hospital.next_transfer(self) -> (Size, Move)? {
   waiters = turns.map(ticket => ticket.patient)
   prove every i in 0..turns.size { @ticket(waiters[i]) == turns[i] and @awaits_move(turns[i]) }
 
-  // A move that helps someone in a line helps the patient at its front.
-  prove every other: Ticket {
-    every move: Move {
-      if @is_queuing(other) and move.helps(@board, @timing(), other.patient) {
-        @line_for(other, move.from.room) is some(want)
-          and @queue.is_in_line(want, other)
-          and any front in turns { front <= other and @queue.is_in_line(want, front) }
-      }
-    }
-  }
-
   prove every other: Ticket {
     every move: Move {
       if @awaits_move(other) and move.helps(@board, @timing(), other.patient) {

@@ -33,30 +33,7 @@ fn Hospital.next_opening(self) -> DueOpening? {
   }
 
   if @board.escalation_rooms.is_empty() { return none }
-  turns = @turns_for_moves()
-
-  // A room that could be opened for someone in a line could be for the patient at its front.
-  prove every other: Ticket {
-    every place: Place {
-      if @is_queuing(other) and escalation.could_open(@board, other.patient, place) {
-        @line_for(other, place.room) is some(want)
-          and @queue.is_in_line(want, other)
-          and any front in turns { front <= other and @queue.is_in_line(want, front) }
-      }
-    }
-  }
-
-  prove every other: Ticket {
-    every place: Place {
-      if @could_open_for(other, place) {
-        any front in turns {
-          front <= other and escalation.could_open(@board, front.patient, place)
-        }
-      }
-    }
-  }
-
-  escalation.next_opening(@board, turns, @now)
+  escalation.next_opening(@board, @turns_for_moves(), @now)
 }
 
 fn Hospital.open_room(edit self, ticket: Ticket, place: Place) {

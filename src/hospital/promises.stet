@@ -43,28 +43,8 @@ fn Hospital.next_promise(self) -> (Ticket, Place)? {
     }
   }
 
-  fronts = @queue.fronts()
+  fronts = @fronts()
   with_dirty_beds = @promised_dirty_beds()
-
-  // A bed that suits someone in a line suits the patient at its front.
-  prove every other: Ticket {
-    every place: Place {
-      if @is_queuing(other) and @board.could_have(other.patient, place) {
-        @line_for(other, place.room) is some(want)
-          and @queue.is_in_line(want, other)
-          and any front in fronts { front <= other and @queue.is_in_line(want, front) }
-      }
-    }
-  }
-
-  prove every other: Ticket {
-    every place: Place {
-      if @is_queuing(other) and @board.could_have(other.patient, place) {
-        any front in fronts { front <= other and @board.could_have(front.patient, place) }
-      }
-    }
-  }
-
   if fronts.is_empty() and with_dirty_beds.is_empty() { return none }
 
   vacancies = Vacancies.new(@board)

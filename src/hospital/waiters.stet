@@ -9,9 +9,29 @@ spec fn Hospital.is_queuing(self, ticket: Ticket) -> Bool {
     and @board.patients[ticket.patient].place is none
 }
 
-// The line in which the patient would wait for this room.
-spec fn Hospital.line_for(self, ticket: Ticket, room: Size) -> Want? {
-  Want.new(try @board.rooms.get(room)?.ward, try @plan.arrivals.get(ticket.patient)?.need)
+// Whether both patients list the ward, and have the same group and need of isolation. Then any of
+// its rooms that would do for one of them would do for the other.
+spec fn Hospital.are_alike_on(self, ward: Int, one: Ticket, other: Ticket) -> Bool {
+  @board.patients.get(one.patient) is some(first)
+    and @board.patients.get(other.patient) is some(second)
+    and first.wards.has(ward)
+    and second.wards.has(ward)
+    and first.guest.group == second.guest.group
+    and first.guest.is_isolated == second.guest.is_isolated
+}
+
+// Whether, on each of their wards, everyone in the queue is one of `fronts`, or is behind one who
+// is like them. That's why a search for a bed, a move or an opening need try nobody else in it.
+spec fn Hospital.is_queue_led_by(self, fronts: [Ticket]) -> Bool {
+  every other: Ticket {
+    every ward: Int {
+      if @is_queuing(other) and @board.patients[other.patient].wards.has(ward) {
+        any front in fronts {
+          front <= other and @is_queuing(front) and @are_alike_on(ward, front, other)
+        }
+      }
+    }
+  }
 }
 
 // Whether the patient was promised a bed whose cleaning hasn't started, and no cleaner is on shift.
@@ -42,6 +62,27 @@ fn Hospital.leave_queue(edit self, ticket: Ticket) {
   @queue.leave(ticket, edit @journeys[ticket.patient].wait)
 }
 
+// Those who are first in some line, in order.
+fn Hospital.fronts(self) -> List<Ticket> {
+  claim every front in result { @is_queuing(front) }
+  claim @is_queue_led_by(result)
+
+  fronts = @queue.fronts()
+
+  // Each stands in a line at the ward, and that line has a front.
+  prove every other: Ticket {
+    every ward: Int {
+      if @is_queuing(other) and @board.patients[other.patient].wards.has(ward) {
+        want = Want.new(ward, @plan.arrivals[other.patient].need)
+        @queue.is_in_line(want, other)
+          and any front in fronts { front <= other and @queue.is_in_line(want, front) }
+      }
+    }
+  }
+
+  fronts
+}
+
 fn Hospital.promised_dirty_beds(self) -> List<Ticket> {
   @promised.filter(ticket => not @has_clean_bed(ticket))
 }
@@ -66,13 +107,7 @@ fn Hospital.turns_for_moves(self) -> List<Ticket> {
     if @is_stranded(ticket) { result.has(ticket) }
   }
 
-  claim every want: Want {
-    every ticket: Ticket {
-      if @queue.is_in_line(want, ticket) {
-        any front in result { @queue.is_in_line(want, front) and front <= ticket }
-      }
-    }
-  }
+  claim @is_queue_led_by(result)
 
-  (@queue.fronts() + @stranded()).sorted()
+  (@fronts() + @stranded()).sorted()
 }
