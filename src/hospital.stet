@@ -3,6 +3,7 @@
 
 part hospital/state, hospital/clock, hospital/events, hospital/records
 part hospital/waiters, hospital/promises, hospital/jobs, hospital/moves, hospital/openings
+part proofs/hospital
 
 import ./board { Board, Place }
 import ./discharge

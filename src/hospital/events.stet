@@ -103,6 +103,18 @@ fn Hospital.begin_stay(edit self, patient: Size) {
 }
 
 fn Hospital.leave_bed(edit self, patient: Size) {
+  claim every id, other in @board.patients {
+    other.place == if id == patient { none } else { (old @board).patients[id].place }
+  }
+
+  claim every place: Place {
+    if @board.has_bed(place) {
+      is_left = place == (old @board).patients[patient].place
+      @board.bed(place)
+        == if is_left { Bed { stage: :awaiting_cleaner } } else { (old @board).bed(place) }
+    }
+  }
+
   minutes = if @need(patient).is_isolated { @plan.deep_clean_minutes } else { @plan.clean_minutes }
   @cleaning_jobs.push(CleaningJob { dirty_since: @now, place: @board.place_of(patient), minutes })
   @board.take_out_of_bed(patient)

@@ -57,6 +57,16 @@ fn Hospital.start_trip(edit self, patient: Size) {
         == ((old @board).is_clean(place) and place != @board.patients[patient].place)
   }
 
+  claim every place: Place {
+    if @board.has_bed(place) {
+      if place == @board.patients[patient].place {
+        @board.bed(place).stage is :patient_on_the_way
+      } else {
+        @board.bed(place) == (old @board).bed(place)
+      }
+    }
+  }
+
   @board.set_off(patient)
   shift = @porters.start_job(@now)
   @schedule(@now + @plan.trip_minutes, :end_of_trip(patient, shift))

@@ -25,6 +25,19 @@ fn Hospital.move_timing(self) -> Timing {
   }
 }
 
+// The patient leaves their bed to be cleaned, and a porter sets off with them for the other.
+fn Hospital.start_move(edit self, move: Move) {
+  proved require move.is_allowed(@board, @timing())
+  claim has_begun(move, old @board, @board)
+
+  @leave_bed(move.patient)
+
+  // allow(slow-guard): It looks at one patient's wards, and is what keeps them off any other.
+  @board.promise(move.patient, move.to)
+  @start_trip(move.patient)
+  @journeys[move.patient].moves += 1
+}
+
 // Whether the move would free a place for this patient, and a porter could make it now.
 spec fn Hospital.could_move_for(self, ticket: Ticket, move: Move) -> Bool {
   @awaits_move(ticket)
@@ -101,50 +114,12 @@ fn Hospital.make_transfer(edit self, waiter: Size, move: Move) {
   }
 
   spec before = self
-  spec must_be_clean = @board.patients[waiter].place is not none
+  @start_move(move)
+  proof move_frees_a_place(before.board, @board, move, before.timing(), @ticket(waiter))
 
-  // This is a bed that the move frees.
-  spec free_bed = @board.rooms[move.from.room].beds.find(Bed {})
-  spec freed = Place { room: move.from.room, bed: free_bed else move.from.bed }
-  @leave_bed(move.patient)
-  spec vacated = @board
-  prove every other: Size {
-    if vacated.suits(move.from.room, other, leaver: other)
-        and before.board.patients[other].place is none {
-      before.board.suits(move.from.room, other, leaver: move.patient)
-    }
-  }
-
-  prove would_take(@board, @ticket(waiter), freed, must_be_clean)
-  prove every place: Place {
-    if would_take(@board, @ticket(waiter), place, must_be_clean) { place.room == move.from.room }
-  }
-
-  // allow(slow-guard): It looks at one patient's wards, and is what keeps them off any other.
-  @board.promise(move.patient, move.to)
-  prove would_take(@board, @ticket(waiter), freed, must_be_clean)
-  prove every place: Place {
-    if would_take(@board, @ticket(waiter), place, must_be_clean) { place.room == move.from.room }
-  }
-
-  prove every other: Size {
-    if @board.suits(move.from.room, other, leaver: other) {
-      vacated.suits(move.from.room, other, leaver: other)
-    }
-  }
-
-  prove @board.has_a_bed_for_all_in(before.board)
-  @start_trip(move.patient)
-  prove @board.has_a_bed_for_all_in(before.board)
-
-  // So the search below always finds a bed.
-  prove would_take(@board, @ticket(waiter), freed, must_be_clean)
   place =
     placement.best_bed(@board, Vacancies.new(@board), waiter) else panic("the move freed a place")
-
   @promise(@ticket(waiter), place)
-
-  @journeys[move.patient].moves += 1
   @transfers.push(Transfer {
     minute: @now,
     patient: move.patient,
@@ -189,13 +164,7 @@ fn Hospital.move_out(edit self, move: Move) {
   claim @board.patients[move.patient].place == move.to
   claim @board.has_a_bed_for_all_in(old @board)
 
-  @leave_bed(move.patient)
-
-  // allow(slow-guard): It looks at one patient's wards, and is what keeps them off any other.
-  @board.promise(move.patient, move.to)
-  @start_trip(move.patient)
-
-  @journeys[move.patient].moves += 1
+  @start_move(move)
   @moves_out.push(MoveOut {
     minute: @now,
     patient: move.patient,
