@@ -12,7 +12,7 @@ data Offer {
   is_dirty: Bool,
   is_last_resort: Bool,
   ward_choice: Size,
-  is_avoided: Bool,
+  is_closing: Bool,
   waste: Int,
   place: Place,
 }
@@ -31,14 +31,17 @@ spec fn is_as_good(board: Board, patient: Size, chosen: Place, other: Place) -> 
 }
 
 // The best vacancy that suits the patient, which is dirty only if no clean one suits them.
-// A bed that they already hold doesn't count against them. The room `outside` is left out, and the
-// rooms `avoided` come last within their wards.
+// A bed that they already hold doesn't count against them.
+// The last two are for a patient who is being transferred. `outside` is the room that they're
+// leaving, which is left out. `closing_rooms` are those that rule 15 in NOTES.md barred a better
+// move from. They come last within their wards, to keep the patient out of a room that's about to
+// close.
 pub fn best_bed(
   board: Board,
   vacancies: Vacancies,
   patient: Size,
   outside: Size? = none,
-  avoided: [Size] = [],
+  closing_rooms: [Size] = [],
 ) -> Place? {
   proved require vacancies.are_of(board)
   claim if result is some(chosen) { board.could_have(patient, chosen) and chosen.room != outside }
@@ -62,12 +65,12 @@ pub fn best_bed(
 
       is_dirty = room.beds[place.bed].stage is not :clean
       is_last_resort = room.escalation is not none
-      is_avoided = avoided.has(place.room)
+      is_closing = closing_rooms.has(place.room)
       offer = Offer {
         is_dirty,
         is_last_resort,
         ward_choice,
-        is_avoided,
+        is_closing,
         waste: waste(room, guest),
         place,
       }

@@ -4,7 +4,7 @@
 part proofs/transfer
 
 import ./board { Board, Place }
-import ./clean_beds { CleanBeds }
+import ./movers { Mover, Movers }
 import ./placement
 import ./vacancies { Vacancies }
 
@@ -35,11 +35,6 @@ fn Timing.freed_bed_used_at(self, needs_cleaning: Bool) -> Int {
   if needs_cleaning { return @start + max(@trip_minutes, @clean_minutes) }
   if @has_second_porter { @start } else { @start + @trip_minutes }
 }
-
-// The fields are in order of importance, and less is better.
-data Rank { needs_cleaning: Bool, ward_choice: Size, trips: Size, from: Place }
-
-Rank is Ordered
 
 // Whether the move takes a patient who has a move left to a clean bed that suits them, in another
 // room. They were in bed before it starts, and won't go home until after it ends. Their first trip
@@ -128,87 +123,89 @@ pub fn find(board: Board, vacancies: Vacancies, waiters: [Size], timing: Timing)
 
   if board.move_limit == 0 or not vacancies.is_any_clean { return none }
 
-  clean_beds = CleanBeds.new(board, vacancies)
-
-  // The moves out of a ward are the same for every waiter, so they're worked out once.
-  var moves_by_ward = List<List<Move>?>.filled(board.rooms_by_ward.size, none)
+  var known = Movers.new(board, vacancies)
   for turn, waiter in waiters {
+    invariant known.are_of(board, timing)
     invariant every earlier in waiters[..turn] { is_beyond_help(board, earlier, timing) }
 
-    var best: (Rank, Move)? = none, barred = List<Rank>()
-    for ward_choice, ward in board.patients[waiter].wards {
-      invariant is_cache_right(moves_by_ward, board, timing)
-      invariant is_best_so_far(best, board, waiter, ward_choice, timing)
-
-      if moves_by_ward[ward] is none {
-        moves_by_ward[ward] = moves_from(board, clean_beds, ward, timing)
-      }
-
-      moves = moves_by_ward[ward] else panic("they were just worked out")
-      for at, move in moves {
-        invariant is_best_so_far(best, board, waiter, ward_choice, timing)
-        invariant every other in moves[..at] {
-          if other.helps(board, timing, waiter) { does_as_well(best, other, board, waiter) }
-        }
-
-        room = board.rooms[move.from.room]
-        if not room.accepts(board.patients[waiter].guest, without: move.patient) { continue }
-
-        needs_cleaning = not room.beds.any(bed => room.state_of(bed) is :free)
-        if needs_cleaning and board.patients[waiter].place is not none { continue }
-
-        trips = board.patients[move.patient].trips
-        rank = Rank { needs_cleaning, ward_choice, trips, from: move.from }
-        if best is some((earlier, _)) and earlier < rank { continue }
-        if room.closes_within(timing.start, timing.freed_bed_used_at(needs_cleaning)) {
-          barred.push(rank)
-        } else {
-          best = (rank, move)
-        }
-      }
-    }
+    known.look_at(board.patients[waiter].wards, board, timing)
+    candidates = candidates_for(waiter, known, board, timing)
+    best =
+      candidates.filter(candidate => not candidate.is_barred(board, timing)).min() else continue
 
     // Where the patient goes doesn't rank a move, so the best bed is sought only for this one.
-    (rank, move) = best else continue
-    avoided = barred.filter(better => better < rank).map(better => better.from.room)
-    to = placement.best_bed(
-      board,
-      vacancies,
-      move.patient,
-      outside: move.from.room,
-      avoided: avoided,
-    ) else panic("a clean bed suits them")
-    return (waiter, Move { ..move, to })
+    to = destination(best, candidates, board, vacancies)
+    return (waiter, Move { patient: best.mover.patient, from: best.mover.from, to })
   }
 
   none
 }
 
-// A move for each of a ward's patients who could go to a clean bed in another room.
-fn moves_from(board: Board, clean_beds: CleanBeds, ward: Size, timing: Timing) -> List<Move> {
-  proved require clean_beds.are_of(board)
-  claim are_all_allowed(result, board, ward, timing)
-    and leaves_none_out(result, board, ward, timing)
+// Someone whose move would free a place for the waiter. The fields are in order of importance, and
+// less is better.
+data Candidate { needs_cleaning: Bool, ward_choice: Size, trips: Size, mover: Mover }
 
-  var moves = List<Move>()
-  for position, room in board.rooms_by_ward[ward] {
-    invariant are_all_allowed(moves, board, ward, timing)
+Candidate is Ordered
 
-    for at, bed in board.rooms[room].beds {
-      invariant every r in board.rooms_by_ward[ward][..position] {
-        has_moves_from(moves, board, r, board.rooms[r].beds.size, timing)
+// All on the waiter's wards whose move would free a place for them, even in a room that's closing.
+fn candidates_for(waiter: Size, known: Movers, board: Board, timing: Timing) -> List<Candidate> {
+  proved require known.are_of(board, timing)
+  claim are_all_true(result, board, waiter, timing)
+  claim every move: Move {
+    if move.helps(board, timing, waiter) { has_candidate(result, move, board, waiter) }
+  }
+
+  var candidates = List<Candidate>()
+  for ward_choice, ward in board.patients[waiter].wards {
+    movers = known.by_ward[ward] else panic("the waiter's wards have been looked at")
+    for at, mover in movers {
+      invariant are_all_true(candidates, board, waiter, timing)
+      invariant every move: Move {
+        if move.helps(board, timing, waiter)
+            and (board.ward_choice(waiter, move.from.room) < ward_choice
+              or movers[..at].has(Mover { from: move.from, patient: move.patient })) {
+          has_candidate(candidates, move, board, waiter)
+        }
       }
 
-      invariant has_moves_from(moves, board, room, at, timing)
+      room = board.rooms[mover.from.room]
+      if not room.accepts(board.patients[waiter].guest, without: mover.patient) { continue }
 
-      patient = bed.holder?.patient else continue
-      if bed.stage is not :occupied or not board.has_trips_left(patient) { continue }
-      to = clean_beds.any_for(board, patient, outside: room) else continue
-      if timing.has_time_to_move(patient) {
-        moves.push(Move { patient, from: Place { room, bed: at }, to })
-      }
+      needs_cleaning = not room.beds.any(bed => room.state_of(bed) is :free)
+      if needs_cleaning and board.patients[waiter].place is not none { continue }
+
+      trips = board.patients[mover.patient].trips
+      candidates.push(Candidate { needs_cleaning, ward_choice, trips, mover })
     }
   }
 
-  moves
+  candidates
+}
+
+// Whether the room would close before the waiter could set off for it, which would waste the move.
+// That's rule 15 in NOTES.md.
+fn Candidate.is_barred(self, board: Board, timing: Timing) -> Bool {
+  room = board.rooms[@mover.from.room]
+  room.closes_within(timing.start, timing.freed_bed_used_at(@needs_cleaning))
+}
+
+// The best bed for the candidate who was chosen. Any better candidate was barred, so their room is
+// about to close. It's often a bay in use, which `best_bed` would otherwise like most, so it's
+// named to keep the moved patient out of it.
+fn destination(
+  chosen: Candidate,
+  candidates: [Candidate],
+  board: Board,
+  vacancies: Vacancies,
+) -> Place {
+  proved require vacancies.are_of(board)
+
+  barred = candidates.filter(other => other < chosen)
+  placement.best_bed(
+    board,
+    vacancies,
+    chosen.mover.patient,
+    outside: chosen.mover.from.room,
+    closing_rooms: barred.map(other => other.mover.from.room),
+  ) else panic("a clean bed suits them")
 }
