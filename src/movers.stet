@@ -75,8 +75,6 @@ pub fn Movers.look_at(edit self, wards: [Int], board: Board, timing: Timing) {
   claim @are_of(board, timing)
 
   for ward in wards {
-    invariant @are_of(board, timing)
-
     if @by_ward[ward] is none { @by_ward[ward] = movers_on(ward, board, @clean_beds, timing) }
   }
 }

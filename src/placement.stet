@@ -32,10 +32,10 @@ spec fn is_as_good(board: Board, patient: Size, chosen: Place, other: Place) -> 
 
 // The best vacancy that suits the patient, which is dirty only if no clean one suits them.
 // A bed that they already hold doesn't count against them.
-// The last two are for a patient who is being transferred. `outside` is the room that they're
-// leaving, which is left out. `closing_rooms` are those that rule 15 in NOTES.md barred a better
-// move from. They come last within their wards, to keep the patient out of a room that's about to
-// close.
+//
+// For a transfer, `outside` is the room that's being left, and is never chosen. `closing_rooms` are
+// those of better moves that were barred, by rule 15 in NOTES.md. They come last within their
+// wards, to keep the patient out of a room that's about to close.
 pub fn best_bed(
   board: Board,
   vacancies: Vacancies,

@@ -150,7 +150,7 @@ Candidate is Ordered
 // All on the waiter's wards whose move would free a place for them, even in a room that's closing.
 fn candidates_for(waiter: Size, known: Movers, board: Board, timing: Timing) -> List<Candidate> {
   proved require known.are_of(board, timing)
-  claim are_all_true(result, board, waiter, timing)
+  claim all_free_a_place(result, board, waiter, timing)
   claim every move: Move {
     if move.helps(board, timing, waiter) { has_candidate(result, move, board, waiter) }
   }
@@ -159,7 +159,7 @@ fn candidates_for(waiter: Size, known: Movers, board: Board, timing: Timing) -> 
   for ward_choice, ward in board.patients[waiter].wards {
     movers = known.by_ward[ward] else panic("the waiter's wards have been looked at")
     for at, mover in movers {
-      invariant are_all_true(candidates, board, waiter, timing)
+      invariant all_free_a_place(candidates, board, waiter, timing)
       invariant every move: Move {
         if move.helps(board, timing, waiter)
             and (board.ward_choice(waiter, move.from.room) < ward_choice
@@ -189,9 +189,9 @@ fn Candidate.is_barred(self, board: Board, timing: Timing) -> Bool {
   room.closes_within(timing.start, timing.freed_bed_used_at(@needs_cleaning))
 }
 
-// The best bed for the candidate who was chosen. Any better candidate was barred, so their room is
-// about to close. It's often a bay in use, which `best_bed` would otherwise like most, so it's
-// named to keep the moved patient out of it.
+// The best bed for the candidate who was chosen. Every better candidate was barred, so their rooms
+// are about to close, and the moved patient should be kept out of them. Left to itself, `best_bed`
+// would favor a spare bed in one, since it's in a bay that's in use.
 fn destination(
   chosen: Candidate,
   candidates: [Candidate],

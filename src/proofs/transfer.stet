@@ -8,7 +8,12 @@ spec fn is_beyond_help(board: Board, waiter: Size, timing: Timing) -> Bool {
 
 // Whether each could be moved, would free a place for the waiter, and is ranked no better than
 // they should be.
-spec fn are_all_true(candidates: [Candidate], board: Board, waiter: Size, timing: Timing) -> Bool {
+spec fn all_free_a_place(
+  candidates: [Candidate],
+  board: Board,
+  waiter: Size,
+  timing: Timing,
+) -> Bool {
   every candidate in candidates {
     mover = candidate.mover
     mover.could_move(board, timing)
