@@ -83,7 +83,9 @@ func run(args []string, out io.Writer) error {
 	return printTable(out, summaries)
 }
 
-// checkSize keeps a run to about 8 GB of memory.
+// checkSize refuses sizes that are far too large, but one that it accepts may still not fit in memory.
+// Runs of 50 to 400 wards took 1.4 to 6 KB a patient, the most when many wards were partly empty.
+// At those rates, the limit on patients comes to 14 to 60 GB.
 func checkSize(wards, days int, arrivalsPerWardDay float64) error {
 	const maxWards, maxDays, maxPatients = 1000, 36_500, 10_000_000
 	switch {
