@@ -34,7 +34,7 @@
 - Within a minute, vacant beds are handed out, then promises are exchanged, then porters are sent to admit, then transfers are made, then escalation rooms are opened, then patients are moved out of them, and then cleaners are sent. After each exchange, transfer, opening or move out, that order starts again. A porter who has set off isn't called back.
 
 **Starting beds**
-- A patient who names a starting bed is admitted to it at minute 0, before anything else happens, wherever they come in the plan, and even if a closure covers that minute. The first census counts them as occupied and not as waiting.
+- A starting bed is named by its ward, room and bed, numbered as in the report. Its patient is admitted to it at minute 0, before anything else happens, wherever they come in the plan, and even if a closure covers that minute. The first census counts them as occupied and not as waiting.
 - Their care counts from minute 0, they leave by the habit of that bed's ward, and they can be moved from minute 1.
 - The plan is refused if their minute isn't 0, if the bed doesn't exist or is in an escalation room, if someone before them in the plan names the same bed, or if starting there would break rule 3. Of two who can't share a room, it's the later in the plan who is refused.
 - The error is a `*StartError`, which names the first such arrival and says what's wrong. A number that's out of range anywhere else in the plan is reported ahead of it.
@@ -68,8 +68,8 @@
 - A bed in a closed room counts as closed only once it's empty and clean. It's cleaned as usual.
 
 **Escalation rooms**
-- Any room may be one, with a trigger and a length. It keeps its restriction and closures, and starts stood down.
-- While it's stood down, it takes nobody new, and its beds are cleaned as usual. An empty clean one counts as closed in the census. Its reason is "stood down", or "closed" during a closure.
+- Any room may be one, whatever its restriction and closures. It starts stood down.
+- While it's stood down, its beds are still cleaned. An empty clean one counts as closed in the census. Its reason is "stood down", or "closed" during a closure.
 - It opens for someone who has been promised no bed or is stranded, once its trigger has passed since they arrived. It can't be in a closure, and has to have a clean bed that's nobody's and would suit them.
 - The earliest such arrival goes first. They get the room on their earliest ward, and then the first in the plan. They're promised its first such bed at once, and give up any dirty one. That promise can be exchanged like any other.
 - While it's open, anyone may use it, however short their wait, and so may a transfer.
@@ -79,9 +79,8 @@
 - A room is staffed while it hasn't stood down, even in a closure, and while anyone is in it or on their way to it. Someone who is moved out leaves it when their trip starts.
 
 **Reasons and causes**
-- Time is kept in minutes, and each minute has one reason, so a bed-hour may be split among several.
 - If isolation and a group both keep a waiter out, the bed's reason is "blocked by isolation" or "not private".
-- Someone who has been promised no bed waits for "room closed" if a closed room has a bed that's nobody's, clean or dirty, and that would suit them if the room were open. That comes ahead of no bed, wrong ward and room restriction.
+- "Room closed" is only for someone who has been promised no bed, and comes ahead of no bed, wrong ward and room restriction. The closed room's bed has to be nobody's, and may be dirty.
 - A stood-down room plays no part in the cause of anyone's wait, even "room closed".
 - In Go, the causes and the reasons are numbered from 0, and end with "room closed" and "stood down".
 
@@ -94,7 +93,7 @@
 
 **The planner**
 - It takes at most 1,000 wards, 36,500 days and ten million patients.
-- Its table counts only the patients who arrive after two weeks of warm-up, even in "still waiting". The mean includes the waits that haven't ended, as far as they've gone, so it understates those of an overloaded hospital.
+- Its table counts only the patients who arrive after two weeks of warm-up, even in "still waiting".
 - Its fifth way adds an escalation bay of four to each ward, with a trigger of 240 minutes and a length of 720.
 - A wait of over four or twelve hours includes the trip, and counts even if it hasn't ended. "Transfers" leaves out moves out.
 - Its staffed escalation hours are added up over the rooms, and leave out the warm-up.

@@ -1,5 +1,5 @@
-// Checks the rules in NOTES.md in every minute of a run. It reads only the plan and the report, and
-// shares no code with the simulation.
+// Checks the rules in NOTES.md and README.md in every minute of a run. It reads only the plan and
+// the report, and shares no code with the simulation.
 
 import /beds
 import /src/board { Census }

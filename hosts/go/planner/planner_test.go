@@ -143,6 +143,23 @@ func TestTheTableWithNoOptions(t *testing.T) {
 	)
 }
 
+func TestTheTableHasTheRowsThatTheReadmeShows(t *testing.T) {
+	readme, err := os.ReadFile("../../../README.md")
+	if err != nil {
+		t.Fatal(err)
+	}
+	_, rest, _ := strings.Cut(string(readme), "```text\n")
+	shown, _, isFound := strings.Cut(rest, "\n```")
+	if !isFound {
+		t.Fatal("README.md shows no table")
+	}
+	var rows []string
+	for _, line := range strings.Split(shown, "\n") {
+		rows = append(rows, strings.Join(strings.Fields(line), " "))
+	}
+	expectTable(t, nil, rows...)
+}
+
 func TestTheTableOfAnEmptyHospital(t *testing.T) {
 	expectTable(t, []string{"-wards", "1", "-days", "1", "-arrivals", "0"},
 		"Mean wait in minutes 0 0 0 0 0", "closed 96.0 96.0", "no demand 576.0 576.0",
